@@ -1,0 +1,17 @@
+# Notes
+
+## Open questions about the spec
+- **What if a group splits and merges at one checkpoint?** Two groups can have their largest parts in the same new group, which can't keep both names. So splits are reported first, and the largest part always keeps the name there. A merger that follows may then retire it. A smaller part never inherits it.
+- **Which name survives a merger?** The spec doesn't say. It's the name of the group that brings the most shared weight. A part that has only just split off never displaces an older name.
+- **What is shared weight?** It's taken to be the weight of the points that both groups hold: what the previous group had in the cells that the current one has. A burst of new points in a fragment doesn't win it the name.
+- **Do the events rebuild the groups' cells too?** No, they rebuild the list of names, in order. A group that only drifts, grows or shrinks has none of the spec's four events.
+- **Which cells are neighbors?** Those that touch, even at a corner, so that a crowd along a diagonal street is one group.
+
+## Rules that must always hold
+1. Every dense cell is in exactly one group, and no other cell is in any.
+2. Two dense cells are in the same group exactly when a chain of dense neighbors joins them.
+3. After a split, the part that shares the most weight keeps the name.
+4. No two groups have the same name, and a retired name never returns.
+5. Applying the reported events to the previous list of groups gives exactly the current list.
+6. A point counts from its own timestamp, however early or late I pass it in.
+7. A call that's refused changes nothing.
