@@ -1,0 +1,145 @@
+// A sparse grid whose cells hold the fading weight of the points that fell in them.
+
+// Past 2^53, a float can't tell a cell from its neighbor.
+const farthest_cell = 1 << 53
+
+// A cell is forgotten when it has less than this part of one point's weight. That takes a lone
+// point 20 half-lives.
+const negligible = 1e-6
+
+pub type Coordinate = Int where -farthest_cell <= it <= farthest_cell
+
+pub data Settings {
+  // The width of a cell along each axis. Points have as many coordinates as there are widths.
+  cell_widths: List<F64>,
+  // A point weighs 1 at its own time, and half as much after each half-life.
+  half_life: Duration,
+  // A cell is dense when its points weigh at least this much.
+  dense_weight: F64,
+}
+
+pub data Point { time: Moment, position: List<F64> }
+
+// Along each axis, a cell runs from `index * width` to just short of `(index + 1) * width`.
+pub data Cell { index: List<Coordinate>, weight: F64 }
+
+pub type BadSettings = no_axes | cell_width(Size) | half_life | dense_weight
+
+pub BadSettings is Shown {
+  fn text(self) -> Text {
+    match self {
+      :no_axes => "cell_widths needs a width for at least one axis"
+      :cell_width(axis) => "cell_widths[{axis}] has to be finite and above 0"
+      :half_life => "half_life has to be above 0"
+      :dense_weight => "dense_weight has to be finite and above 0"
+    }
+  }
+}
+
+// `axis_count` holds the number of axes that the grid has, and the others hold the axis at fault.
+pub type BadPoint = axis_count(Size) | not_finite(Size) | too_far(Size)
+
+pub BadPoint is Shown {
+  fn text(self) -> Text {
+    match self {
+      :axis_count(count) =>
+        "a position needs exactly {count.with_noun("coordinate", "coordinates")}"
+      :not_finite(axis) => "position[{axis}] isn't a finite number"
+      :too_far(axis) => "position[{axis}] is more than 2^53 cells from 0"
+    }
+  }
+}
+
+// Weight that has faded can't be brought back, so time only moves forward.
+pub data OutOfOrder { requested: Moment, previous: Moment }
+
+pub OutOfOrder is Shown {
+  fn text(self) -> Text {
+    "a checkpoint at {@requested} can't follow the one at {@previous}"
+  }
+}
+
+// `weight` is as of the grid's time. The points in `waiting` aren't part of it yet, since the next
+// checkpoint may come before some of them.
+type Tally { weight: F64 = 0.0, waiting: Heap<Moment> = Heap() }
+
+pub type Grid { settings: Settings, time: Moment?, tallies: Map<List<Coordinate>, Tally> }
+
+pub fn Grid.new(take settings: Settings) -> Grid fails BadSettings {
+  if settings.cell_widths.is_empty() { fail :no_axes }
+  if settings.cell_widths.find_where(width => not is_positive(width)) is some(axis) {
+    fail :cell_width(axis)
+  }
+
+  if settings.half_life <= 0s { fail :half_life }
+  if not is_positive(settings.dense_weight) { fail :dense_weight }
+  Grid { settings, time: none, tallies: Map() }
+}
+
+fn is_positive(number: F64) -> Bool { number.is_finite() and number > 0.0 }
+
+// The point is counted once the grid advances to its time, or past it.
+pub fn Grid.add(edit self, point: Point) fails BadPoint {
+  index = cell_index(point.position, @settings.cell_widths)
+  @tallies.get_or_insert(index, Tally {}).waiting.push(point.time, is_earlier)
+}
+
+fn cell_index(position: [F64], widths: [F64]) -> List<Coordinate> fails BadPoint {
+  if position.size != widths.size { fail :axis_count(widths.size) }
+
+  var index = List<Coordinate>()
+  for axis, value in position {
+    if not value.is_finite() { fail :not_finite(axis) }
+    steps = (value / widths[axis]).floor()
+    index.push(steps.to_int(-farthest_cell, farthest_cell) else fail :too_far(axis))
+  }
+
+  index
+}
+
+// Brings every cell's weight up to `now`, and forgets the cells that have faded to nearly nothing.
+pub fn Grid.advance(edit self, now: Moment) fails OutOfOrder {
+  previous = @time else now
+  if now < previous { fail OutOfOrder { requested: now, previous } }
+
+  half_life = @settings.half_life
+  remaining = weight_after(now - previous, half_life)
+  for _, edit tally in @tallies {
+    tally.weight *= remaining
+    tally.count_due(now, half_life)
+  }
+
+  // This mustn't grow with dense_weight, or frequent checkpoints would wipe a cell that's filling
+  // slowly.
+  least = negligible * min(1.0, @settings.dense_weight)
+  @tallies.retain((_, tally) => tally.weight > least or not tally.waiting.is_empty())
+  @time = now
+}
+
+fn Tally.count_due(edit self, now: Moment, half_life: Duration) {
+  // Adding the oldest first makes the rounding the same whatever order the points came in.
+  while @waiting.peek() is some(time) and time <= now {
+    @weight += weight_after(now - time, half_life)
+    _ = @waiting.pop(is_earlier)
+  }
+
+  // This gives back the memory that a burst of points took.
+  if @waiting.is_empty() { @waiting = Heap() }
+}
+
+fn is_earlier(a: Moment, b: Moment) -> Bool { a < b }
+
+fn weight_after(age: Duration, half_life: Duration) -> F64 {
+  (-F64(age.micros()) / F64(half_life.micros())).exp2()
+}
+
+// The cells that were dense when the grid last advanced, in order of their indexes.
+pub fn Grid.dense_cells(self) -> List<Cell> {
+  var cells = List<Cell>()
+  for index, tally in @tallies {
+    if tally.weight >= @settings.dense_weight { cells.push(Cell { index, weight: tally.weight }) }
+  }
+
+  cells.sort_with((a, b) => a.index < b.index)
+  cells
+}

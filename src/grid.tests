@@ -1,0 +1,103 @@
+const line = Settings { cell_widths: [1.0], half_life: 1m, dense_weight: 1.0 }
+
+fn minute(count: Int) -> Moment { Moment.epoch() + 1m * count }
+
+fn Grid.put(edit self, time: Int, position: [F64], count: Int = 1) {
+  for _ in 0..count { @add(Point { time: minute(time), position }) }
+}
+
+fn Grid.dense_at(edit self, time: Int) -> List<Cell> {
+  @advance(minute(time))
+  @dense_cells()
+}
+
+test "settings that make no grid are refused" {
+  bad = each(0.0, -1.0, F64.infinity(), 0.0 / 0.0)
+  expect Grid.new(Settings { ..line, cell_widths: [] }) fails :no_axes
+  expect Grid.new(Settings { ..line, cell_widths: [1.0, bad] }) fails :cell_width(1)
+  expect Grid.new(Settings { ..line, half_life: each(0s, -1s) }) fails :half_life
+  expect Grid.new(Settings { ..line, dense_weight: bad }) fails :dense_weight
+}
+
+test "a cell includes its lower edge, on both sides of 0" {
+  expect cell_index([0.0, -0.0, 9.9, 10.0], [10.0; 4]) == [0, 0, 0, 1]
+  expect cell_index([-0.1, -10.0, -10.1], [10.0; 3]) == [-1, -1, -2]
+  expect cell_index([3.0, 3.0], [0.5, 2.0]) == [6, 1]
+}
+
+test "a point that has no cell is refused" {
+  var grid = Grid.new(Settings { ..line, cell_widths: [1.0, 0.5] })
+  expect grid.put(0, [1.0]) fails :axis_count(2)
+  expect grid.put(0, [1.0, 2.0, 3.0]) fails :axis_count(2)
+  expect grid.put(0, [1.0, each(0.0 / 0.0, F64.infinity())]) fails :not_finite(1)
+  expect grid.put(0, [1.0, each(1e16, -1e16, F64.max_value())]) fails :too_far(1)
+  expect grid.tallies.is_empty()
+}
+
+test "weight halves in each half-life, and is dense down to the threshold itself" {
+  var grid = Grid.new(line)
+  grid.put(0, [0.5], count: 4)
+  expect grid.dense_at(0) == [Cell { index: [0], weight: 4.0 }]
+  expect grid.dense_at(1) == [Cell { index: [0], weight: 2.0 }]
+  expect grid.dense_at(2) == [Cell { index: [0], weight: 1.0 }]
+  expect grid.dense_at(3).is_empty()
+}
+
+test "a late point has already faded" {
+  var grid = Grid.new(line)
+  grid.advance(minute(2))
+  grid.put(0, [0.5], count: 8)
+  expect grid.dense_at(2) == [Cell { index: [0], weight: 2.0 }]
+}
+
+test "a point from the far future waits for its time, and disturbs nothing" {
+  var grid = Grid.new(line)
+  grid.put(1_000_000_000, [0.5])
+  grid.put(0, [0.5], count: 2)
+  expect grid.dense_at(0) == [Cell { index: [0], weight: 2.0 }]
+  expect grid.dense_at(100).is_empty()
+  expect grid.dense_at(1_000_000_000) == [Cell { index: [0], weight: 1.0 }]
+}
+
+test "time can't go back" {
+  var grid = Grid.new(line)
+  grid.advance(minute(-5))
+  expect grid.advance(minute(-6)) fails OutOfOrder { .. }
+  expect grid.time == minute(-5)
+}
+
+test "a stray point is forgotten after 20 half-lives" {
+  var grid = Grid.new(line)
+  grid.put(0, [0.5])
+  grid.advance(minute(19))
+  expect grid.tallies.size == 1
+  grid.advance(minute(20))
+  expect grid.tallies.is_empty()
+}
+
+test "a cell isn't forgotten for being far below a high threshold" {
+  var grid = Grid.new(Settings { ..line, dense_weight: 1e9 })
+  grid.put(0, [0.5])
+  grid.advance(minute(1))
+  expect grid.tallies.size == 1
+}
+
+test "a cell isn't forgotten while it's above a tiny threshold" {
+  var grid = Grid.new(Settings { ..line, dense_weight: 1e-12 })
+  grid.put(0, [0.5])
+  expect grid.dense_at(39).size == 1
+}
+
+test "the order of arrival doesn't change a bit of any weight" (points: List<(u8, Bool)>) {
+  var forward = Grid.new(Settings { ..line, half_life: 97m, dense_weight: 0.1 })
+  var backward = copy forward
+  for (time, is_left) in points {
+    forward.put(time, [if is_left { -1.0 } else { 1.0 }])
+  }
+
+  for (time, is_left) in reverse points {
+    backward.put(time, [if is_left { -1.0 } else { 1.0 }])
+  }
+
+  expect forward.dense_at(200) == backward.dense_at(200)
+}
