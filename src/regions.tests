@@ -1,0 +1,65 @@
+fn cells_at(indexes: [List<Coordinate>]) -> List<Cell> {
+  Set.of(indexes).keys().sorted().map(index => Cell { index, weight: 1.0 })
+}
+
+// Redraws a picture with each `#` replaced by a letter for its region.
+fn lettered(picture: Str) -> Text {
+  var rows = picture.lines().map(line => copy line.bytes), indexes = List<List<Coordinate>>()
+  for y, row in rows {
+    for x, mark in row {
+      if mark == '#' { indexes.push([y, x]) }
+    }
+  }
+
+  for at, region in connect(cells_at(indexes)) {
+    for cell in region { rows[cell.index[0]][cell.index[1]] = 'a' + u8(at) }
+  }
+
+  rows.map(row => row.utf8_lossy()).join("\n")
+}
+
+test lettered {
+  "..."                 => "..."
+  "##.#"                => "aa.b"
+  "#..#\n.##.\n#..#"    => "a..a\n.aa.\na..a"
+  "#.#.#\n#.#.#\n#####" => "a.a.a\na.a.a\naaaaa"
+  "..#\n#.."            => "..a\nb.."
+}
+
+test "a ring and the island inside it are two regions" {
+  picture = """
+    .###.
+    #...#
+    #.#.#
+    #...#
+    .###.
+    """
+
+  expect lettered(picture) == """
+    .aaa.
+    a...a
+    a.b.a
+    a...a
+    .aaa.
+    """
+}
+
+test "cells touch at a corner in 100 dimensions" {
+  diagonal = [-1, 0, 2].map(step => List.filled(100, Coordinate(step)))
+  expect connect(cells_at(diagonal)).map(region => region.size) == [2, 1]
+}
+
+test "cells at the ends of the grid have neighbors too" {
+  end = 1 << 53
+  cells = cells_at([[-end], [1 - end], [end - 1], [end]])
+  expect connect(cells).map(region => region.size) == [2, 2]
+}
+
+type Near = Int where -2 <= it <= 2
+
+test "the search finds just the cells that touch" (indexes: List<[Near; 3]>, center: [Near; 3]) {
+  cells = cells_at(indexes.map(index => index.map(n => Coordinate(n))))
+  expected =
+    cells.filter(cell => [0, 1, 2].all(axis => (cell.index[axis] - center[axis]).abs() <= 1))
+  expect touching(cells, center.map(n => Coordinate(n))).map(at => cells[at]) == expected
+}
