@@ -1,0 +1,74 @@
+// Runs inputs that are large enough to show a step that takes quadratic time or recurses too deep.
+
+import lifestories { Event, Point, Settings, Tracker }
+import random
+
+data WrongAnswer { expected: Text }
+
+fn confirm(is_true: Bool, expected: Str) {
+  if not is_true { fail WrongAnswer { expected } }
+}
+
+fn minute(count: Int) -> Moment { Moment.epoch() + 1m * count }
+
+fn plane() -> Tracker {
+  Tracker.new(Settings { cell_widths: [1.0, 1.0], half_life: 1m, dense_weight: 1.0 })
+}
+
+fn put(edit tracker: Tracker, time: Int, x: Int, y: Int) {
+  tracker.add(Point { time: minute(time), position: [F64(x), F64(y)] })
+}
+
+fn events_at(edit tracker: Tracker, time: Int) -> List<Event> {
+  before = tracker.groups.map(group => group.name)
+  report = tracker.checkpoint(minute(time))
+  replayed = lifestories.apply_events(before, report.events)
+  confirm(replayed == report.groups.map(group => group.name), "the events to give the groups")
+  report.events
+}
+
+// Ten million points come in random order before the first checkpoint.
+fn whole_history() {
+  var tracker = plane(), rng = random.new(1), events = List<Event>()
+  for _ in 0..10_000_000 {
+    put(edit tracker, rng.below(1000), rng.below(30), rng.below(30))
+  }
+
+  for time in 0..1000 { events.append(events_at(edit tracker, time)) }
+  confirm(events == [:birth(1)], "one steady group")
+}
+
+fn solid_square() {
+  var tracker = plane()
+  for at in 0..1_000_000 { put(edit tracker, 0, at % 1000, at / 1000) }
+  confirm(events_at(edit tracker, 0) == [:birth(1)], "one group")
+  confirm(tracker.groups[0].cells.size == 1_000_000, "every cell to be in it")
+}
+
+// Every other cell of a long line fades, and then comes back.
+fn shattered_line() {
+  var tracker = plane()
+  for x in 0..1_000_000 {
+    put(edit tracker, 0, x, 0)
+    if x % 2 == 0 { put(edit tracker, 1, x, 0) }
+    put(edit tracker, 2, x, 0)
+  }
+
+  others = List.filled_by(499_999, at => at + 2)
+  confirm(events_at(edit tracker, 0) == [:birth(1)], "a birth")
+  confirm(events_at(edit tracker, 1) == [:split(1, others)], "a split")
+  confirm(events_at(edit tracker, 2) == [:merger(1, others)], "a merger")
+  confirm(events_at(edit tracker, 3) == [:ending(1)], "an ending")
+}
+
+fn timed<E>(title: Str, work: fn() fails E) fails E {
+  start = Clock.monotonic()
+  work()
+  Console.print("{title}: {Clock.monotonic() - start}")
+}
+
+fn main() {
+  timed("10 million points, 1,000 checkpoints", whole_history)
+  timed("a square of a million cells, 1 checkpoint", solid_square)
+  timed("half a million groups, 4 checkpoints", shattered_line)
+}
