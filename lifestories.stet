@@ -6,7 +6,7 @@
 pub module
 
 import ./src/events
-import ./src/grid { Grid }
+import ./src/grid { Grid, occurrences }
 import ./src/naming { Predecessor, Share }
 import ./src/regions
 
@@ -43,10 +43,23 @@ pub fn Tracker.new(take settings: Settings) -> Tracker fails BadSettings {
 
 // Points can come in any order. One that's late counts with the weight that it has left, and one
 // that's dated after a checkpoint waits for a later one.
-pub fn Tracker.add(edit self, point: Point) fails BadPoint { @grid.add(point) }
+pub fn Tracker.add(edit self, point: Point) fails BadPoint {
+  claim if fails { identical(self, old self) }
+
+  @grid.add(point)
+}
 
 // Finds the groups as they are at `now`, and compares them with the previous checkpoint's.
 pub fn Tracker.checkpoint(edit self, now: Moment) -> Report fails OutOfOrder {
+  claim if fails { identical(self, old self) } else { identical(result.groups, @groups) }
+
+  // Every dense cell is in exactly one group, and no other cell is in any.
+  claim if succeeds {
+    every index: List<Coordinate> {
+      result.groups.sum(group => occurrences(group.cells, index)) == Int(@grid.is_dense(index))
+    }
+  }
+
   @grid.advance(now)
   current = regions.connect(@grid.dense_cells())
   named = naming.name_regions(predecessors(@groups, current), current.size, @next_name)
@@ -86,6 +99,10 @@ fn shares(cells: [Cell], region_of: Map<List<Coordinate>, Size>) -> List<Share> 
 
 fn grouped(names: [Name], current: [List<Cell>]) -> List<Group> {
   require names.size == current.size
+  claim every index: List<Coordinate> {
+    result.sum(group => occurrences(group.cells, index))
+      == current.sum(cells => occurrences(cells, index))
+  }
 
   var groups = List.filled_by(names.size, at => Group { name: names[at], cells: current[at] })
   groups.sort_by(group => group.name)

@@ -80,6 +80,8 @@ fn is_positive(number: F64) -> Bool { number.is_finite() and number > 0.0 }
 
 // The point is counted once the grid advances to its time, or past it.
 pub fn Grid.add(edit self, point: Point) fails BadPoint {
+  claim if fails { identical(self, old self) }
+
   index = cell_index(point.position, @settings.cell_widths)
   @tallies.get_or_insert(index, Tally {}).waiting.push(point.time, is_earlier)
 }
@@ -99,6 +101,9 @@ fn cell_index(position: [F64], widths: [F64]) -> List<Coordinate> fails BadPoint
 
 // Brings every cell's weight up to `now`, and forgets the cells that have faded to nearly nothing.
 pub fn Grid.advance(edit self, now: Moment) fails OutOfOrder {
+  claim fails == (old @time is some(time) and now < time)
+  claim if fails { identical(self, old self) } else { @time == now }
+
   previous = @time else now
   if now < previous { fail OutOfOrder { requested: now, previous } }
 
@@ -133,8 +138,19 @@ fn weight_after(age: Duration, half_life: Duration) -> F64 {
   (-F64(age.micros()) / F64(half_life.micros())).exp2()
 }
 
+// Whether a cell was dense when the grid last advanced.
+pub spec fn Grid.is_dense(self, index: List<Coordinate>) -> Bool {
+  @tallies.get(index) is some(tally) and tally.weight >= @settings.dense_weight
+}
+
+pub spec fn occurrences(cells: [Cell], index: List<Coordinate>) -> Int {
+  cells.count(cell => cell.index == index)
+}
+
 // The cells that were dense when the grid last advanced, in order of their indexes.
 pub fn Grid.dense_cells(self) -> List<Cell> {
+  claim every index: List<Coordinate> { occurrences(result, index) == Int(@is_dense(index)) }
+
   var cells = List<Cell>()
   for index, tally in @tallies {
     if tally.weight >= @settings.dense_weight { cells.push(Cell { index, weight: tally.weight }) }

@@ -1,11 +1,20 @@
 // Connects cells that touch into regions. A region is a group that hasn't been named yet.
 
 import graph
-import ./grid { Cell, Coordinate }
+import ./grid { Cell, Coordinate, occurrences }
+
+// No cell is lost, repeated or made up.
+pub spec fn is_partition(regions: [List<Cell>], cells: [Cell]) -> Bool {
+  every index: List<Coordinate> {
+    regions.sum(region => occurrences(region, index)) == occurrences(cells, index)
+  }
+}
 
 // `cells` has to be in order of index. So is each region, and the regions are in order of their
 // first cells.
 pub fn connect(cells: [Cell]) -> List<List<Cell>> {
+  claim is_partition(result, cells)
+
   var sets = graph.UnionFind.new()
   for at, cell in cells {
     for other in touching(cells[..at], cell.index) { _ = sets.union(at, other) }
@@ -17,6 +26,7 @@ pub fn connect(cells: [Cell]) -> List<List<Cell>> {
 // Puts the cells that have the same label together.
 fn gather(cells: [Cell], labels: [Size]) -> List<List<Cell>> {
   require labels.size == cells.size
+  claim is_partition(result, cells)
 
   var regions = Map<Size, List<Cell>>()
   for at, cell in cells { regions.get_or_insert(labels[at], []).push(cell) }
