@@ -35,8 +35,18 @@ pub Mismatch is Shown {
 
 // Returns the names of the groups that there are after the events, oldest first.
 pub fn apply(names: [Name], events: [Event]) -> List<Name> fails Mismatch {
+  claim succeeds == all_fit(names, events)
+  claim if succeeds {
+    every name: Name { result.count_of(name) == Int(is_living(names, events, name)) }
+  }
+
+  claim if succeeds { is_ascending(result) }
+
   var living = Set.of(names)
-  for event in events {
+  for at, event in events {
+    invariant all_fit(names, events[..at])
+    invariant every name: Name { living.has(name) == is_living(names, events[..at], name) }
+
     if not event.apply_to(edit living) { fail Mismatch { event } }
   }
 
@@ -54,7 +64,22 @@ fn Event.apply_to(self, edit living: Set<Name>) -> Bool {
 }
 
 fn add_each(edit living: Set<Name>, names: [Name]) -> Bool {
-  for name in names {
+  claim result == every name in names { names.count_of(name) == 1 and not (old living).has(name) }
+  claim if result {
+    every name: Name {
+      living.has(name) == ((old living).has(name) or names.has(name))
+    }
+  }
+
+  for at, name in names {
+    invariant every done in names[..at] {
+      names[..at].count_of(done) == 1 and not (old living).has(done)
+    }
+
+    invariant every other: Name {
+      living.has(other) == ((old living).has(other) or names[..at].has(other))
+    }
+
     if not living.add(name) { return false }
   }
 
@@ -62,9 +87,66 @@ fn add_each(edit living: Set<Name>, names: [Name]) -> Bool {
 }
 
 fn remove_each(edit living: Set<Name>, names: [Name]) -> Bool {
+  claim result == every name in names { names.count_of(name) == 1 and (old living).has(name) }
+  claim if result {
+    every name: Name {
+      living.has(name) == ((old living).has(name) and not names.has(name))
+    }
+  }
+
   for name in names {
     if not living.swap_remove(name) { return false }
   }
 
   true
+}
+
+// Claims are written in terms of these definitions, which are never compiled.
+
+pub spec fn Event.introduces(self, name: Name) -> Bool {
+  match self {
+    :birth(born) => name == born
+    :split(_, offshoots) => offshoots.has(name)
+    :merger(_, _) | :ending(_) => false
+  }
+}
+
+pub spec fn Event.retires(self, name: Name) -> Bool {
+  match self {
+    :birth(_) | :split(_, _) => false
+    :merger(_, absorbed) => absorbed.has(name)
+    :ending(ended) => name == ended
+  }
+}
+
+// Whether a group has this name after the events, if the groups had `names` before them.
+pub spec fn is_living(names: [Name], events: [Event], name: Name) -> Bool {
+  last = events.last() else return names.has(name)
+  last.introduces(name)
+    or (is_living(names, events[..events.size - 1], name) and not last.retires(name))
+}
+
+spec fn Event.fits(self, names: [Name], earlier: [Event]) -> Bool {
+  match self {
+    :birth(name) => not is_living(names, earlier, name)
+    :split(name, offshoots) => is_living(names, earlier, name) and every other in offshoots {
+      offshoots.count_of(other) == 1 and not is_living(names, earlier, other)
+    }
+    :merger(name, absorbed) => is_living(names, earlier, name) and every other in absorbed {
+      other != name and absorbed.count_of(other) == 1 and is_living(names, earlier, other)
+    }
+    :ending(name) => is_living(names, earlier, name)
+  }
+}
+
+pub spec fn all_fit(names: [Name], events: [Event]) -> Bool {
+  last = events.last() else return true
+  earlier = events[..events.size - 1]
+  all_fit(names, earlier) and last.fits(names, earlier)
+}
+
+pub spec fn is_ascending(names: [Name]) -> Bool {
+  every j in 0..names.size {
+    every i in 0..j { names[i] <= names[j] }
+  }
 }
