@@ -36,6 +36,15 @@ pub data Report {
 
 // `groups` are those of the latest checkpoint.
 pub type Tracker { grid: Grid, pub readonly groups: List<Group>, next_name: Name }
+  // No two groups have the same name, and none has a name that's still to be given out.
+  claim every name: Name { names_of(@groups).count_of(name) <= Int(name < @next_name) }
+
+pub spec fn names_of(groups: [Group]) -> [Name] { groups.map(group => group.name) }
+
+// Whether a name's turn has passed, and no group has it.
+pub spec fn Tracker.has_retired(self, name: Name) -> Bool {
+  name < @next_name and not names_of(@groups).has(name)
+}
 
 pub fn Tracker.new(take settings: Settings) -> Tracker fails BadSettings {
   Tracker { grid: Grid.new(settings), groups: [], next_name: 1 }
@@ -45,6 +54,7 @@ pub fn Tracker.new(take settings: Settings) -> Tracker fails BadSettings {
 // that's dated after a checkpoint waits for a later one.
 pub fn Tracker.add(edit self, point: Point) fails BadPoint {
   claim if fails { identical(self, old self) }
+  claim identical(@groups, old @groups) and @next_name == old @next_name
 
   @grid.add(point)
 }
@@ -60,11 +70,31 @@ pub fn Tracker.checkpoint(edit self, now: Moment) -> Report fails OutOfOrder {
     }
   }
 
+  // Applying the events to the previous list of groups gives exactly the current list.
+  claim if succeeds {
+    apply_events(names_of(old @groups), result.events) == names_of(result.groups)
+  }
+
+  // A name is retired when an event says so, and never returns in a group or an event.
+  claim every name: Name {
+    if (old self).has_retired(name) { @has_retired(name) }
+  }
+
+  claim if succeeds {
+    every event in result.events {
+      every name: Name {
+        (if event.retires(name) { @has_retired(name) })
+          and (if event.introduces(name) { not (old self).has_retired(name) })
+      }
+    }
+  }
+
   @grid.advance(now)
   current = regions.connect(@grid.dense_cells())
   named = naming.name_regions(predecessors(@groups, current), current.size, @next_name)
   @groups = grouped(named.names, current)
   @next_name = named.next_name
+  proof events.apply_gives(names_of(old @groups), named.events, names_of(@groups))
   Report { groups: @groups, events: named.events }
 }
 
@@ -78,6 +108,8 @@ pub fn apply_events(names: [Name], changes: [Event]) -> List<Name> fails Mismatc
 // of the points that both hold, so it's measured by the cells' previous weights. Those have all
 // faded by the same factor since, which doesn't change how they compare.
 fn predecessors(previous: [Group], current: [List<Cell>]) -> List<Predecessor> {
+  claim result.map(group => group.name) == names_of(previous)
+
   var region_of = Map<List<Coordinate>, Size>()
   for region, cells in current {
     for cell in cells { region_of[cell.index] = region }
@@ -99,12 +131,15 @@ fn shares(cells: [Cell], region_of: Map<List<Coordinate>, Size>) -> List<Share> 
 
 fn grouped(names: [Name], current: [List<Cell>]) -> List<Group> {
   require names.size == current.size
+  claim events.is_ascending(names_of(result))
+  claim every name: Name { names_of(result).count_of(name) == names.count_of(name) }
   claim every index: List<Coordinate> {
     result.sum(group => occurrences(group.cells, index))
       == current.sum(cells => occurrences(cells, index))
   }
 
   var groups = List.filled_by(names.size, at => Group { name: names[at], cells: current[at] })
+  prove names_of(groups) == names
   groups.sort_by(group => group.name)
   groups
 }

@@ -145,8 +145,37 @@ pub spec fn all_fit(names: [Name], events: [Event]) -> Bool {
   all_fit(names, earlier) and last.fits(names, earlier)
 }
 
+// The events only bring in names from `first_new` to just below `next`, and any name that they
+// retire stays out.
+pub spec fn reuses_no_name(names: [Name], events: [Event], first_new: Name, next: Name) -> Bool {
+  first_new <= next
+    and (every name: Name {
+      if is_living(names, events, name) { name < next and (names.has(name) or first_new <= name) }
+    })
+    and every event in events {
+      every name: Name {
+        (if event.introduces(name) { first_new <= name < next })
+          and (if event.retires(name) { name < next and not is_living(names, events, name) })
+      }
+    }
+}
+
 pub spec fn is_ascending(names: [Name]) -> Bool {
   every j in 0..names.size {
     every i in 0..j { names[i] <= names[j] }
   }
+}
+
+// There's only one ascending list of the living names, so `apply` returns that one.
+pub proof fn apply_gives(names: [Name], events: [Event], expected: [Name]) {
+  require all_fit(names, events), is_ascending(expected)
+  require every name: Name {
+    expected.count_of(name) == Int(is_living(names, events, name))
+  }
+
+  claim apply(names, events) == expected
+
+  prove is_permutation(apply(names, events), expected)
+
+  permutation_sorted(apply(names, events), expected, (a, b) => a < b)
 }

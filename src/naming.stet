@@ -4,7 +4,7 @@
 // group first divides into a part for each region that it shares weight with. The parts in each
 // region then unite.
 
-import ./events { Event, Name }
+import ./events { Event, Name, all_fit, is_living, reuses_no_name }
 
 // The weight that a previous group shares with one of the current regions.
 pub data Share { region: Size, weight: F64 }
@@ -18,24 +18,74 @@ pub data Naming { names: List<Name>, events: List<Event>, next_name: Name }
 // A group's heir is the part that keeps its name.
 type Part { name: Name, share: Share, is_heir: Bool }
 
-// The events of one checkpoint so far.
-type Journal { events: List<Event>, next_name: Name }
+// The events of one checkpoint so far. The last two fields are how things stood when it began.
+type Journal {
+  events: List<Event>,
+  next_name: Name,
+  old_names: ProofOnly<List<Name>>,
+  first_new_name: ProofOnly<Name>,
+}
+  claim all_fit(@old_names, @events)
+  claim reuses_no_name(@old_names, @events, @first_new_name, @next_name)
+
+// How many groups have this name, which is 0 or 1. The proofs balance it against the parts' names.
+spec fn Journal.holders(self, name: Name) -> Int { Int(is_living(@old_names, @events, name)) }
+
+spec fn count_named(parts: [Part], name: Name) -> Int { parts.count(part => part.name == name) }
 
 // A tie goes to the share or the predecessor that's listed first.
 pub fn name_regions(previous: [Predecessor], region_count: Size, next_name: Name) -> Naming {
-  var journal = Journal { events: [], next_name }
+  spec old_names = previous.map(group => group.name)
+
+  proved require every name in old_names { name < next_name and old_names.count_of(name) == 1 }
+  claim result.names.size == region_count
+  claim all_fit(old_names, result.events)
+  claim reuses_no_name(old_names, result.events, next_name, result.next_name)
+  claim every name: Name {
+    result.names.count_of(name) == Int(is_living(old_names, result.events, name))
+  }
+
+  var journal = Journal {
+    events: [],
+    next_name,
+    old_names: proof_only(old_names),
+    first_new_name: proof_only(next_name),
+  }
+
   parts = journal.divide_all(previous)
   names = journal.unite_all(by_region(parts, region_count))
   Naming { names, events: journal.events, next_name: journal.next_name }
 }
 
 fn Journal.divide_all(edit self, previous: [Predecessor]) -> List<Part> {
+  proved require every name: Name {
+    @holders(name) == previous.count(group => group.name == name)
+  }
+
+  claim every name: Name { @holders(name) == count_named(result, name) }
+  claim @old_names == old @old_names and @first_new_name == old @first_new_name
+
   var parts = List<Part>()
-  for group in previous { parts.append(@divide(group)) }
+  for at, group in previous {
+    invariant @old_names == old @old_names and @first_new_name == old @first_new_name
+    invariant every name: Name {
+      @holders(name) == count_named(parts, name) + previous[at..].count(each => each.name == name)
+    }
+
+    parts.append(@divide(group))
+  }
+
   parts
 }
 
 fn Journal.divide(edit self, group: Predecessor) -> List<Part> {
+  proved require @holders(group.name) == 1
+  claim every name: Name {
+    @holders(name) == (old self).holders(name) - Int(name == group.name) + count_named(result, name)
+  }
+
+  claim @old_names == old @old_names and @first_new_name == old @first_new_name
+
   heir = group.shares.find_max_by(share => share.weight) else {
     @events.push(:ending(group.name))
     return []
@@ -43,6 +93,17 @@ fn Journal.divide(edit self, group: Predecessor) -> List<Part> {
 
   var parts = List<Part>(), offshoots = List<Name>()
   for at, share in group.shares {
+    invariant @events == old @events and @next_name >= old @next_name
+    invariant @old_names == old @old_names and @first_new_name == old @first_new_name
+    invariant every other in offshoots {
+      old @next_name <= other < @next_name and offshoots.count_of(other) == 1
+    }
+
+    invariant every other: Name {
+      count_named(parts, other)
+        == offshoots.count_of(other) + Int(heir < at and other == group.name)
+    }
+
     if at == heir {
       parts.push(Part { name: group.name, share, is_heir: true })
     } else {
@@ -57,19 +118,47 @@ fn Journal.divide(edit self, group: Predecessor) -> List<Part> {
 }
 
 fn by_region(parts: [Part], region_count: Size) -> List<List<Part>> {
+  claim result.size == region_count
+  claim every name: Name {
+    result.sum(each => count_named(each, name)) == count_named(parts, name)
+  }
+
   var regions = List.filled(region_count, List<Part>())
   for part in parts { regions[part.share.region].push(part) }
   regions
 }
 
 fn Journal.unite_all(edit self, regions: [List<Part>]) -> List<Name> {
+  proved require every name: Name {
+    @holders(name) == regions.sum(each => count_named(each, name))
+  }
+
+  claim result.size == regions.size
+  claim every name: Name { @holders(name) == result.count_of(name) }
+  claim @old_names == old @old_names and @first_new_name == old @first_new_name
+
   var names = List<Name>()
-  for parts in regions { names.push(@unite(parts)) }
+  for at, parts in regions {
+    invariant @old_names == old @old_names and @first_new_name == old @first_new_name
+    invariant every name: Name {
+      @holders(name) == names.count_of(name) + regions[at..].sum(each => count_named(each, name))
+    }
+
+    names.push(@unite(parts))
+  }
+
   names
 }
 
 // Returns the name of the region that these parts are in.
 fn Journal.unite(edit self, parts: [Part]) -> Name {
+  proved require every other: Name { count_named(parts, other) <= @holders(other) }
+  claim every other: Name {
+    @holders(other) == (old self).holders(other) - count_named(parts, other) + Int(other == result)
+  }
+
+  claim @old_names == old @old_names and @first_new_name == old @first_new_name
+
   // Heirs come first, so that a name that was only just made never displaces an older one.
   survivor = parts.find_max_by(part => (part.is_heir, part.share.weight)) else {
     name = @new_name()
@@ -78,7 +167,17 @@ fn Journal.unite(edit self, parts: [Part]) -> Name {
   }
 
   var absorbed = parts.map(part => part.name)
+  prove every other: Name { absorbed.count_of(other) == count_named(parts, other) }
   name = absorbed.remove(survivor)
+  prove every other: Name {
+    absorbed.count_of(other) + Int(other == name) <= @holders(other)
+  }
+
+  prove absorbed.count_of(name) == 0 and @holders(name) == 1
+  prove every other in absorbed {
+    other != name and absorbed.count_of(other) == 1 and @holders(other) == 1
+  }
+
   if not absorbed.is_empty() { @events.push(:merger(name, absorbed)) }
   name
 }
