@@ -132,6 +132,12 @@ fn shares(cells: [Cell], region_of: Map<List<Coordinate>, Size>) -> List<Share> 
 fn grouped(names: [Name], current: [List<Cell>]) -> List<Group> {
   require names.size == current.size
   claim events.is_ascending(names_of(result))
+  claim every group in result {
+    any at in 0..names.size {
+      group.name == names[at] and identical(group.cells, current[at])
+    }
+  }
+
   claim every name: Name { names_of(result).count_of(name) == names.count_of(name) }
   claim every index: List<Coordinate> {
     result.sum(group => occurrences(group.cells, index))

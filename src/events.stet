@@ -119,6 +119,13 @@ pub spec fn Event.retires(self, name: Name) -> Bool {
   }
 }
 
+// The two names are the same, or one of the events merges the first group into the second.
+pub spec fn goes_on_as(events: [Event], name: Name, survivor: Name) -> Bool {
+  name == survivor or any event in events {
+    event is :merger(into, absorbed) and into == survivor and absorbed.has(name)
+  }
+}
+
 // Whether a group has this name after the events, if the groups had `names` before them.
 pub spec fn is_living(names: [Name], events: [Event], name: Name) -> Bool {
   last = events.last() else return names.has(name)

@@ -4,7 +4,7 @@
 // group first divides into a part for each region that it shares weight with. The parts in each
 // region then unite.
 
-import ./events { Event, Name, all_fit, is_living, reuses_no_name }
+import ./events { Event, Name, all_fit, goes_on_as, is_living, reuses_no_name }
 
 // The weight that a previous group shares with one of the current regions.
 pub data Share { region: Size, weight: F64 }
@@ -33,6 +33,23 @@ spec fn Journal.holders(self, name: Name) -> Int { Int(is_living(@old_names, @ev
 
 spec fn count_named(parts: [Part], name: Name) -> Int { parts.count(part => part.name == name) }
 
+// One of the parts has the group's name, and is in the region that it shares the most with.
+spec fn has_heir(parts: [Part], group: Predecessor) -> Bool {
+  at = largest(group.shares) else return true
+  any part in parts {
+    part.name == group.name and part.share.region == group.shares[at].region
+  }
+}
+
+fn largest(shares: [Share]) -> Int? {
+  claim (result is none) == shares.is_empty()
+  claim if result is some(at) {
+    0 <= at < shares.size and not shares.any(other => other.weight > shares[at].weight)
+  }
+
+  shares.find_max_by(share => share.weight)
+}
+
 // A tie goes to the share or the predecessor that's listed first.
 pub fn name_regions(previous: [Predecessor], region_count: Size, next_name: Name) -> Naming {
   spec old_names = previous.map(group => group.name)
@@ -43,6 +60,14 @@ pub fn name_regions(previous: [Predecessor], region_count: Size, next_name: Name
   claim reuses_no_name(old_names, result.events, next_name, result.next_name)
   claim every name: Name {
     result.names.count_of(name) == Int(is_living(old_names, result.events, name))
+  }
+
+  // The region that shares the most weight with a group has its name, or takes it in by a merger.
+  claim every group in previous {
+    if largest(group.shares) is some(at) {
+      result.names.get(group.shares[at].region) is some(name)
+        and goes_on_as(result.events, group.name, name)
+    }
   }
 
   var journal = Journal {
@@ -64,6 +89,7 @@ fn Journal.divide_all(edit self, previous: [Predecessor]) -> List<Part> {
 
   claim every name: Name { @holders(name) == count_named(result, name) }
   claim @old_names == old @old_names and @first_new_name == old @first_new_name
+  claim every group in previous { has_heir(result, group) }
 
   var parts = List<Part>()
   for at, group in previous {
@@ -71,6 +97,8 @@ fn Journal.divide_all(edit self, previous: [Predecessor]) -> List<Part> {
     invariant every name: Name {
       @holders(name) == count_named(parts, name) + previous[at..].count(each => each.name == name)
     }
+
+    invariant every done in previous[..at] { has_heir(parts, done) }
 
     parts.append(@divide(group))
   }
@@ -85,14 +113,16 @@ fn Journal.divide(edit self, group: Predecessor) -> List<Part> {
   }
 
   claim @old_names == old @old_names and @first_new_name == old @first_new_name
+  claim has_heir(result, group)
 
-  heir = group.shares.find_max_by(share => share.weight) else {
+  heir = largest(group.shares) else {
     @events.push(:ending(group.name))
     return []
   }
 
   var parts = List<Part>(), offshoots = List<Name>()
   for at, share in group.shares {
+    invariant if heir < at { has_heir(parts, group) }
     invariant @events == old @events and @next_name >= old @next_name
     invariant @old_names == old @old_names and @first_new_name == old @first_new_name
     invariant every other in offshoots {
@@ -123,6 +153,11 @@ fn by_region(parts: [Part], region_count: Size) -> List<List<Part>> {
     result.sum(each => count_named(each, name)) == count_named(parts, name)
   }
 
+  claim every part in parts {
+    part.share.region < region_count
+      and any same in result[part.share.region] { same.name == part.name }
+  }
+
   var regions = List.filled(region_count, List<Part>())
   for part in parts { regions[part.share.region].push(part) }
   regions
@@ -136,12 +171,20 @@ fn Journal.unite_all(edit self, regions: [List<Part>]) -> List<Name> {
   claim result.size == regions.size
   claim every name: Name { @holders(name) == result.count_of(name) }
   claim @old_names == old @old_names and @first_new_name == old @first_new_name
+  claim every at, parts in regions {
+    every part in parts { goes_on_as(@events, part.name, result[at]) }
+  }
 
   var names = List<Name>()
   for at, parts in regions {
     invariant @old_names == old @old_names and @first_new_name == old @first_new_name
     invariant every name: Name {
       @holders(name) == names.count_of(name) + regions[at..].sum(each => count_named(each, name))
+    }
+
+    invariant names.size == at
+    invariant every done in 0..at {
+      every part in regions[done] { goes_on_as(@events, part.name, names[done]) }
     }
 
     names.push(@unite(parts))
@@ -158,6 +201,8 @@ fn Journal.unite(edit self, parts: [Part]) -> Name {
   }
 
   claim @old_names == old @old_names and @first_new_name == old @first_new_name
+  claim every part in parts { goes_on_as(@events, part.name, result) }
+  claim (old @events).is_prefix_of(@events)
 
   // Heirs come first, so that a name that was only just made never displaces an older one.
   survivor = parts.find_max_by(part => (part.is_heir, part.share.weight)) else {
