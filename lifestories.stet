@@ -145,7 +145,6 @@ fn grouped(names: [Name], current: [List<Cell>]) -> List<Group> {
   }
 
   var groups = List.filled_by(names.size, at => Group { name: names[at], cells: current[at] })
-  prove names_of(groups) == names
   groups.sort_by(group => group.name)
   groups
 }

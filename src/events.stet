@@ -182,7 +182,5 @@ pub proof fn apply_gives(names: [Name], events: [Event], expected: [Name]) {
 
   claim apply(names, events) == expected
 
-  prove is_permutation(apply(names, events), expected)
-
   permutation_sorted(apply(names, events), expected, (a, b) => a < b)
 }

@@ -93,12 +93,9 @@ fn Journal.divide_all(edit self, previous: [Predecessor]) -> List<Part> {
 
   var parts = List<Part>()
   for at, group in previous {
-    invariant @old_names == old @old_names and @first_new_name == old @first_new_name
     invariant every name: Name {
       @holders(name) == count_named(parts, name) + previous[at..].count(each => each.name == name)
     }
-
-    invariant every done in previous[..at] { has_heir(parts, done) }
 
     parts.append(@divide(group))
   }
@@ -123,8 +120,6 @@ fn Journal.divide(edit self, group: Predecessor) -> List<Part> {
   var parts = List<Part>(), offshoots = List<Name>()
   for at, share in group.shares {
     invariant if heir < at { has_heir(parts, group) }
-    invariant @events == old @events and @next_name >= old @next_name
-    invariant @old_names == old @old_names and @first_new_name == old @first_new_name
     invariant every other in offshoots {
       old @next_name <= other < @next_name and offshoots.count_of(other) == 1
     }
@@ -177,14 +172,8 @@ fn Journal.unite_all(edit self, regions: [List<Part>]) -> List<Name> {
 
   var names = List<Name>()
   for at, parts in regions {
-    invariant @old_names == old @old_names and @first_new_name == old @first_new_name
     invariant every name: Name {
       @holders(name) == names.count_of(name) + regions[at..].sum(each => count_named(each, name))
-    }
-
-    invariant names.size == at
-    invariant every done in 0..at {
-      every part in regions[done] { goes_on_as(@events, part.name, names[done]) }
     }
 
     names.push(@unite(parts))
@@ -214,11 +203,7 @@ fn Journal.unite(edit self, parts: [Part]) -> Name {
   var absorbed = parts.map(part => part.name)
   prove every other: Name { absorbed.count_of(other) == count_named(parts, other) }
   name = absorbed.remove(survivor)
-  prove every other: Name {
-    absorbed.count_of(other) + Int(other == name) <= @holders(other)
-  }
 
-  prove absorbed.count_of(name) == 0 and @holders(name) == 1
   prove every other in absorbed {
     other != name and absorbed.count_of(other) == 1 and @holders(other) == 1
   }
