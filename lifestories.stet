@@ -61,7 +61,10 @@ pub fn Tracker.add(edit self, point: Point) fails BadPoint {
 
 // Finds the groups as they are at `now`, and compares them with the previous checkpoint's.
 pub fn Tracker.checkpoint(edit self, now: Moment) -> Report fails OutOfOrder {
-  claim if fails { identical(self, old self) } else { identical(result.groups, @groups) }
+  // A checkpoint is only refused if it's before the previous one, and then nothing changes.
+  claim fails == (old @grid.time is some(previous) and now < previous)
+  claim if fails { identical(self, old self) }
+  claim if succeeds { @grid.time == now and identical(result.groups, @groups) }
 
   // Every dense cell is in exactly one group, and no other cell is in any.
   claim if succeeds {

@@ -65,6 +65,13 @@ test "all of a part's cells count, and not just its heaviest" {
   expect tracker.drawn() == ".2.1111"
 }
 
+test "in an even split, the part with the lowest of the group's cells keeps the name" {
+  var tracker = street()
+  _ = tracker.step(0, "0221400")
+  _ = tracker.step(1, "0000000")
+  expect tracker.drawn() == ".11.2.."
+}
+
 test "a burst of new points doesn't win the smaller part the name" {
   var tracker = street()
   _ = tracker.step(0, "0021300")
@@ -83,6 +90,16 @@ test "a repeated checkpoint has the same groups, and no events" {
   var tracker = street()
   first = tracker.step(0, "1020304")
   expect tracker.checkpoint(minute(0)) == Report { groups: first.groups, events: [] }
+}
+
+test "checkpoints can be at the two ends of time, with the shortest half-life" {
+  var tracker = Tracker.new(Settings { cell_widths: [1.0], half_life: 1us, dense_weight: 1.0 })
+  first = Moment.from_seconds(-576_460_752_303)
+  last = Moment.from_seconds(576_460_752_303)
+  tracker.add(Point { time: last, position: [5.0] })
+  tracker.add(Point { time: first, position: [0.0] })
+  expect tracker.checkpoint(first).events == [:birth(1)]
+  expect tracker.checkpoint(last).events == [:ending(1), :birth(2)]
 }
 
 test "a refused call changes nothing" {

@@ -63,7 +63,11 @@ pub OutOfOrder is Shown {
 // checkpoint may come before some of them.
 type Tally { weight: F64 = 0.0, waiting: Heap<Moment> = Heap() }
 
-pub type Grid { settings: Settings, time: Moment?, tallies: Map<List<Coordinate>, Tally> }
+pub type Grid {
+  settings: Settings,
+  pub readonly time: Moment?,
+  tallies: Map<List<Coordinate>, Tally>,
+}
 
 pub fn Grid.new(take settings: Settings) -> Grid fails BadSettings {
   if settings.cell_widths.is_empty() { fail :no_axes }
