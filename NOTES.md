@@ -15,3 +15,13 @@
 5. Applying the reported events to the previous list of groups gives exactly the current list.
 6. A point counts from its own timestamp, however early or late I pass it in.
 7. A call that's refused changes nothing.
+
+## Other rules
+- Every point weighs 1 at its own time. A cell whose weight equals `dense_weight` is dense.
+- A cell includes its lower edge and not its upper one, as far as dividing floats can tell. Cell 0 starts at 0.
+- The order in which points are added between two checkpoints never changes a report.
+- A checkpoint forgets a cell that's down to a millionth of one point's weight, or of `dense_weight` if that's less.
+- Names count up from 1.
+- In a split, a tie goes to the part that has the lowest of the previous group's cells. In a merger, it goes to the older group.
+- A report lists splits and endings first, oldest group first, and then mergers and births, in order of each group's lowest cell.
+- A checkpoint may be at the same time as the previous one.
