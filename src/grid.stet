@@ -111,17 +111,20 @@ pub fn Grid.advance(edit self, now: Moment) fails OutOfOrder {
   previous = @time else now
   if now < previous { fail OutOfOrder { requested: now, previous } }
 
+  // This mustn't grow with dense_weight, or frequent checkpoints would wipe a cell that's filling
+  // slowly.
+  least = negligible * min(1.0, @settings.dense_weight)
   half_life = @settings.half_life
   remaining = weight_after(now - previous, half_life)
   for _, edit tally in @tallies {
     tally.weight *= remaining
     tally.count_due(now, half_life)
+
+    // A cell that's kept for a waiting point is wiped too, or it would matter when that was added.
+    if tally.weight <= least { tally.weight = 0.0 }
   }
 
-  // This mustn't grow with dense_weight, or frequent checkpoints would wipe a cell that's filling
-  // slowly.
-  least = negligible * min(1.0, @settings.dense_weight)
-  @tallies.retain((_, tally) => tally.weight > least or not tally.waiting.is_empty())
+  @tallies.retain((_, tally) => tally.weight > 0.0 or not tally.waiting.is_empty())
   @time = now
 }
 

@@ -75,6 +75,16 @@ test "a stray point is forgotten after 20 half-lives" {
   expect grid.tallies.is_empty()
 }
 
+test "a stray point is forgotten whether or not a later one is already waiting in its cell" {
+  var grid = Grid.new(line)
+  is_early = each(false, true)
+  grid.put(0, [0.5])
+  if is_early { grid.put(21, [0.5]) }
+  grid.advance(minute(20))
+  if not is_early { grid.put(21, [0.5]) }
+  expect grid.dense_at(21) == [Cell { index: [0], weight: 1.0 }]
+}
+
 test "a cell isn't forgotten for being far below a high threshold" {
   var grid = Grid.new(Settings { ..line, dense_weight: 1e9 })
   grid.put(0, [0.5])

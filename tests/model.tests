@@ -1,23 +1,22 @@
 // Compares a Tracker with a slow model, which keeps every point and is written from the spec's
-// words. Times are whole half-lives, so weights are exact and ties are common.
+// words.
 
 import lifestories { Event, Group, Name, Point, Report, Settings, Tracker }
 import random { Rng }
 
-// Streams stay under the 20 half-lives after which a Tracker may forget a point.
-const last_minute = 14
-const dense_weight = 1.5
-
 type Axes = Int where 1 <= it <= 3
 type Index = List<Int>
-type Sample { minute: Int, index: Index }
+type Sample { time: Moment, index: Index }
 
-fn moment(minute: Int) -> Moment { Moment.epoch() + 1m * minute }
+// `whole` streams have a few whole half-lives, so weights are exact and ties are common. In
+// `ragged` ones, times are any microsecond, and there are lulls in which cells are forgotten.
+type Rhythm = whole | ragged
 
-fn weights_at(samples: [Sample], now: Int) -> Map<Index, F64> {
+fn weights_at(samples: [Sample], now: Moment, half_life: Duration) -> Map<Index, F64> {
   var weights = Map<Index, F64>()
-  for sample in samples.filter(each => each.minute <= now) {
-    weights.get_or_insert(sample.index, 0.0) += 1.0 / F64(1 << (now - sample.minute))
+  for sample in samples.filter(each => each.time <= now) {
+    half_lives = F64((now - sample.time).micros()) / F64(half_life.micros())
+    weights.get_or_insert(sample.index, 0.0) += 0.5.pow(half_lives)
   }
 
   weights
@@ -44,20 +43,30 @@ fn indexes(group: Group) -> List<Index> { group.cells.map(cell => cell.index.map
 
 fn names(groups: [Group]) -> List<Name> { groups.map(group => group.name) }
 
-fn check_groups(groups: [Group], weights: Map<Index, F64>) {
-  dense = weights.filter((_, weight) => weight >= dense_weight)
+// The model fades each point in one step, and a Tracker in many, so they round differently.
+fn is_same_weight(actual: F64, expected: F64, rhythm: Rhythm) -> Bool {
+  match rhythm {
+    :whole => actual == expected
+    :ragged => (actual - expected).abs() <= 1e-12 * expected
+  }
+}
+
+fn check_groups(groups: [Group], dense: Map<Index, F64>, rhythm: Rhythm) {
   expect groups.flat_map(group => indexes(group)).sorted() == dense.keys().sorted()
   for group in groups {
     members = indexes(group)
     expect members == connected_to(members[0], dense).keys().sorted()
-    expect group.cells.map(cell => cell.weight) == members.map(index => dense[index])
+    for at, cell in group.cells {
+      expect is_same_weight(cell.weight, dense[members[at]], rhythm)
+    }
   }
 }
 
-// `weights` are those that the previous checkpoint's points have now.
-fn shared_weight(earlier: Group, later: Group, weights: Map<Index, F64>) -> F64 {
-  kept = indexes(later)
-  indexes(earlier).filter(index => kept.has(index)).sum(index => weights[index])
+// The earlier group's weights were compared with the model's when it was reported.
+fn shared_weight(earlier: Group, later: Group) -> F64 {
+  earlier.cells
+    .filter(cell => later.cells.any(other => other.index == cell.index))
+    .sum(cell => cell.weight)
 }
 
 // The group that a name belongs to once the report's mergers have happened.
@@ -76,9 +85,9 @@ fn offshoots(name: Name, report: Report) -> List<Name> {
   })
 }
 
-fn check_story(previous: [Group], report: Report, weights: Map<Index, F64>) {
+fn check_story(previous: [Group], report: Report) {
   for earlier in previous {
-    parts = report.groups.filter(later => shared_weight(earlier, later, weights) > 0.0)
+    parts = report.groups.filter(later => shared_weight(earlier, later) > 0.0)
     expect report.events.has(:ending(earlier.name)) == parts.is_empty()
     if parts.is_empty() { continue }
 
@@ -87,16 +96,16 @@ fn check_story(previous: [Group], report: Report, weights: Map<Index, F64>) {
       ([earlier.name] + offshoots(earlier.name, report)).map(name => destination(name, report))
     expect reached.sorted() == names(parts)
     heir = parts.first_where(part => part.name == reached[0]) else panic("it's among the parts")
-    most = shared_weight(earlier, heir, weights)
-    expect parts.all(part => shared_weight(earlier, part, weights) <= most)
+    most = shared_weight(earlier, heir)
+    expect parts.all(part => shared_weight(earlier, part) <= most)
 
     // It only loses its name to a group that brings more, or as much and is older.
     winner = previous.first_where(other => other.name == heir.name) else panic("a new name won")
-    expect (shared_weight(winner, heir, weights), -winner.name) >= (most, -earlier.name)
+    expect (shared_weight(winner, heir), -winner.name) >= (most, -earlier.name)
   }
 
   for later in report.groups {
-    sources = previous.count(earlier => shared_weight(earlier, later, weights) > 0.0)
+    sources = previous.count(earlier => shared_weight(earlier, later) > 0.0)
     expect report.events.has(:birth(later.name)) == (sources == 0)
     expect report.events.any(event => event is :merger(name, _) and name == later.name)
       == (sources > 1)
@@ -118,46 +127,116 @@ fn check_new_names(events: [Event], edit used: Set<Name>) {
   }
 }
 
-// A point that may be up to two minutes late or early. The grid is small, so that groups meet.
-fn random_sample(edit rng: Rng, axes: Axes, now: Int) -> Sample {
-  side = [20, 7, 5][axes - 1]
-  Sample { minute: now - 2 + rng.below(5), index: List.filled_by(axes, _ => rng.below(side) - 2) }
+fn pick<T: Copy>(edit rng: Rng, choices: [T]) -> T { choices[rng.below(choices.size)] }
+
+fn random_settings(edit rng: Rng, axes: Axes, rhythm: Rhythm) -> Settings {
+  // Only exact weights can be expected to land on the threshold itself, so the ragged streams have
+  // thresholds that no sum of halves is near.
+  dense_weight = match rhythm {
+    :whole => pick(edit rng, [0.25, 1.0, 1.5, 3.0])
+    :ragged => pick(edit rng, [1e-9, 0.3, 1.1, 1.7, 3.3])
+  }
+
+  Settings {
+    cell_widths: List.filled_by(axes, _ => pick(edit rng, [0.125, 0.5, 2.0, 10.0])),
+    half_life: pick(edit rng, [3us, 7ms, 1.5s, 1m, 97m, 1000h]),
+    dense_weight,
+  }
 }
 
-// Checks every report of a random stream, and returns all of their events.
-fn check_stream(seed: Int, axes: Axes) -> List<Event> {
-  widths = [0.5, 2.0, 10.0][..axes]
-  var tracker = Tracker.new(Settings { cell_widths: widths, half_life: 1m, dense_weight })
-  var rng = random.new(seed), samples = List<Sample>(), counted = List<Sample>()
-  var previous = List<Group>(), used = Set<Name>(), events = List<Event>()
-  for now in 0..=last_minute {
+// A time of up to `count` half-lives.
+fn random_wait(edit rng: Rng, count: Int, half_life: Duration, rhythm: Rhythm) -> Duration {
+  match rhythm {
+    :whole => half_life * rng.below(count + 1)
+    :ragged => 1us * rng.below(half_life.micros() * count + 1)
+  }
+}
+
+// How many half-lives a ragged stream may wait for its next checkpoint. A long wait is one in which
+// some or all of the cells are forgotten.
+fn longest_wait(edit rng: Rng) -> Int {
+  if rng.chance(0.15) { pick(edit rng, [25, 60]) } else { 2 }
+}
+
+// A point that may be late or early. The grid is small, so that groups meet.
+fn random_sample(edit rng: Rng, now: Moment, settings: Settings, rhythm: Rhythm) -> Sample {
+  axes = settings.cell_widths.size
+  side = [20, 7, 5][axes - 1]
+  reach = if rhythm is :ragged and rng.chance(0.1) { 30 } else { 2 }
+  earliest = now - settings.half_life * reach
+  Sample {
+    time: earliest + random_wait(edit rng, 2 * reach, settings.half_life, rhythm),
+    index: List.filled_by(axes, _ => rng.below(side) - 2),
+  }
+}
+
+// Somewhere in the cell, which may be on its lower edge or close to its upper one.
+fn random_position(edit rng: Rng, index: Index, widths: [F64]) -> List<F64> {
+  List.filled_by(index.size, axis => {
+    (F64(index[axis]) + pick(edit rng, [0.0, 0.25, 0.5, 0.999])) * widths[axis]
+  })
+}
+
+// What a stream came to, which shows whether it tried anything.
+type Coverage { events: List<Event> = [], forgotten: Int = 0 }
+
+// Checks every report of a random stream.
+fn check_stream(seed: Int, axes: Axes, rhythm: Rhythm) -> Coverage {
+  var rng = random.new(seed)
+  settings = random_settings(edit rng, axes, rhythm)
+  var tracker = Tracker.new(settings), samples = List<Sample>()
+  var previous = List<Group>(), used = Set<Name>(), coverage = Coverage {}
+  var now = Moment.epoch() + 1us * pick(edit rng, [0, -123_456_789, 1_800_000_000_654_321])
+  for _ in 0..15 {
+    now += match rhythm {
+      :whole => settings.half_life
+      :ragged => random_wait(edit rng, longest_wait(edit rng), settings.half_life, rhythm)
+    }
+
     for _ in 0..rng.below(40 * axes) {
-      sample = random_sample(edit rng, axes, now)
-      position = List.filled_by(axes, axis => (F64(sample.index[axis]) + 0.5) * widths[axis])
-      tracker.add(Point { time: moment(sample.minute), position })
+      sample = random_sample(edit rng, now, settings, rhythm)
+      position = random_position(edit rng, sample.index, settings.cell_widths)
+      tracker.add(Point { time: sample.time, position })
       samples.push(sample)
     }
 
     if rng.chance(0.2) { continue }
-    report = tracker.checkpoint(moment(now))
-    check_groups(report.groups, weights_at(samples, now))
-    check_story(previous, report, weights_at(counted, now))
+    report = tracker.checkpoint(now)
+    weights = weights_at(samples, now, settings.half_life)
+    check_groups(
+      report.groups,
+      weights.filter((_, weight) => weight >= settings.dense_weight),
+      rhythm,
+    )
+    check_story(previous, report)
     check_new_names(report.events, edit used)
     expect lifestories.apply_events(names(previous), report.events) == names(report.groups)
 
-    counted = samples.filter(sample => sample.minute <= now)
+    // A cell is forgotten at a millionth of one point's weight, or of dense_weight if that's less.
+    faint = weights.filter((_, weight) => weight <= 1e-6 and weight <= settings.dense_weight / 1e6)
+    samples.retain(sample => sample.time > now or not faint.has(sample.index))
     previous = report.groups
-    events.extend(report.events)
+    coverage.events.extend(report.events)
+    coverage.forgotten += faint.size
   }
 
-  events
+  coverage
 }
 
-test "a Tracker agrees with the model" (seed: Int, axes: Axes) { _ = check_stream(seed, axes) }
+test "a Tracker agrees with the model exactly, at whole half-lives" (seed: Int, axes: Axes) {
+  _ = check_stream(seed, axes, :whole)
+}
 
-test "the random streams have every kind of event" {
+test "a Tracker agrees with the model at any times" (seed: Int, axes: Axes) {
+  _ = check_stream(seed, axes, :ragged)
+}
+
+test "the random streams have every kind of event, and the ragged ones forget cells" {
   axes = Axes(each(1..=3))
-  events = [1, 2, 3].flat_map(seed => check_stream(seed, axes))
+  rhythm = each(Rhythm.all)
+  streams = [1, 2, 3, 4, 5, 6].map(seed => check_stream(seed, axes, rhythm))
+  events = streams.flat_map(stream => stream.events)
   expect events.any(event => event is :birth(_)) and events.any(event => event is :ending(_))
   expect events.any(event => event is :split(_, _)) and events.any(event => event is :merger(_, _))
+  expect streams.any(stream => stream.forgotten > 0) == (rhythm is :ragged)
 }
