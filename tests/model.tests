@@ -89,6 +89,8 @@ fn check_story(previous: [Group], report: Report) {
   for earlier in previous {
     parts = report.groups.filter(later => shared_weight(earlier, later) > 0.0)
     expect report.events.has(:ending(earlier.name)) == parts.is_empty()
+    expect report.events.any(event => event is :split(name, _) and name == earlier.name)
+      == (parts.size > 1)
     if parts.is_empty() { continue }
 
     // The events lead to each of the group's parts once, and its own name to the largest.
@@ -98,6 +100,12 @@ fn check_story(previous: [Group], report: Report) {
     heir = parts.first_where(part => part.name == reached[0]) else panic("it's among the parts")
     most = shared_weight(earlier, heir)
     expect parts.all(part => shared_weight(earlier, part) <= most)
+
+    // Of the parts that tie, it's the one that has the lowest of the group's cells.
+    tied =
+      parts.filter(part => shared_weight(earlier, part) == most).flat_map(part => indexes(part))
+    lowest = indexes(earlier).first_where(index => tied.has(index)) else panic("the heir has one")
+    expect indexes(heir).has(lowest)
 
     // It only loses its name to a group that brings more, or as much and is older.
     winner = previous.first_where(other => other.name == heir.name) else panic("a new name won")
@@ -109,9 +117,30 @@ fn check_story(previous: [Group], report: Report) {
     expect report.events.has(:birth(later.name)) == (sources == 0)
     expect report.events.any(event => event is :merger(name, _) and name == later.name)
       == (sources > 1)
+
+    // A group that's made only of offshoots is named for the heaviest, or the oldest of those.
+    if sources > 0 and not names(previous).has(later.name) {
+      parent = previous.max_by(earlier => (shared_weight(earlier, later), -earlier.name))
+        else panic("it has a source")
+      expect offshoots(parent.name, report).has(later.name)
+    }
   }
 }
 
+// Splits and endings come first, by age, and then mergers and births, by lowest cell.
+fn check_order(report: Report) {
+  places = report.events.map(event => match event {
+    :split(name, _) | :ending(name) => (1, name, Index())
+    :merger(name, _) | :birth(name) => {
+      group = report.groups.first_where(each => each.name == name) else panic("it's reported")
+      (2, 0, indexes(group)[0])
+    }
+  })
+
+  expect every at in 1..places.size { places[at - 1] < places[at] }
+}
+
+// Names count up from 1, so none is used twice.
 fn check_new_names(events: [Event], edit used: Set<Name>) {
   for event in events {
     new_names: List<Name> = match event {
@@ -121,7 +150,7 @@ fn check_new_names(events: [Event], edit used: Set<Name>) {
     }
 
     for name in new_names {
-      expect not used.has(name)
+      expect name == used.size + 1
       used.add(name)
     }
   }
@@ -209,6 +238,7 @@ fn check_stream(seed: Int, axes: Axes, rhythm: Rhythm) -> Coverage {
       rhythm,
     )
     check_story(previous, report)
+    check_order(report)
     check_new_names(report.events, edit used)
     expect lifestories.apply_events(names(previous), report.events) == names(report.groups)
 
