@@ -68,6 +68,8 @@ pub type Grid {
   pub readonly time: Moment?,
   tallies: Map<List<Coordinate>, Tally>,
 }
+  claim @settings.cell_widths.size > 0
+  claim every index, _ in @tallies { index.size == @settings.cell_widths.size }
 
 pub fn Grid.new(take settings: Settings) -> Grid fails BadSettings {
   if settings.cell_widths.is_empty() { fail :no_axes }
@@ -91,6 +93,8 @@ pub fn Grid.add(edit self, point: Point) fails BadPoint {
 }
 
 fn cell_index(position: [F64], widths: [F64]) -> List<Coordinate> fails BadPoint {
+  claim if succeeds { result.size == widths.size }
+
   if position.size != widths.size { fail :axis_count(widths.size) }
 
   var index = List<Coordinate>()
@@ -154,15 +158,27 @@ pub spec fn occurrences(cells: [Cell], index: List<Coordinate>) -> Int {
   cells.count(cell => cell.index == index)
 }
 
+// The cells all have the same number of axes, and each has a higher index than those before it.
+pub spec fn is_in_order(cells: [Cell]) -> Bool {
+  (every cell in cells { cell.index.size == cells[0].index.size > 0 })
+    and every j in 0..cells.size {
+      every i in 0..j { cells[i].index < cells[j].index }
+    }
+}
+
 // The cells that were dense when the grid last advanced, in order of their indexes.
 pub fn Grid.dense_cells(self) -> List<Cell> {
   claim every index: List<Coordinate> { occurrences(result, index) == Int(@is_dense(index)) }
+  claim is_in_order(result)
 
   var cells = List<Cell>()
   for index, tally in @tallies {
     if tally.weight >= @settings.dense_weight { cells.push(Cell { index, weight: tally.weight }) }
   }
 
+  prove cells.all_distinct(cell => cell.index)
   cells.sort_with((a, b) => a.index < b.index)
+  prove cells.all_distinct(cell => cell.index)
+  prove every cell in cells { cell.index.size == @settings.cell_widths.size }
   cells
 }
