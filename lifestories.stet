@@ -5,10 +5,12 @@
 
 pub module
 
+part src/proofs/lifestories
+
 import ./src/events
-import ./src/grid { Grid, occurrences }
+import ./src/grid { Grid, has_cell, occurrences }
 import ./src/naming { Predecessor, Share }
-import ./src/regions
+import ./src/regions { Chain }
 
 pub type Settings = grid.Settings
 pub type Point = grid.Point
@@ -46,6 +48,14 @@ pub spec fn Tracker.has_retired(self, name: Name) -> Bool {
   name < @next_name and not names_of(@groups).has(name)
 }
 
+// Whether a chain of dense cells, each touching the next, leads from `a` to `b`.
+spec fn is_chained(space: Grid, a: List<Coordinate>, b: List<Coordinate>) -> Bool {
+  opaque
+  any chain: Chain {
+    chain.leads(a, b) and every index in chain.indexes { space.is_dense(index) }
+  }
+}
+
 pub fn Tracker.new(take settings: Settings) -> Tracker fails BadSettings {
   Tracker { grid: Grid.new(settings), groups: [], next_name: 1 }
 }
@@ -73,6 +83,17 @@ pub fn Tracker.checkpoint(edit self, now: Moment) -> Report fails OutOfOrder {
     }
   }
 
+  // No group is empty, and a cell is in a group with just those that a dense chain joins it to.
+  claim if succeeds {
+    every group in result.groups {
+      group.cells.size > 0 and every cell in group.cells {
+        every index: List<Coordinate> {
+          has_cell(group.cells, index) == is_chained(@grid, cell.index, index)
+        }
+      }
+    }
+  }
+
   // Applying the events to the previous list of groups gives exactly the current list.
   claim if succeeds {
     apply_events(names_of(old @groups), result.events) == names_of(result.groups)
@@ -93,7 +114,9 @@ pub fn Tracker.checkpoint(edit self, now: Moment) -> Report fails OutOfOrder {
   }
 
   @grid.advance(now)
-  current = regions.connect(@grid.dense_cells())
+  dense = @grid.dense_cells()
+  proof chains_are_dense(@grid, dense)
+  current = regions.connect(dense)
   named = naming.name_regions(predecessors(@groups, current), current.size, @next_name)
   @groups = grouped(named.names, current)
   @next_name = named.next_name

@@ -158,6 +158,10 @@ pub spec fn occurrences(cells: [Cell], index: List<Coordinate>) -> Int {
   cells.count(cell => cell.index == index)
 }
 
+pub spec fn has_cell(cells: [Cell], index: List<Coordinate>) -> Bool {
+  any cell in cells { cell.index == index }
+}
+
 // The cells all have the same number of axes, and each has a higher index than those before it.
 pub spec fn is_in_order(cells: [Cell]) -> Bool {
   (every cell in cells { cell.index.size == cells[0].index.size > 0 })
@@ -169,6 +173,7 @@ pub spec fn is_in_order(cells: [Cell]) -> Bool {
 // The cells that were dense when the grid last advanced, in order of their indexes.
 pub fn Grid.dense_cells(self) -> List<Cell> {
   claim every index: List<Coordinate> { occurrences(result, index) == Int(@is_dense(index)) }
+  claim every index: List<Coordinate> { has_cell(result, index) == @is_dense(index) }
   claim is_in_order(result)
 
   var cells = List<Cell>()

@@ -3,7 +3,7 @@
 part proofs/regions
 
 import graph
-import ./grid { Cell, Coordinate, is_in_order, occurrences }
+import ./grid { Cell, Coordinate, has_cell, is_in_order, occurrences }
 
 // No cell is lost, repeated or made up.
 pub spec fn is_partition(regions: [List<Cell>], cells: [Cell]) -> Bool {
@@ -24,26 +24,124 @@ spec fn is_within(a: [Coordinate], b: [Coordinate], axes: Int, steps: Int) -> Bo
     and every axis in 0..axes { -steps <= a[axis] - b[axis] <= steps }
 }
 
+pub spec data Chain { indexes: List<List<Coordinate>> }
+
+// The chain starts at `a` and ends at `b`, and each of its cells touches the next.
+pub spec fn Chain.leads(self, a: List<Coordinate>, b: List<Coordinate>) -> Bool {
+  @indexes.size > 0
+    and @indexes[0] == a
+    and @indexes[@indexes.size - 1] == b
+    and every at in 1..@indexes.size { touches(@indexes[at - 1], @indexes[at]) }
+}
+
+pub spec fn Chain.stays_in(self, cells: [Cell]) -> Bool {
+  every index in @indexes { has_cell(cells, index) }
+}
+
+pub spec fn are_joined(cells: [Cell], a: List<Coordinate>, b: List<Coordinate>) -> Bool {
+  opaque
+  any chain: Chain { chain.leads(a, b) and chain.stays_in(cells) }
+}
+
+// The region isn't empty, and has just those cells that a chain joins to any one of its own.
+pub spec fn is_component(region: [Cell], cells: [Cell]) -> Bool {
+  region.size > 0 and every cell in region {
+    every index: List<Coordinate> {
+      has_cell(region, index) == are_joined(cells, cell.index, index)
+    }
+  }
+}
+
 // Each region is in order of index, and the regions are in order of their first cells.
 pub fn connect(cells: [Cell]) -> List<List<Cell>> {
   proved require is_in_order(cells)
   claim is_partition(result, cells)
+  claim every region in result { is_component(region, cells) }
 
-  var sets = graph.UnionFind.new()
-  for at, cell in cells {
-    for other in touching(cells[..at], cell.index) { _ = sets.union(at, other) }
+  labels = label(cells)
+  regions = gather(cells, labels)
+  prove every region in regions { is_component(region, cells) } by {
+    class_is_component(region, cells, labels)
   }
 
-  gather(cells, sets.labels(cells.size))
+  regions
+}
+
+// Gives two cells the same label exactly when a chain joins them.
+fn label(cells: [Cell]) -> List<Size> {
+  proved require is_in_order(cells)
+  claim result.size == cells.size
+  claim every i in 0..cells.size {
+    every j in 0..cells.size {
+      (result[i] == result[j]) == are_joined(cells, cells[i].index, cells[j].index)
+    }
+  }
+
+  var sets = graph.UnionFind.new()
+  prove every cell in cells { are_joined(cells, cell.index, cell.index) } by {
+    joined_to_itself(cells, cell.index)
+  }
+
+  for at, cell in cells {
+    invariant joins_only_chains(sets, cells)
+    invariant joins_all_neighbors(sets, cells[..at])
+
+    neighbors = touching(cells[..at], cell.index)
+    for done, other in neighbors {
+      invariant joins_only_chains(sets, cells)
+      invariant joins_all_neighbors(sets, cells[..at])
+      invariant every each in neighbors[..done] {
+        sets.smallest_in_set(each) == sets.smallest_in_set(at)
+      }
+
+      proof touching_joins_chains(cells, cells[other].index, cell.index)
+      _ = sets.union(at, other)
+    }
+  }
+
+  labels = sets.labels(cells.size)
+  prove every i in 0..cells.size {
+    every j in 0..cells.size {
+      if are_joined(cells, cells[i].index, cells[j].index) { labels[i] == labels[j] }
+    }
+  } by {
+    joined_cells_agree(cells, labels, i, j)
+  }
+
+  labels
+}
+
+// The region has just the cells that have one label.
+spec fn is_class(region: [Cell], cells: [Cell], labels: [Size], wanted: Size) -> Bool {
+  labels.size == cells.size
+    and region.size > 0
+    and (every cell in region {
+      any at in 0..cells.size { labels[at] == wanted and identical(cell, cells[at]) }
+    })
+    and every at in 0..cells.size {
+      if labels[at] == wanted { has_cell(region, cells[at].index) }
+    }
 }
 
 // Puts the cells that have the same label together.
 fn gather(cells: [Cell], labels: [Size]) -> List<List<Cell>> {
   require labels.size == cells.size
   claim is_partition(result, cells)
+  claim every region in result {
+    any wanted: Size { is_class(region, cells, labels, wanted) }
+  }
 
   var regions = Map<Size, List<Cell>>()
-  for at, cell in cells { regions.get_or_insert(labels[at], []).push(cell) }
+  for at, cell in cells {
+    invariant every wanted, region in regions {
+      is_class(region, cells[..at], labels[..at], wanted)
+    }
+
+    invariant every done in labels[..at] { regions.has(done) }
+
+    regions.get_or_insert(labels[at], []).push(cell)
+  }
+
   regions.values()
 }
 
