@@ -5,6 +5,9 @@
 
 pub module
 
+// Every index and size has to be proved in range, here and in src/.
+must only panic explicitly
+
 part src/proofs/lifestories
 
 import ./src/events
@@ -135,16 +138,29 @@ pub fn apply_events(names: [Name], changes: [Event]) -> List<Name> fails Mismatc
 // faded by the same factor since, which doesn't change how they compare.
 fn predecessors(previous: [Group], current: [List<Cell>]) -> List<Predecessor> {
   claim result.map(group => group.name) == names_of(previous)
+  claim every group in result {
+    every share in group.shares { share.region < current.size }
+  }
 
   var region_of = Map<List<Coordinate>, Size>()
   for region, cells in current {
-    for cell in cells { region_of[cell.index] = region }
+    invariant every _, each in region_of { each < current.size }
+
+    for cell in cells {
+      invariant every _, each in region_of { each < current.size }
+
+      region_of[cell.index] = region
+    }
   }
 
   previous.map(group => Predecessor { name: group.name, shares: shares(group.cells, region_of) })
 }
 
 fn shares(cells: [Cell], region_of: Map<List<Coordinate>, Size>) -> List<Share> {
+  claim every share in result {
+    any _, region in region_of { region == share.region }
+  }
+
   var weights = Map<Size, F64>()
   for cell in cells {
     if region_of.get(cell.index) is some(region) {

@@ -175,6 +175,7 @@ pub fn Grid.dense_cells(self) -> List<Cell> {
   claim every index: List<Coordinate> { occurrences(result, index) == Int(@is_dense(index)) }
   claim every index: List<Coordinate> { has_cell(result, index) == @is_dense(index) }
   claim is_in_order(result)
+  claim result.size < 1 << 32
 
   var cells = List<Cell>()
   for index, tally in @tallies {
@@ -185,5 +186,13 @@ pub fn Grid.dense_cells(self) -> List<Cell> {
   cells.sort_with((a, b) => a.index < b.index)
   prove cells.all_distinct(cell => cell.index)
   prove every cell in cells { cell.index.size == @settings.cell_widths.size }
+  prove every j in 0..cells.size {
+    every i in 0..j { not cells[j].index < cells[i].index }
+  }
+
+  prove every j in 0..cells.size {
+    every i in 0..j { cells[i].index < cells[j].index }
+  }
+
   cells
 }

@@ -55,6 +55,10 @@ pub fn name_regions(previous: [Predecessor], region_count: Size, next_name: Name
   spec old_names = previous.map(group => group.name)
 
   proved require every name in old_names { name < next_name and old_names.count_of(name) == 1 }
+  proved require every group in previous {
+    every share in group.shares { share.region < region_count }
+  }
+
   claim result.names.size == region_count
   claim all_fit(old_names, result.events)
   claim reuses_no_name(old_names, result.events, next_name, result.next_name)
@@ -90,6 +94,11 @@ fn Journal.divide_all(edit self, previous: [Predecessor]) -> List<Part> {
   claim every name: Name { @holders(name) == count_named(result, name) }
   claim @old_names == old @old_names and @first_new_name == old @first_new_name
   claim every group in previous { has_heir(result, group) }
+  claim every part in result {
+    any group in previous {
+      any share in group.shares { identical(part.share, share) }
+    }
+  }
 
   var parts = List<Part>()
   for at, group in previous {
@@ -111,6 +120,9 @@ fn Journal.divide(edit self, group: Predecessor) -> List<Part> {
 
   claim @old_names == old @old_names and @first_new_name == old @first_new_name
   claim has_heir(result, group)
+  claim every part in result {
+    any share in group.shares { identical(part.share, share) }
+  }
 
   heir = largest(group.shares) else {
     @events.push(:ending(group.name))
@@ -143,6 +155,7 @@ fn Journal.divide(edit self, group: Predecessor) -> List<Part> {
 }
 
 fn by_region(parts: [Part], region_count: Size) -> List<List<Part>> {
+  proved require every part in parts { part.share.region < region_count }
   claim result.size == region_count
   claim every name: Name {
     result.sum(each => count_named(each, name)) == count_named(parts, name)

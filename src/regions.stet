@@ -54,6 +54,7 @@ pub spec fn is_component(region: [Cell], cells: [Cell]) -> Bool {
 
 // Each region is in order of index, and the regions are in order of their first cells.
 pub fn connect(cells: [Cell]) -> List<List<Cell>> {
+  require cells.size < 1 << 32
   proved require is_in_order(cells)
   claim is_partition(result, cells)
   claim every region in result { is_component(region, cells) }
@@ -69,6 +70,7 @@ pub fn connect(cells: [Cell]) -> List<List<Cell>> {
 
 // Gives two cells the same label exactly when a chain joins them.
 fn label(cells: [Cell]) -> List<Size> {
+  require cells.size < 1 << 32
   proved require is_in_order(cells)
   claim result.size == cells.size
   claim every i in 0..cells.size {
@@ -138,6 +140,7 @@ fn gather(cells: [Cell], labels: [Size]) -> List<List<Cell>> {
     }
 
     invariant every done in labels[..at] { regions.has(done) }
+    invariant is_partition(regions.values(), cells[..at])
 
     regions.get_or_insert(labels[at], []).push(cell)
   }
