@@ -12,8 +12,9 @@ part src/proofs/lifestories
 
 import ./src/events
 import ./src/grid { Grid, has_cell, occurrences }
-import ./src/naming { Predecessor, Share }
+import ./src/naming { Predecessor }
 import ./src/regions { Chain }
+import ./src/sharing { Atlas, are_disjoint, are_shares, overlaps, shared_weight }
 
 pub type Settings = grid.Settings
 pub type Point = grid.Point
@@ -43,12 +44,17 @@ pub data Report {
 pub type Tracker { grid: Grid, pub readonly groups: List<Group>, next_name: Name }
   // No two groups have the same name, and none has a name that's still to be given out.
   claim every name: Name { names_of(@groups).count_of(name) <= Int(name < @next_name) }
+  claim every group in @groups { all_weigh_something(group.cells) }
 
 pub spec fn names_of(groups: [Group]) -> [Name] { groups.map(group => group.name) }
 
 // Whether a name's turn has passed, and no group has it.
 pub spec fn Tracker.has_retired(self, name: Name) -> Bool {
   name < @next_name and not names_of(@groups).has(name)
+}
+
+spec fn all_weigh_something(cells: [Cell]) -> Bool {
+  every cell in cells { cell.weight > 0.0 }
 }
 
 // Whether a chain of dense cells, each touching the next, leads from `a` to `b`.
@@ -86,6 +92,13 @@ pub fn Tracker.checkpoint(edit self, now: Moment) -> Report fails OutOfOrder {
     }
   }
 
+  // A group's cells have the weights that the grid has worked out.
+  claim if succeeds {
+    every group in result.groups {
+      every cell in group.cells { cell.weight == @grid.weight_of(cell.index) }
+    }
+  }
+
   // No group is empty, and a cell is in a group with just those that a dense chain joins it to.
   claim if succeeds {
     every group in result.groups {
@@ -120,6 +133,7 @@ pub fn Tracker.checkpoint(edit self, now: Moment) -> Report fails OutOfOrder {
   dense = @grid.dense_cells()
   proof chains_are_dense(@grid, dense)
   current = regions.connect(dense)
+  proof partition_is_disjoint(current, dense)
   named = naming.name_regions(predecessors(@groups, current), current.size, @next_name)
   @groups = grouped(named.names, current)
   @next_name = named.next_name
@@ -137,38 +151,13 @@ pub fn apply_events(names: [Name], changes: [Event]) -> List<Name> fails Mismatc
 // of the points that both hold, so it's measured by the cells' previous weights. Those have all
 // faded by the same factor since, which doesn't change how they compare.
 fn predecessors(previous: [Group], current: [List<Cell>]) -> List<Predecessor> {
+  proved require are_disjoint(current)
   claim result.map(group => group.name) == names_of(previous)
-  claim every group in result {
-    every share in group.shares { share.region < current.size }
-  }
+  claim result.size == previous.size
+  claim every at, group in previous { are_shares(result[at].shares, group.cells, current) }
 
-  var region_of = Map<List<Coordinate>, Size>()
-  for region, cells in current {
-    invariant every _, each in region_of { each < current.size }
-
-    for cell in cells {
-      invariant every _, each in region_of { each < current.size }
-
-      region_of[cell.index] = region
-    }
-  }
-
-  previous.map(group => Predecessor { name: group.name, shares: shares(group.cells, region_of) })
-}
-
-fn shares(cells: [Cell], region_of: Map<List<Coordinate>, Size>) -> List<Share> {
-  claim every share in result {
-    any _, region in region_of { region == share.region }
-  }
-
-  var weights = Map<Size, F64>()
-  for cell in cells {
-    if region_of.get(cell.index) is some(region) {
-      weights.get_or_insert(region, 0.0) += cell.weight
-    }
-  }
-
-  weights.map((region, weight) => Share { region, weight })
+  atlas = Atlas.of(current)
+  previous.map(group => Predecessor { name: group.name, shares: atlas.shares(group.cells) })
 }
 
 fn grouped(names: [Name], current: [List<Cell>]) -> List<Group> {

@@ -68,7 +68,7 @@ pub type Grid {
   pub readonly time: Moment?,
   tallies: Map<List<Coordinate>, Tally>,
 }
-  claim @settings.cell_widths.size > 0
+  claim @settings.cell_widths.size > 0 and @settings.dense_weight > 0.0
   claim every index, _ in @tallies { index.size == @settings.cell_widths.size }
 
 pub fn Grid.new(take settings: Settings) -> Grid fails BadSettings {
@@ -154,6 +154,11 @@ pub spec fn Grid.is_dense(self, index: List<Coordinate>) -> Bool {
   @tallies.get(index) is some(tally) and tally.weight >= @settings.dense_weight
 }
 
+// What a cell weighed when the grid last advanced.
+pub spec fn Grid.weight_of(self, index: List<Coordinate>) -> F64 {
+  if @tallies.get(index) is some(tally) { tally.weight } else { 0.0 }
+}
+
 pub spec fn occurrences(cells: [Cell], index: List<Coordinate>) -> Int {
   cells.count(cell => cell.index == index)
 }
@@ -174,6 +179,7 @@ pub spec fn is_in_order(cells: [Cell]) -> Bool {
 pub fn Grid.dense_cells(self) -> List<Cell> {
   claim every index: List<Coordinate> { occurrences(result, index) == Int(@is_dense(index)) }
   claim every index: List<Coordinate> { has_cell(result, index) == @is_dense(index) }
+  claim every cell in result { cell.weight > 0.0 and cell.weight == @weight_of(cell.index) }
   claim is_in_order(result)
   claim result.size < 1 << 32
 

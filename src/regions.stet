@@ -58,6 +58,11 @@ pub fn connect(cells: [Cell]) -> List<List<Cell>> {
   proved require is_in_order(cells)
   claim is_partition(result, cells)
   claim every region in result { is_component(region, cells) }
+  claim every region in result {
+    every cell in region {
+      any same in cells { identical(cell, same) }
+    }
+  }
 
   labels = label(cells)
   regions = gather(cells, labels)
