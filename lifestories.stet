@@ -57,6 +57,22 @@ spec fn all_weigh_something(cells: [Cell]) -> Bool {
   every cell in cells { cell.weight > 0.0 }
 }
 
+spec fn Group.is_largest_part(self, earlier: Group, groups: [Group]) -> Bool {
+  overlaps(earlier.cells, @cells) and every other in groups {
+    shared_weight(earlier.cells, other.cells) <= shared_weight(earlier.cells, @cells)
+  }
+}
+
+// The group has the earlier one's name, or that of a rival which has absorbed it and brought at
+// least as much weight.
+spec fn Group.carries_on(self, earlier: Group, previous: [Group], changes: [Event]) -> Bool {
+  @name == earlier.name or any rival in previous {
+    @name == rival.name
+      and events.goes_on_as(changes, earlier.name, rival.name)
+      and shared_weight(earlier.cells, @cells) <= shared_weight(rival.cells, @cells)
+  }
+}
+
 // Whether a chain of dense cells, each touching the next, leads from `a` to `b`.
 spec fn is_chained(space: Grid, a: List<Coordinate>, b: List<Coordinate>) -> Bool {
   opaque
@@ -110,6 +126,28 @@ pub fn Tracker.checkpoint(edit self, now: Moment) -> Report fails OutOfOrder {
     }
   }
 
+  // If any of a group's cells is still dense, the part that shares the most weight has its name.
+  // It only loses that in a reported merger, to a previous group that shares at least as much.
+  claim if succeeds {
+    every earlier in old @groups {
+      if result.groups.any(later => overlaps(earlier.cells, later.cells)) {
+        any heir in result.groups {
+          heir.is_largest_part(earlier, result.groups)
+            and heir.carries_on(earlier, old @groups, result.events)
+        }
+      }
+    }
+  }
+
+  // A previous group's name never goes to a smaller part, or to a group that shares nothing.
+  claim if succeeds {
+    every earlier in old @groups {
+      every later in result.groups {
+        if later.name == earlier.name { later.is_largest_part(earlier, result.groups) }
+      }
+    }
+  }
+
   // Applying the events to the previous list of groups gives exactly the current list.
   claim if succeeds {
     apply_events(names_of(old @groups), result.events) == names_of(result.groups)
@@ -134,9 +172,16 @@ pub fn Tracker.checkpoint(edit self, now: Moment) -> Report fails OutOfOrder {
   proof chains_are_dense(@grid, dense)
   current = regions.connect(dense)
   proof partition_is_disjoint(current, dense)
-  named = naming.name_regions(predecessors(@groups, current), current.size, @next_name)
+  previous = predecessors(@groups, current)
+  named = naming.name_regions(previous, current.size, @next_name)
   @groups = grouped(named.names, current)
   @next_name = named.next_name
+  prove every at, earlier in old @groups {
+    names_its_heir(earlier, old @groups, @groups, named.events)
+  } by {
+    heir_is_named(at, old @groups, previous, current, named, @groups)
+  }
+
   proof events.apply_gives(names_of(old @groups), named.events, names_of(@groups))
   Report { groups: @groups, events: named.events }
 }
@@ -153,8 +198,21 @@ pub fn apply_events(names: [Name], changes: [Event]) -> List<Name> fails Mismatc
 fn predecessors(previous: [Group], current: [List<Cell>]) -> List<Predecessor> {
   proved require are_disjoint(current)
   claim result.map(group => group.name) == names_of(previous)
+  proved require every group in previous { all_weigh_something(group.cells) }
   claim result.size == previous.size
+  claim every group in result {
+    every share in group.shares { share.weight > 0.0 }
+  }
+
   claim every at, group in previous { are_shares(result[at].shares, group.cells, current) }
+
+  prove every group in previous {
+    every later in current {
+      if overlaps(group.cells, later) { shared_weight(group.cells, later) > 0.0 }
+    }
+  } by {
+    overlap_has_weight(group.cells, later)
+  }
 
   atlas = Atlas.of(current)
   previous.map(group => Predecessor { name: group.name, shares: atlas.shares(group.cells) })
@@ -163,12 +221,7 @@ fn predecessors(previous: [Group], current: [List<Cell>]) -> List<Predecessor> {
 fn grouped(names: [Name], current: [List<Cell>]) -> List<Group> {
   require names.size == current.size
   claim events.is_ascending(names_of(result))
-  claim every group in result {
-    any at in 0..names.size {
-      group.name == names[at] and identical(group.cells, current[at])
-    }
-  }
-
+  claim are_named(result, names, current)
   claim every name: Name { names_of(result).count_of(name) == names.count_of(name) }
   claim every index: List<Coordinate> {
     result.sum(group => occurrences(group.cells, index))

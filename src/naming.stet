@@ -33,11 +33,47 @@ spec fn Journal.holders(self, name: Name) -> Int { Int(is_living(@old_names, @ev
 
 spec fn count_named(parts: [Part], name: Name) -> Int { parts.count(part => part.name == name) }
 
-// One of the parts has the group's name, and is in the region that it shares the most with.
+// The part has one of the group's shares. If it's the heir, it has the group's name and its largest
+// share, and otherwise it has a new name.
+spec fn Part.is_of(self, group: Predecessor, first_new_name: Name) -> Bool {
+  (any share in group.shares { identical(@share, share) })
+    and if @is_heir { @is_heir_of(group) } else { @name >= first_new_name }
+}
+
+spec fn Part.is_heir_of(self, group: Predecessor) -> Bool {
+  @is_heir
+    and @name == group.name
+    and group.largest_share() is some(share)
+    and identical(@share, share)
+}
+
 spec fn has_heir(parts: [Part], group: Predecessor) -> Bool {
-  at = largest(group.shares) else return true
-  any part in parts {
-    part.name == group.name and part.share.region == group.shares[at].region
+  group.shares.is_empty() or any part in parts { part.is_heir_of(group) }
+}
+
+// The name is that of one of the parts, which is the heaviest heir if there are any heirs.
+spec fn is_survivor(parts: [Part], name: Name) -> Bool {
+  any survivor in parts {
+    survivor.name == name and every part in parts {
+      if part.is_heir {
+        survivor.is_heir and part.share.weight <= survivor.share.weight
+      }
+    }
+  }
+}
+
+pub spec fn Predecessor.largest_share(self) -> Share? { @shares[try largest(@shares)] }
+
+// The region that shares the most with the group has its name. Or it has the name of a group whose
+// largest share is there too and is no smaller, and a merger says so.
+pub spec fn Naming.continues(self, group: Predecessor, previous: [Predecessor]) -> Bool {
+  share = group.largest_share() else return true
+  any keeper in previous {
+    keeper.largest_share() is some(kept)
+      and kept.region == share.region
+      and share.weight <= kept.weight
+      and @names.get(share.region) == keeper.name
+      and goes_on_as(@events, group.name, keeper.name)
   }
 }
 
@@ -56,7 +92,7 @@ pub fn name_regions(previous: [Predecessor], region_count: Size, next_name: Name
 
   proved require every name in old_names { name < next_name and old_names.count_of(name) == 1 }
   proved require every group in previous {
-    every share in group.shares { share.region < region_count }
+    every share in group.shares { share.region < region_count and share.weight > 0.0 }
   }
 
   claim result.names.size == region_count
@@ -66,11 +102,14 @@ pub fn name_regions(previous: [Predecessor], region_count: Size, next_name: Name
     result.names.count_of(name) == Int(is_living(old_names, result.events, name))
   }
 
-  // The region that shares the most weight with a group has its name, or takes it in by a merger.
+  claim every group in previous { result.continues(group, previous) }
+
+  // No other region has the group's name.
   claim every group in previous {
-    if largest(group.shares) is some(at) {
-      result.names.get(group.shares[at].region) is some(name)
-        and goes_on_as(result.events, group.name, name)
+    every region, name in result.names {
+      if name == group.name {
+        group.largest_share() is some(share) and share.region == region
+      }
     }
   }
 
@@ -95,9 +134,7 @@ fn Journal.divide_all(edit self, previous: [Predecessor]) -> List<Part> {
   claim @old_names == old @old_names and @first_new_name == old @first_new_name
   claim every group in previous { has_heir(result, group) }
   claim every part in result {
-    any group in previous {
-      any share in group.shares { identical(part.share, share) }
-    }
+    any group in previous { part.is_of(group, @first_new_name) }
   }
 
   var parts = List<Part>()
@@ -120,9 +157,7 @@ fn Journal.divide(edit self, group: Predecessor) -> List<Part> {
 
   claim @old_names == old @old_names and @first_new_name == old @first_new_name
   claim has_heir(result, group)
-  claim every part in result {
-    any share in group.shares { identical(part.share, share) }
-  }
+  claim every part in result { part.is_of(group, @first_new_name) }
 
   heir = largest(group.shares) else {
     @events.push(:ending(group.name))
@@ -132,6 +167,7 @@ fn Journal.divide(edit self, group: Predecessor) -> List<Part> {
   var parts = List<Part>(), offshoots = List<Name>()
   for at, share in group.shares {
     invariant if heir < at { has_heir(parts, group) }
+    invariant every part in parts { part.is_of(group, @first_new_name) }
     invariant every other in offshoots {
       old @next_name <= other < @next_name and offshoots.count_of(other) == 1
     }
@@ -163,7 +199,13 @@ fn by_region(parts: [Part], region_count: Size) -> List<List<Part>> {
 
   claim every part in parts {
     part.share.region < region_count
-      and any same in result[part.share.region] { same.name == part.name }
+      and any same in result[part.share.region] { identical(same, part) }
+  }
+
+  claim every region, each in result {
+    every part in each {
+      part.share.region == region and any same in parts { identical(same, part) }
+    }
   }
 
   var regions = List.filled(region_count, List<Part>())
@@ -176,11 +218,19 @@ fn Journal.unite_all(edit self, regions: [List<Part>]) -> List<Name> {
     @holders(name) == regions.sum(each => count_named(each, name))
   }
 
+  proved require every parts in regions {
+    every part in parts { part.share.weight > 0.0 }
+  }
+
   claim result.size == regions.size
   claim every name: Name { @holders(name) == result.count_of(name) }
   claim @old_names == old @old_names and @first_new_name == old @first_new_name
   claim every at, parts in regions {
     every part in parts { goes_on_as(@events, part.name, result[at]) }
+  }
+
+  claim every at, parts in regions {
+    if parts.is_empty() { result[at] >= @first_new_name } else { is_survivor(parts, result[at]) }
   }
 
   var names = List<Name>()
@@ -198,12 +248,14 @@ fn Journal.unite_all(edit self, regions: [List<Part>]) -> List<Name> {
 // Returns the name of the region that these parts are in.
 fn Journal.unite(edit self, parts: [Part]) -> Name {
   proved require every other: Name { count_named(parts, other) <= @holders(other) }
+  proved require every part in parts { part.share.weight > 0.0 }
   claim every other: Name {
     @holders(other) == (old self).holders(other) - count_named(parts, other) + Int(other == result)
   }
 
   claim @old_names == old @old_names and @first_new_name == old @first_new_name
   claim every part in parts { goes_on_as(@events, part.name, result) }
+  claim if parts.is_empty() { result >= @first_new_name } else { is_survivor(parts, result) }
   claim (old @events).is_prefix_of(@events)
 
   // Heirs come first, so that a name that was only just made never displaces an older one.

@@ -28,3 +28,90 @@ proof fn two_regions_count(current: [List<Cell>], i: Int, j: Int, index: List<Co
   claim occurrences(current[i], index) + occurrences(current[j], index)
     <= current.sum(region => occurrences(region, index))
 }
+
+proof fn overlap_has_weight(earlier: [Cell], later: [Cell]) {
+  require all_weigh_something(earlier)
+  claim if overlaps(earlier, later) {
+    shared_weight(earlier, later) > 0.0
+  } else {
+    shared_weight(earlier, later) == 0.0
+  }
+
+  if not earlier.is_empty() { overlap_has_weight(earlier[..earlier.size - 1], later) }
+}
+
+// The groups are the regions with their names, in some order.
+spec fn are_named(groups: [Group], names: [Name], current: [List<Cell>]) -> Bool {
+  names.size == current.size
+    and (every group in groups {
+      any at in 0..names.size {
+        group.name == names[at] and identical(group.cells, current[at])
+      }
+    })
+    and every at in 0..names.size {
+      any group in groups {
+        group.name == names[at] and identical(group.cells, current[at])
+      }
+    }
+}
+
+spec fn names_its_heir(earlier: Group, before: [Group], groups: [Group], changes: [Event]) -> Bool {
+  (if groups.any(later => overlaps(earlier.cells, later.cells)) {
+    any heir in groups {
+      heir.is_largest_part(earlier, groups) and heir.carries_on(earlier, before, changes)
+    }
+  })
+    and every later in groups {
+      if later.name == earlier.name { later.is_largest_part(earlier, groups) }
+    }
+}
+
+proof fn largest_share_is_largest_part(
+  earlier: Group,
+  group: Predecessor,
+  current: [List<Cell>],
+  names: [Name],
+  groups: [Group],
+) {
+  require all_weigh_something(earlier.cells),
+    are_shares(group.shares, earlier.cells, current),
+    are_named(groups, names, current)
+  claim if group.largest_share() is some(share) {
+    share.region < current.size and every heir in groups {
+      if identical(heir.cells, current[share.region]) { heir.is_largest_part(earlier, groups) }
+    }
+  }
+
+  prove every later in current {
+    shared_weight(earlier.cells, later) >= 0.0
+      and (overlaps(earlier.cells, later) or shared_weight(earlier.cells, later) == 0.0)
+  } by {
+    overlap_has_weight(earlier.cells, later)
+  }
+}
+
+// Carries what naming says about shares and regions over to the groups that a caller gets.
+proof fn heir_is_named(
+  at: Int,
+  before: [Group],
+  previous: [Predecessor],
+  current: [List<Cell>],
+  named: naming.Naming,
+  groups: [Group],
+) {
+  require 0 <= at < before.size, previous.size == before.size, all_weigh_something(before[at].cells)
+  require every k, group in before {
+    previous[k].name == group.name and are_shares(previous[k].shares, group.cells, current)
+  }
+
+  require named.continues(previous[at], previous), are_named(groups, named.names, current)
+  require every region, name in named.names {
+    if name == before[at].name {
+      previous[at].largest_share() is some(share) and share.region == region
+    }
+  }
+
+  claim names_its_heir(before[at], before, groups, named.events)
+
+  largest_share_is_largest_part(before[at], previous[at], current, named.names, groups)
+}
