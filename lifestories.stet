@@ -10,7 +10,7 @@ must only panic explicitly
 
 part src/proofs/lifestories
 
-import ./src/events
+import ./src/events { Counted, divisions, eventful, unions }
 import ./src/grid { Grid, has_cell, occurrences }
 import ./src/naming { Predecessor }
 import ./src/regions { Chain }
@@ -71,6 +71,22 @@ spec fn Group.carries_on(self, earlier: Group, previous: [Group], changes: [Even
       and events.goes_on_as(changes, earlier.name, rival.name)
       and shared_weight(earlier.cells, @cells) <= shared_weight(rival.cells, @cells)
   }
+}
+
+// How many of the current groups each previous one overlaps.
+spec fn part_counts(previous: [Group], current: [Group]) -> [Counted] {
+  previous.map(earlier => Counted {
+    name: earlier.name,
+    count: current.count(later => overlaps(earlier.cells, later.cells)),
+  })
+}
+
+// How many of the previous groups each current one overlaps.
+spec fn source_counts(previous: [Group], current: [Group]) -> [Counted] {
+  current.map(later => Counted {
+    name: later.name,
+    count: previous.count(earlier => overlaps(earlier.cells, later.cells)),
+  })
 }
 
 // Whether a chain of dense cells, each touching the next, leads from `a` to `b`.
@@ -148,6 +164,14 @@ pub fn Tracker.checkpoint(edit self, now: Moment) -> Report fails OutOfOrder {
     }
   }
 
+  // A previous group ends exactly when it has no part left, and splits when it has several. A
+  // current one is born exactly when it overlaps no previous one, and is a merger when it overlaps
+  // several.
+  claim if succeeds {
+    divisions(result.events) == eventful(part_counts(old @groups, result.groups))
+      and is_permutation(unions(result.events), eventful(source_counts(old @groups, result.groups)))
+  }
+
   // Applying the events to the previous list of groups gives exactly the current list.
   claim if succeeds {
     apply_events(names_of(old @groups), result.events) == names_of(result.groups)
@@ -182,6 +206,8 @@ pub fn Tracker.checkpoint(edit self, now: Moment) -> Report fails OutOfOrder {
     heir_is_named(at, old @groups, previous, current, named, @groups)
   }
 
+  proof shares_are_parts(old @groups, previous, current, named.names, @groups)
+  proof shares_are_sources(old @groups, previous, current, named.names, @groups)
   proof events.apply_gives(names_of(old @groups), named.events, names_of(@groups))
   Report { groups: @groups, events: named.events }
 }
@@ -222,6 +248,7 @@ fn grouped(names: [Name], current: [List<Cell>]) -> List<Group> {
   require names.size == current.size
   claim events.is_ascending(names_of(result))
   claim are_named(result, names, current)
+  claim is_permutation(result, in_region_order(names, current))
   claim every name: Name { names_of(result).count_of(name) == names.count_of(name) }
   claim every index: List<Coordinate> {
     result.sum(group => occurrences(group.cells, index))

@@ -119,6 +119,30 @@ pub spec fn Event.retires(self, name: Name) -> Bool {
   }
 }
 
+// A group, with the number of parts that it has now or the number of groups that it comes from.
+pub spec data Counted { name: Name, count: Int }
+
+// It takes an event to report any number but 1.
+pub spec fn eventful(groups: [Counted]) -> [Counted] { groups.filter(group => group.count != 1) }
+
+// What the endings and splits say about how many parts each previous group has.
+pub spec fn divisions(events: [Event]) -> [Counted] {
+  events.filter_map(event => match event {
+    :ending(name) => some(Counted { name, count: 0 })
+    :split(name, offshoots) => some(Counted { name, count: offshoots.size + 1 })
+    :birth(_) | :merger(_, _) => none
+  })
+}
+
+// What the births and mergers say about how many groups each current one comes from.
+pub spec fn unions(events: [Event]) -> [Counted] {
+  events.filter_map(event => match event {
+    :birth(name) => some(Counted { name, count: 0 })
+    :merger(name, absorbed) => some(Counted { name, count: absorbed.size + 1 })
+    :ending(_) | :split(_, _) => none
+  })
+}
+
 // The two names are the same, or one of the events merges the first group into the second.
 pub spec fn goes_on_as(events: [Event], name: Name, survivor: Name) -> Bool {
   name == survivor or any event in events {

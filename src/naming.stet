@@ -4,7 +4,9 @@
 // group first divides into a part for each region that it shares weight with. The parts in each
 // region then unite.
 
-import ./events { Event, Name, all_fit, goes_on_as, is_living, reuses_no_name }
+import ./events {
+  Counted, Event, Name, all_fit, divisions, eventful, goes_on_as, is_living, reuses_no_name, unions,
+}
 
 // The weight that a previous group shares with one of the current regions.
 pub data Share { region: Size, weight: F64 }
@@ -64,6 +66,24 @@ spec fn is_survivor(parts: [Part], name: Name) -> Bool {
 
 pub spec fn Predecessor.largest_share(self) -> Share? { @shares[try largest(@shares)] }
 
+pub spec fn share_counts(previous: [Predecessor]) -> [Counted] {
+  previous.map(group => Counted { name: group.name, count: group.shares.size })
+}
+
+pub spec fn source_count(previous: [Predecessor], region: Int) -> Int {
+  previous.sum(group => group.shares.count(share => share.region == region))
+}
+
+pub spec fn source_counts(previous: [Predecessor], names: [Name]) -> [Counted] {
+  range_list(0, names.size)
+    .map(at => Counted { name: names[at], count: source_count(previous, at) })
+}
+
+spec fn part_counts(regions: [List<Part>], names: [Name]) -> [Counted] {
+  range_list(0, min(regions.size, names.size))
+    .map(at => Counted { name: names[at], count: regions[at].size })
+}
+
 // The region that shares the most with the group has its name. Or it has the name of a group whose
 // largest share is there too and is no smaller, and a merger says so.
 pub spec fn Naming.continues(self, group: Predecessor, previous: [Predecessor]) -> Bool {
@@ -113,6 +133,10 @@ pub fn name_regions(previous: [Predecessor], region_count: Size, next_name: Name
     }
   }
 
+  // There's an event for each group and each region that doesn't have exactly one share.
+  claim divisions(result.events) == eventful(share_counts(previous))
+  claim unions(result.events) == eventful(source_counts(previous, result.names))
+
   var journal = Journal {
     events: [],
     next_name,
@@ -121,7 +145,9 @@ pub fn name_regions(previous: [Predecessor], region_count: Size, next_name: Name
   }
 
   parts = journal.divide_all(previous)
-  names = journal.unite_all(by_region(parts, region_count))
+  regions = by_region(parts, region_count)
+  names = journal.unite_all(regions)
+  prove part_counts(regions, names) == source_counts(previous, names)
   Naming { names, events: journal.events, next_name: journal.next_name }
 }
 
@@ -137,8 +163,20 @@ fn Journal.divide_all(edit self, previous: [Predecessor]) -> List<Part> {
     any group in previous { part.is_of(group, @first_new_name) }
   }
 
+  claim every region: Size {
+    result.count(part => part.share.region == region) == source_count(previous, region)
+  }
+
+  claim divisions(@events) == divisions(old @events) + eventful(share_counts(previous))
+  claim unions(@events) == unions(old @events)
+
   var parts = List<Part>()
   for at, group in previous {
+    invariant divisions(@events) == divisions(old @events) + eventful(share_counts(previous[..at]))
+    invariant every region: Size {
+      parts.count(part => part.share.region == region) == source_count(previous[..at], region)
+    }
+
     invariant every name: Name {
       @holders(name) == count_named(parts, name) + previous[at..].count(each => each.name == name)
     }
@@ -159,6 +197,10 @@ fn Journal.divide(edit self, group: Predecessor) -> List<Part> {
   claim has_heir(result, group)
   claim every part in result { part.is_of(group, @first_new_name) }
 
+  claim identical(result.map(part => part.share), group.shares)
+  claim divisions(@events) == divisions(old @events) + eventful(share_counts([group]))
+  claim unions(@events) == unions(old @events)
+
   heir = largest(group.shares) else {
     @events.push(:ending(group.name))
     return []
@@ -166,6 +208,8 @@ fn Journal.divide(edit self, group: Predecessor) -> List<Part> {
 
   var parts = List<Part>(), offshoots = List<Name>()
   for at, share in group.shares {
+    invariant identical(parts.map(part => part.share), group.shares[..at])
+    invariant offshoots.size == at - Int(heir < at)
     invariant if heir < at { has_heir(parts, group) }
     invariant every part in parts { part.is_of(group, @first_new_name) }
     invariant every other in offshoots {
@@ -208,6 +252,10 @@ fn by_region(parts: [Part], region_count: Size) -> List<List<Part>> {
     }
   }
 
+  claim every region, each in result {
+    each.size == parts.count(part => part.share.region == region)
+  }
+
   var regions = List.filled(region_count, List<Part>())
   for part in parts { regions[part.share.region].push(part) }
   regions
@@ -233,13 +281,20 @@ fn Journal.unite_all(edit self, regions: [List<Part>]) -> List<Name> {
     if parts.is_empty() { result[at] >= @first_new_name } else { is_survivor(parts, result[at]) }
   }
 
+  claim divisions(@events) == divisions(old @events)
+  claim unions(@events) == unions(old @events) + eventful(part_counts(regions, result))
+
   var names = List<Name>()
   for at, parts in regions {
+    invariant names.size == at
+      and unions(@events) == unions(old @events) + eventful(part_counts(regions, names))
     invariant every name: Name {
       @holders(name) == names.count_of(name) + regions[at..].sum(each => count_named(each, name))
     }
 
+    spec before = part_counts(regions, names)
     names.push(@unite(parts))
+    prove part_counts(regions, names) == before + [Counted { name: names[at], count: parts.size }]
   }
 
   names
@@ -257,6 +312,9 @@ fn Journal.unite(edit self, parts: [Part]) -> Name {
   claim every part in parts { goes_on_as(@events, part.name, result) }
   claim if parts.is_empty() { result >= @first_new_name } else { is_survivor(parts, result) }
   claim (old @events).is_prefix_of(@events)
+  claim divisions(@events) == divisions(old @events)
+  claim unions(@events)
+    == unions(old @events) + eventful([Counted { name: result, count: parts.size }])
 
   // Heirs come first, so that a name that was only just made never displaces an older one.
   survivor = parts.find_max_by(part => (part.is_heir, part.share.weight)) else {

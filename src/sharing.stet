@@ -20,7 +20,8 @@ pub spec fn are_disjoint(current: [List<Cell>]) -> Bool {
 
 // There's one share for each region that has any of the cells, with their weight in it.
 pub spec fn are_shares(list: [Share], cells: [Cell], current: [List<Cell>]) -> Bool {
-  list.all_distinct(share => share.region)
+  list.size == current.count(later => overlaps(cells, later))
+    and list.all_distinct(share => share.region)
     and (every share in list {
       share.region < current.size
         and overlaps(cells, current[share.region])
@@ -81,6 +82,7 @@ pub fn Atlas.shares(self, cells: [Cell]) -> List<Share> {
 
   var weights = Map<Size, F64>()
   for at, cell in cells {
+    invariant weights.size == @regions.count(later => overlaps(cells[..at], later))
     invariant every region, _ in weights { region < @regions.size }
     invariant every region, later in @regions {
       weights.has(region) == overlaps(cells[..at], later)

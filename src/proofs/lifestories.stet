@@ -115,3 +115,80 @@ proof fn heir_is_named(
 
   largest_share_is_largest_part(before[at], previous[at], current, named.names, groups)
 }
+
+proof fn sources_are_overlaps(
+  before: [Group],
+  previous: [Predecessor],
+  current: [List<Cell>],
+  region: Int,
+) {
+  require 0 <= region < current.size, previous.size == before.size
+  require every k, group in before { are_shares(previous[k].shares, group.cells, current) }
+  claim naming.source_count(previous, region)
+    == before.count(earlier => overlaps(earlier.cells, current[region]))
+
+  if not before.is_empty() {
+    last = before.size - 1
+    sources_are_overlaps(before[..last], previous[..last], current, region)
+    prove previous[last].shares.count(share => share.region == region)
+      == Int(overlaps(before[last].cells, current[region]))
+  }
+}
+
+spec fn in_region_order(names: [Name], current: [List<Cell>]) -> [Group] {
+  range_list(0, min(names.size, current.size))
+    .map(at => Group { name: names[at], cells: current[at] })
+}
+
+proof fn shares_are_parts(
+  before: [Group],
+  previous: [Predecessor],
+  current: [List<Cell>],
+  names: [Name],
+  groups: [Group],
+) {
+  require previous.size == before.size,
+    names.size == current.size,
+    is_permutation(groups, in_region_order(names, current))
+  require every k, group in before {
+    previous[k].name == group.name and are_shares(previous[k].shares, group.cells, current)
+  }
+
+  claim naming.share_counts(previous) == part_counts(before, groups)
+
+  prove in_region_order(names, current).map(group => group.cells).size == current.size
+  prove every earlier in before {
+    groups.count(later => overlaps(earlier.cells, later.cells))
+      == current.count(later => overlaps(earlier.cells, later))
+  }
+}
+
+proof fn shares_are_sources(
+  before: [Group],
+  previous: [Predecessor],
+  current: [List<Cell>],
+  names: [Name],
+  groups: [Group],
+) {
+  require previous.size == before.size,
+    names.size == current.size,
+    is_permutation(groups, in_region_order(names, current))
+  require every k, group in before { are_shares(previous[k].shares, group.cells, current) }
+  claim is_permutation(
+    eventful(naming.source_counts(previous, names)),
+    eventful(source_counts(before, groups)),
+  )
+
+  prove every region, cells in current {
+    naming.source_count(previous, region) == before.count(earlier => overlaps(earlier.cells, cells))
+  } by {
+    sources_are_overlaps(before, previous, current, region)
+  }
+
+  prove naming.source_counts(previous, names)
+    == source_counts(before, in_region_order(names, current))
+  prove is_permutation(
+    source_counts(before, in_region_order(names, current)),
+    source_counts(before, groups),
+  )
+}
