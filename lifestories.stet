@@ -104,7 +104,9 @@ pub fn Tracker.new(take settings: Settings) -> Tracker fails BadSettings {
 // Points can come in any order. One that's late counts with the weight that it has left, and one
 // that's dated after a checkpoint waits for a later one.
 pub fn Tracker.add(edit self, point: Point) fails BadPoint {
-  claim if fails { identical(self, old self) }
+  // A point is only refused if it has no cell. Otherwise it waits there with its own time.
+  claim succeeds == @grid.can_place(point.position)
+  claim if fails { identical(self, old self) } else { @grid.has_queued(point, old @grid) }
   claim identical(@groups, old @groups) and @next_name == old @next_name
 
   @grid.add(point)
@@ -116,6 +118,11 @@ pub fn Tracker.checkpoint(edit self, now: Moment) -> Report fails OutOfOrder {
   claim fails == (old @grid.time is some(previous) and now < previous)
   claim if fails { identical(self, old self) }
   claim if succeeds { @grid.time == now and identical(result.groups, @groups) }
+
+  claim terminates
+
+  // A point is taken up by the first checkpoint that isn't before its time.
+  claim if succeeds { @grid.has_taken_due(now, old @grid) }
 
   // Every dense cell is in exactly one group, and no other cell is in any.
   claim if succeeds {

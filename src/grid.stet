@@ -62,6 +62,7 @@ pub OutOfOrder is Shown {
 // `weight` is as of the grid's time. The points in `waiting` aren't part of it yet, since the next
 // checkpoint may come before some of them.
 type Tally { weight: F64 = 0.0, waiting: Heap<Moment> = Heap() }
+  claim is_heap(@waiting.items(), is_earlier)
 
 pub type Grid {
   settings: Settings,
@@ -86,14 +87,16 @@ fn is_positive(number: F64) -> Bool { number.is_finite() and number > 0.0 }
 
 // The point is counted once the grid advances to its time, or past it.
 pub fn Grid.add(edit self, point: Point) fails BadPoint {
-  claim if fails { identical(self, old self) }
+  claim succeeds == @can_place(point.position)
+  claim if fails { identical(self, old self) } else { @has_queued(point, old self) }
 
   index = cell_index(point.position, @settings.cell_widths)
   @tallies.get_or_insert(index, Tally {}).waiting.push(point.time, is_earlier)
 }
 
 fn cell_index(position: [F64], widths: [F64]) -> List<Coordinate> fails BadPoint {
-  claim if succeeds { result.size == widths.size }
+  claim succeeds == has_index(position, widths)
+  claim if succeeds { is_index_of(result, position, widths) }
 
   if position.size != widths.size { fail :axis_count(widths.size) }
 
@@ -110,7 +113,13 @@ fn cell_index(position: [F64], widths: [F64]) -> List<Coordinate> fails BadPoint
 // Brings every cell's weight up to `now`, and forgets the cells that have faded to nearly nothing.
 pub fn Grid.advance(edit self, now: Moment) fails OutOfOrder {
   claim fails == (old @time is some(time) and now < time)
-  claim if fails { identical(self, old self) } else { @time == now }
+  claim if fails {
+    identical(self, old self)
+  } else {
+    @time == now and @has_taken_due(now, old self)
+  }
+
+  claim terminates
 
   previous = @time else now
   if now < previous { fail OutOfOrder { requested: now, previous } }
@@ -128,13 +137,32 @@ pub fn Grid.advance(edit self, now: Moment) fails OutOfOrder {
     if tally.weight <= least { tally.weight = 0.0 }
   }
 
+  prove @has_taken_due(now, old self)
+  spec counted = self
   @tallies.retain((_, tally) => tally.weight > 0.0 or not tally.waiting.is_empty())
+  prove every index: List<Coordinate> {
+    every time: Moment { @waiting(index, time) == counted.waiting(index, time) }
+  }
+
   @time = now
 }
 
 fn Tally.count_due(edit self, now: Moment, half_life: Duration) {
+  claim every time: Moment {
+    @waiting.items().count_of(time)
+      == if time > now { (old @waiting).items().count_of(time) } else { 0 }
+  }
+
   // Adding the oldest first makes the rounding the same whatever order the points came in.
   while @waiting.peek() is some(time) and time <= now {
+    decreases @waiting.size
+    invariant is_heap(@waiting.items(), is_earlier)
+    invariant every later: Moment {
+      if later > now {
+        @waiting.items().count_of(later) == (old @waiting).items().count_of(later)
+      }
+    }
+
     @weight += weight_after(now - time, half_life)
     _ = @waiting.pop(is_earlier)
   }
@@ -147,6 +175,53 @@ fn is_earlier(a: Moment, b: Moment) -> Bool { a < b }
 
 fn weight_after(age: Duration, half_life: Duration) -> F64 {
   (-F64(age.micros()) / F64(half_life.micros())).exp2()
+}
+
+// Claims are written in terms of these definitions, which are never compiled.
+
+// The coordinate of the cell that a value falls in, unless that's too far out.
+spec fn coordinate_of(value: F64, width: F64) -> Int? {
+  (value / width).floor().to_int(-farthest_cell, farthest_cell)
+}
+
+spec fn has_index(position: [F64], widths: [F64]) -> Bool {
+  position.size == widths.size and every axis, value in position {
+    value.is_finite() and coordinate_of(value, widths[axis]) is not none
+  }
+}
+
+spec fn is_index_of(index: [Coordinate], position: [F64], widths: [F64]) -> Bool {
+  index.size == position.size == widths.size
+    and every axis, value in position { coordinate_of(value, widths[axis]) == index[axis] }
+}
+
+pub spec fn Grid.can_place(self, position: [F64]) -> Bool {
+  has_index(position, @settings.cell_widths)
+}
+
+// How many points with this time are waiting to be counted in a cell.
+spec fn Grid.waiting(self, index: List<Coordinate>, time: Moment) -> Int {
+  if @tallies.get(index) is some(tally) { tally.waiting.items().count_of(time) } else { 0 }
+}
+
+// The point is waiting in its cell with its own time, and nothing else has changed since `before`.
+pub spec fn Grid.has_queued(self, point: Point, before: Grid) -> Bool {
+  identical(@settings, before.settings) and @time == before.time and every index: List<Coordinate> {
+    identical(@weight_of(index), before.weight_of(index)) and every time: Moment {
+      @waiting(index, time)
+        == before.waiting(index, time)
+          + Int(time == point.time and is_index_of(index, point.position, @settings.cell_widths))
+    }
+  }
+}
+
+// Of the points that were waiting in `before`, just those that are dated after `now` still are.
+pub spec fn Grid.has_taken_due(self, now: Moment, before: Grid) -> Bool {
+  identical(@settings, before.settings) and every index: List<Coordinate> {
+    every time: Moment {
+      @waiting(index, time) == if time > now { before.waiting(index, time) } else { 0 }
+    }
+  }
 }
 
 // Whether a cell was dense when the grid last advanced.
