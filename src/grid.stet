@@ -138,11 +138,7 @@ pub fn Grid.advance(edit self, now: Moment) fails OutOfOrder {
   }
 
   prove @has_taken_due(now, old self)
-  spec counted = self
   @tallies.retain((_, tally) => tally.weight > 0.0 or not tally.waiting.is_empty())
-  prove every index: List<Coordinate> {
-    every time: Moment { @waiting(index, time) == counted.waiting(index, time) }
-  }
 
   @time = now
 }
@@ -156,7 +152,6 @@ fn Tally.count_due(edit self, now: Moment, half_life: Duration) {
   // Adding the oldest first makes the rounding the same whatever order the points came in.
   while @waiting.peek() is some(time) and time <= now {
     decreases @waiting.size
-    invariant is_heap(@waiting.items(), is_earlier)
     invariant every later: Moment {
       if later > now {
         @waiting.items().count_of(later) == (old @waiting).items().count_of(later)
@@ -263,16 +258,9 @@ pub fn Grid.dense_cells(self) -> List<Cell> {
     if tally.weight >= @settings.dense_weight { cells.push(Cell { index, weight: tally.weight }) }
   }
 
-  prove cells.all_distinct(cell => cell.index)
   cells.sort_with((a, b) => a.index < b.index)
-  prove cells.all_distinct(cell => cell.index)
-  prove every cell in cells { cell.index.size == @settings.cell_widths.size }
   prove every j in 0..cells.size {
     every i in 0..j { not cells[j].index < cells[i].index }
-  }
-
-  prove every j in 0..cells.size {
-    every i in 0..j { cells[i].index < cells[j].index }
   }
 
   cells

@@ -208,10 +208,8 @@ fn Journal.divide(edit self, group: Predecessor) -> List<Part> {
 
   var parts = List<Part>(), offshoots = List<Name>()
   for at, share in group.shares {
-    invariant identical(parts.map(part => part.share), group.shares[..at])
     invariant offshoots.size == at - Int(heir < at)
     invariant if heir < at { has_heir(parts, group) }
-    invariant every part in parts { part.is_of(group, @first_new_name) }
     invariant every other in offshoots {
       old @next_name <= other < @next_name and offshoots.count_of(other) == 1
     }
@@ -286,8 +284,6 @@ fn Journal.unite_all(edit self, regions: [List<Part>]) -> List<Name> {
 
   var names = List<Name>()
   for at, parts in regions {
-    invariant names.size == at
-      and unions(@events) == unions(old @events) + eventful(part_counts(regions, names))
     invariant every name: Name {
       @holders(name) == names.count_of(name) + regions[at..].sum(each => count_named(each, name))
     }

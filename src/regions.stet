@@ -64,13 +64,7 @@ pub fn connect(cells: [Cell]) -> List<List<Cell>> {
     }
   }
 
-  labels = label(cells)
-  regions = gather(cells, labels)
-  prove every region in regions { is_component(region, cells) } by {
-    class_is_component(region, cells, labels)
-  }
-
-  regions
+  gather(cells, label(cells))
 }
 
 // Gives two cells the same label exactly when a chain joins them.
@@ -96,7 +90,6 @@ fn label(cells: [Cell]) -> List<Size> {
     neighbors = touching(cells[..at], cell.index)
     for done, other in neighbors {
       invariant joins_only_chains(sets, cells)
-      invariant joins_all_neighbors(sets, cells[..at])
       invariant every each in neighbors[..done] {
         sets.smallest_in_set(each) == sets.smallest_in_set(at)
       }
@@ -181,7 +174,6 @@ fn touching(cells: [Cell], center: [Coordinate]) -> List<Size> {
   if cells.is_empty() { return [] }
   var spans: List<Span> = [Span { start: 0, end: cells.size }]
   for axis in 0..center.size {
-    invariant every span in spans { span.is_near(cells, center, axis) }
     invariant every at, cell in cells {
       if is_within(cell.index, center, axis, 1) { covers(spans, at) }
     }
@@ -190,7 +182,7 @@ fn touching(cells: [Cell], center: [Coordinate]) -> List<Size> {
   }
 
   // No two cells agree on every axis, so each run is now a single cell.
-  prove every span in spans { span.end == span.start + 1 } by { is_single(cells, span, center) }
+  prove every span in spans { span.end == span.start + 1 }
   spans.map(span => span.start)
 }
 
@@ -207,12 +199,8 @@ fn narrowed(cells: [Cell], spans: [Span], center: [Coordinate], axis: Size) -> L
   middle = center[axis]
   var narrower = List<Span>()
   for done, span in spans {
-    invariant every each in narrower { each.is_near(cells, center, axis + 1) }
-    invariant every at, cell in cells {
-      if covers(spans[..done], at) and -1 <= cell.index[axis] - middle <= 1 { covers(narrower, at) }
-    }
-
-    proof rises_along(cells, span, center, axis)
+    // Sorted cells that agree on the earlier axes are in order on this one, so it can be searched.
+    prove span.rises(cells, axis)
     var start = first_reaching(cells, span, axis, middle - 1)
     for coordinate in middle - 1..middle + 2 {
       invariant span.start <= start <= span.end

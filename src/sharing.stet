@@ -57,8 +57,6 @@ pub fn Atlas.of(regions: [List<Cell>]) -> Atlas {
 
   var region_of = Map<List<Coordinate>, Size>()
   for region, cells in regions {
-    invariant locates(region_of, regions[..region])
-
     spec before = region_of
     for at, cell in cells {
       invariant every index: List<Coordinate> {

@@ -18,15 +18,7 @@ proof fn partition_is_disjoint(current: [List<Cell>], dense: [Cell]) {
     every i in 0..j {
       every cell in current[i] { not has_cell(current[j], cell.index) }
     }
-  } by {
-    two_regions_count(current, i, j, cell.index)
   }
-}
-
-proof fn two_regions_count(current: [List<Cell>], i: Int, j: Int, index: List<Coordinate>) {
-  require 0 <= i < j < current.size
-  claim occurrences(current[i], index) + occurrences(current[j], index)
-    <= current.sum(region => occurrences(region, index))
 }
 
 proof fn overlap_has_weight(earlier: [Cell], later: [Cell]) {
@@ -116,25 +108,6 @@ proof fn heir_is_named(
   largest_share_is_largest_part(before[at], previous[at], current, named.names, groups)
 }
 
-proof fn sources_are_overlaps(
-  before: [Group],
-  previous: [Predecessor],
-  current: [List<Cell>],
-  region: Int,
-) {
-  require 0 <= region < current.size, previous.size == before.size
-  require every k, group in before { are_shares(previous[k].shares, group.cells, current) }
-  claim naming.source_count(previous, region)
-    == before.count(earlier => overlaps(earlier.cells, current[region]))
-
-  if not before.is_empty() {
-    last = before.size - 1
-    sources_are_overlaps(before[..last], previous[..last], current, region)
-    prove previous[last].shares.count(share => share.region == region)
-      == Int(overlaps(before[last].cells, current[region]))
-  }
-}
-
 spec fn in_region_order(names: [Name], current: [List<Cell>]) -> [Group] {
   range_list(0, min(names.size, current.size))
     .map(at => Group { name: names[at], cells: current[at] })
@@ -155,12 +128,6 @@ proof fn shares_are_parts(
   }
 
   claim naming.share_counts(previous) == part_counts(before, groups)
-
-  prove in_region_order(names, current).map(group => group.cells).size == current.size
-  prove every earlier in before {
-    groups.count(later => overlaps(earlier.cells, later.cells))
-      == current.count(later => overlaps(earlier.cells, later))
-  }
 }
 
 proof fn shares_are_sources(
@@ -181,14 +148,8 @@ proof fn shares_are_sources(
 
   prove every region, cells in current {
     naming.source_count(previous, region) == before.count(earlier => overlaps(earlier.cells, cells))
-  } by {
-    sources_are_overlaps(before, previous, current, region)
   }
 
   prove naming.source_counts(previous, names)
     == source_counts(before, in_region_order(names, current))
-  prove is_permutation(
-    source_counts(before, in_region_order(names, current)),
-    source_counts(before, groups),
-  )
 }

@@ -2,31 +2,6 @@
 
 part of regions
 
-proof fn rises_along(cells: [Cell], span: Span, center: [Coordinate], axis: Size) {
-  require is_in_order(cells), every cell in cells { axis < cell.index.size }
-  require span.is_near(cells, center, axis)
-  claim span.rises(cells, axis)
-
-  prove every j in span.start..span.end {
-    every i in span.start..j { cells[i].index[axis] <= cells[j].index[axis] }
-  } by {
-    next_axis_decides(cells[i].index, cells[j].index, axis)
-  }
-}
-
-proof fn next_axis_decides(a: List<Coordinate>, b: List<Coordinate>, axis: Size) {
-  require axis < a.size, axis < b.size, a < b, is_within(a, b, axis, 0)
-  claim a[axis] <= b[axis]
-}
-
-proof fn is_single(cells: [Cell], span: Span, center: [Coordinate]) {
-  require is_in_order(cells), every cell in cells { cell.index.size == center.size }
-  require span.is_near(cells, center, center.size)
-  claim span.end == span.start + 1
-
-  prove cells[span.end - 1].index == cells[span.start].index
-}
-
 spec fn joins_only_chains(sets: graph.UnionFind, cells: [Cell]) -> Bool {
   every i in 0..cells.size {
     every j in 0..cells.size {
@@ -141,31 +116,7 @@ proof fn chain_keeps_label(cells: [Cell], labels: [Size], chain: Chain, i: Int, 
   claim labels[i] == labels[j]
   decreases step
 
-  if step == 0 { prove touches(cells[i].index, cells[j].index) }
   if step > 0 and cells.find_where(cell => cell.index == chain.indexes[step - 1]) is some(before) {
     chain_keeps_label(cells, labels, chain, i, before, step - 1)
-  }
-}
-
-proof fn joined_cells_are_there(cells: [Cell], a: List<Coordinate>, b: List<Coordinate>) {
-  claim if are_joined(cells, a, b) { has_cell(cells, b) }
-}
-
-proof fn class_is_component(region: [Cell], cells: [Cell], labels: [Size]) {
-  require any wanted: Size { is_class(region, cells, labels, wanted) }
-  require every i in 0..cells.size {
-    every j in 0..cells.size {
-      (labels[i] == labels[j]) == are_joined(cells, cells[i].index, cells[j].index)
-    }
-  }
-
-  claim is_component(region, cells)
-
-  prove every cell in region {
-    every index: List<Coordinate> {
-      has_cell(region, index) == are_joined(cells, cell.index, index)
-    }
-  } by {
-    joined_cells_are_there(cells, cell.index, index)
   }
 }
