@@ -98,6 +98,12 @@ spec fn is_chained(space: Grid, a: List<Coordinate>, b: List<Coordinate>) -> Boo
 }
 
 pub fn Tracker.new(take settings: Settings) -> Tracker fails BadSettings {
+  // Valid settings are accepted, and kept as they are.
+  claim succeeds == grid.are_valid(old settings)
+  claim if succeeds {
+    result.grid.is_fresh(old settings) and result.groups.is_empty()
+  }
+
   Tracker { grid: Grid.new(settings), groups: [], next_name: 1 }
 }
 
@@ -118,7 +124,6 @@ pub fn Tracker.checkpoint(edit self, now: Moment) -> Report fails OutOfOrder {
   claim fails == (old @grid.time is some(previous) and now < previous)
   claim if fails { identical(self, old self) }
   claim if succeeds { @grid.time == now and identical(result.groups, @groups) }
-
   claim terminates
 
   // A point is taken up by the first checkpoint that isn't before its time.
@@ -230,8 +235,8 @@ pub fn apply_events(names: [Name], changes: [Event]) -> List<Name> fails Mismatc
 // faded by the same factor since, which doesn't change how they compare.
 fn predecessors(previous: [Group], current: [List<Cell>]) -> List<Predecessor> {
   proved require are_disjoint(current)
-  claim result.map(group => group.name) == names_of(previous)
   proved require every group in previous { all_weigh_something(group.cells) }
+  claim result.map(group => group.name) == names_of(previous)
   claim result.size == previous.size
   claim every group in result {
     every share in group.shares { share.weight > 0.0 }

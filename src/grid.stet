@@ -73,6 +73,9 @@ pub type Grid {
   claim every index, _ in @tallies { index.size == @settings.cell_widths.size }
 
 pub fn Grid.new(take settings: Settings) -> Grid fails BadSettings {
+  claim succeeds == are_valid(old settings)
+  claim if succeeds { result.is_fresh(old settings) }
+
   if settings.cell_widths.is_empty() { fail :no_axes }
   if settings.cell_widths.find_where(width => not is_positive(width)) is some(axis) {
     fail :cell_width(axis)
@@ -139,7 +142,6 @@ pub fn Grid.advance(edit self, now: Moment) fails OutOfOrder {
 
   prove @has_taken_due(now, old self)
   @tallies.retain((_, tally) => tally.weight > 0.0 or not tally.waiting.is_empty())
-
   @time = now
 }
 
@@ -173,6 +175,18 @@ fn weight_after(age: Duration, half_life: Duration) -> F64 {
 }
 
 // Claims are written in terms of these definitions, which are never compiled.
+
+pub spec fn are_valid(settings: Settings) -> Bool {
+  settings.cell_widths.size > 0
+    and settings.half_life > 0s
+    and every number in settings.cell_widths + [settings.dense_weight] {
+      0.0 < number < F64.infinity()
+    }
+}
+
+pub spec fn Grid.is_fresh(self, settings: Settings) -> Bool {
+  identical(@settings, settings) and @time is none and @tallies.is_empty()
+}
 
 // The coordinate of the cell that a value falls in, unless that's too far out.
 spec fn coordinate_of(value: F64, width: F64) -> Int? {
