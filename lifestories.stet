@@ -46,57 +46,6 @@ pub type Tracker { grid: Grid, pub readonly groups: List<Group>, next_name: Name
   claim every name: Name { names_of(@groups).count_of(name) <= Int(name < @next_name) }
   claim every group in @groups { all_weigh_something(group.cells) }
 
-pub spec fn names_of(groups: [Group]) -> [Name] { groups.map(group => group.name) }
-
-// Whether a name's turn has passed, and no group has it.
-pub spec fn Tracker.has_retired(self, name: Name) -> Bool {
-  name < @next_name and not names_of(@groups).has(name)
-}
-
-spec fn all_weigh_something(cells: [Cell]) -> Bool {
-  every cell in cells { cell.weight > 0.0 }
-}
-
-spec fn Group.is_largest_part(self, earlier: Group, groups: [Group]) -> Bool {
-  overlaps(earlier.cells, @cells) and every other in groups {
-    shared_weight(earlier.cells, other.cells) <= shared_weight(earlier.cells, @cells)
-  }
-}
-
-// The group has the earlier one's name, or that of a rival which has absorbed it and brought at
-// least as much weight.
-spec fn Group.carries_on(self, earlier: Group, previous: [Group], changes: [Event]) -> Bool {
-  @name == earlier.name or any rival in previous {
-    @name == rival.name
-      and events.goes_on_as(changes, earlier.name, rival.name)
-      and shared_weight(earlier.cells, @cells) <= shared_weight(rival.cells, @cells)
-  }
-}
-
-// How many of the current groups each previous one overlaps.
-spec fn part_counts(previous: [Group], current: [Group]) -> [Counted] {
-  previous.map(earlier => Counted {
-    name: earlier.name,
-    count: current.count(later => overlaps(earlier.cells, later.cells)),
-  })
-}
-
-// How many of the previous groups each current one overlaps.
-spec fn source_counts(previous: [Group], current: [Group]) -> [Counted] {
-  current.map(later => Counted {
-    name: later.name,
-    count: previous.count(earlier => overlaps(earlier.cells, later.cells)),
-  })
-}
-
-// Whether a chain of dense cells, each touching the next, leads from `a` to `b`.
-spec fn is_chained(space: Grid, a: List<Coordinate>, b: List<Coordinate>) -> Bool {
-  opaque
-  any chain: Chain {
-    chain.leads(a, b) and every index in chain.indexes { space.is_dense(index) }
-  }
-}
-
 pub fn Tracker.new(take settings: Settings) -> Tracker fails BadSettings {
   // Valid settings are accepted, and kept as they are.
   claim succeeds == grid.are_valid(old settings)
@@ -270,4 +219,57 @@ fn grouped(names: [Name], current: [List<Cell>]) -> List<Group> {
   var groups = List.filled_by(names.size, at => Group { name: names[at], cells: current[at] })
   groups.sort_by(group => group.name)
   groups
+}
+
+// Claims are written in terms of these definitions, which are never compiled.
+
+pub spec fn names_of(groups: [Group]) -> [Name] { groups.map(group => group.name) }
+
+// Whether a name's turn has passed, and no group has it.
+pub spec fn Tracker.has_retired(self, name: Name) -> Bool {
+  name < @next_name and not names_of(@groups).has(name)
+}
+
+spec fn all_weigh_something(cells: [Cell]) -> Bool {
+  every cell in cells { cell.weight > 0.0 }
+}
+
+spec fn Group.is_largest_part(self, earlier: Group, groups: [Group]) -> Bool {
+  overlaps(earlier.cells, @cells) and every other in groups {
+    shared_weight(earlier.cells, other.cells) <= shared_weight(earlier.cells, @cells)
+  }
+}
+
+// The group has the earlier one's name, or that of a rival which has absorbed it and brought at
+// least as much weight.
+spec fn Group.carries_on(self, earlier: Group, previous: [Group], changes: [Event]) -> Bool {
+  @name == earlier.name or any rival in previous {
+    @name == rival.name
+      and events.goes_on_as(changes, earlier.name, rival.name)
+      and shared_weight(earlier.cells, @cells) <= shared_weight(rival.cells, @cells)
+  }
+}
+
+// How many of the current groups each previous one overlaps.
+spec fn part_counts(previous: [Group], current: [Group]) -> [Counted] {
+  previous.map(earlier => Counted {
+    name: earlier.name,
+    count: current.count(later => overlaps(earlier.cells, later.cells)),
+  })
+}
+
+// How many of the previous groups each current one overlaps.
+spec fn source_counts(previous: [Group], current: [Group]) -> [Counted] {
+  current.map(later => Counted {
+    name: later.name,
+    count: previous.count(earlier => overlaps(earlier.cells, later.cells)),
+  })
+}
+
+// Whether a chain of dense cells, each touching the next, leads from `a` to `b`.
+spec fn is_chained(space: Grid, a: List<Coordinate>, b: List<Coordinate>) -> Bool {
+  opaque
+  any chain: Chain {
+    chain.leads(a, b) and every index in chain.indexes { space.is_dense(index) }
+  }
 }
