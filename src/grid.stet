@@ -133,6 +133,14 @@ pub fn Grid.advance(edit self, now: Moment) fails OutOfOrder {
   half_life = @settings.half_life
   remaining = weight_after(now - previous, half_life)
   for _, edit tally in @tallies {
+    // Each cell's due points are taken when the loop comes to it.
+    invariant every index: List<Coordinate> {
+      every time: Moment {
+        @waiting(index, time)
+          == if time > now or _rest.has(index) { (old self).waiting(index, time) } else { 0 }
+      }
+    }
+
     tally.weight *= remaining
     tally.count_due(now, half_life)
 
@@ -269,13 +277,41 @@ pub fn Grid.dense_cells(self) -> List<Cell> {
 
   var cells = List<Cell>()
   for index, tally in @tallies {
+    // Each dense cell is listed once, when the loop comes to it.
+    invariant every other: List<Coordinate> {
+      occurrences(cells, other) == Int(@is_dense(other) and not _rest.has(other))
+    }
+
     if tally.weight >= @settings.dense_weight { cells.push(Cell { index, weight: tally.weight }) }
   }
 
+  // The sort only promises an order if its comparison is a valid one.
+  proof indexes_can_be_sorted(cells)
   cells.sort_with((a, b) => a.index < b.index)
   prove every j in 0..cells.size {
     every i in 0..j { not cells[j].index < cells[i].index }
   }
 
   cells
+}
+
+proof fn indexes_can_be_sorted(cells: [Cell]) {
+  claim is_strict_weak_order(cells, (a, b) => a.index < b.index)
+
+  // Proving this for any three lists first keeps the search short.
+  prove every a in cells {
+    every b in cells {
+      every c in cells {
+        not (a.index < b.index and b.index < a.index)
+          and (not a.index < c.index or a.index < b.index or b.index < c.index)
+      }
+    }
+  } by {
+    lists_are_ordered(a.index, b.index, c.index)
+  }
+}
+
+proof fn lists_are_ordered(a: List<Coordinate>, b: List<Coordinate>, c: List<Coordinate>) {
+  claim not (a < b and b < a)
+  claim not a < c or a < b or b < c
 }

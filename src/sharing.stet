@@ -88,6 +88,13 @@ pub fn Atlas.shares(self, cells: [Cell]) -> List<Share> {
     }
 
     if @region_of.get(cell.index) is some(region) {
+      // Only this region can be newly overlapped.
+      proof count_differs_at(
+        @regions,
+        region,
+        later => overlaps(cells[..at + 1], later),
+        later => overlaps(cells[..at], later),
+      )
       weights.get_or_insert(region, 0.0) += cell.weight
     }
   }

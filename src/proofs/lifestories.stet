@@ -29,7 +29,20 @@ proof fn overlap_has_weight(earlier: [Cell], later: [Cell]) {
     shared_weight(earlier, later) == 0.0
   }
 
-  if not earlier.is_empty() { overlap_has_weight(earlier[..earlier.size - 1], later) }
+  // By induction, since each cell adds its weight or nothing.
+  if earlier.last() is some(last) {
+    rest = earlier[..earlier.size - 1]
+    overlap_has_weight(rest, later)
+    prove overlaps(earlier, later) == (overlaps(rest, later) or has_cell(later, last.index))
+    prove identical(
+      shared_weight(earlier, later),
+      if has_cell(later, last.index) {
+        shared_weight(rest, later) + last.weight
+      } else {
+        shared_weight(rest, later)
+      },
+    )
+  }
 }
 
 // The groups are the regions with their names, in some order.
