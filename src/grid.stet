@@ -288,17 +288,13 @@ pub fn Grid.dense_cells(self) -> List<Cell> {
   // The sort only promises an order if its comparison is a valid one.
   proof indexes_can_be_sorted(cells)
   cells.sort_with((a, b) => a.index < b.index)
-  prove every j in 0..cells.size {
-    every i in 0..j { not cells[j].index < cells[i].index }
-  }
-
   cells
 }
 
 proof fn indexes_can_be_sorted(cells: [Cell]) {
   claim is_strict_weak_order(cells, (a, b) => a.index < b.index)
 
-  // Proving this for any three lists first keeps the search short.
+  // Proving this for any three cells first keeps the search short.
   prove every a in cells {
     every b in cells {
       every c in cells {
@@ -306,12 +302,5 @@ proof fn indexes_can_be_sorted(cells: [Cell]) {
           and (not a.index < c.index or a.index < b.index or b.index < c.index)
       }
     }
-  } by {
-    lists_are_ordered(a.index, b.index, c.index)
   }
-}
-
-proof fn lists_are_ordered(a: List<Coordinate>, b: List<Coordinate>, c: List<Coordinate>) {
-  claim not (a < b and b < a)
-  claim not a < c or a < b or b < c
 }

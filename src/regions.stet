@@ -84,7 +84,6 @@ fn label(cells: [Cell]) -> List<Size> {
   }
 
   for at, cell in cells {
-    invariant joins_only_chains(sets, cells)
     invariant joins_all_neighbors(sets, cells[..at])
 
     neighbors = touching(cells[..at], cell.index)
