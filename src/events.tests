@@ -28,3 +28,6 @@ expect "{Event.birth(1)}" == "#1 appeared"
 expect "{Event.split(1, [3, 4])}" == "#3, #4 split from #1"
 expect "{Event.merger(2, [1])}" == "#1 merged into #2"
 expect "{Event.ending(1)}" == "#1 faded away"
+
+expect "{Mismatch { event: :birth(1) }}"
+  == "the event \"#1 appeared\" doesn't fit the list of groups"

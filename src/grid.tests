@@ -111,3 +111,22 @@ test "the order of arrival doesn't change a bit of any weight" (points: List<(u8
 
   expect forward.dense_at(200) == backward.dense_at(200)
 }
+
+expect "{BadSettings.no_axes}" == "cell_widths needs a width for at least one axis"
+expect "{BadSettings.cell_width(1)}" == "cell_widths[1] has to be finite and above 0"
+expect "{BadSettings.half_life}" == "half_life has to be above 0"
+expect "{BadSettings.dense_weight}" == "dense_weight has to be finite and above 0"
+expect "{BadPoint.axis_count(2)}" == "a position needs exactly 2 coordinates"
+expect "{BadPoint.not_finite(0)}" == "position[0] isn't a finite number"
+expect "{BadPoint.too_far(1)}" == "position[1] is more than 2^53 cells from 0"
+
+test "a refused checkpoint says which times were out of order" {
+  var grid = Grid.new(line)
+  grid.advance(minute(2))
+  grid.advance(minute(1)) catch e {
+    expect "{e}" == "a checkpoint at {minute(1)} can't follow the one at {minute(2)}"
+    return
+  }
+
+  panic("it's refused")
+}
