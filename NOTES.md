@@ -17,10 +17,10 @@
 7. A call that's refused changes nothing.
 
 ## Other rules
-- Every point weighs 1 at its own time. A cell whose weight equals `dense_weight` is dense.
+- Every point weighs 1 at its own time. A cell whose weight equals `dense_weight` is dense. Weights are rounded at each checkpoint, so one that should fade to exactly `dense_weight` can land on either side, unless its points and the checkpoints are whole half-lives apart.
 - A cell includes its lower edge and not its upper one, as far as dividing floats can tell. Cell 0 starts at 0.
 - The order in which points are added between two checkpoints never changes a report.
-- A checkpoint forgets a cell that's down to a millionth of one point's weight, or of `dense_weight` if that's less.
+- A checkpoint forgets a cell that's down to a millionth of one point's weight, or of `dense_weight` if that's less. Points that are waiting there for a later checkpoint are kept, and start from nothing.
 - Names count up from 1.
 - In a split, a tie goes to the part that has the lowest of the previous group's cells. In a merger, it goes to the older group.
 - A report lists splits and endings first, oldest group first, and then mergers and births, in order of each group's lowest cell.

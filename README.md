@@ -60,14 +60,31 @@ Apply the events in order. If part of #1 breaks off and joins #2 between two che
 In two dimensions, ten million points in 900 cells with 1,000 checkpoints took about 4 s, and adding and grouping a million dense cells took 0.7 s (test/large.stet). A checkpoint's time grows with the number of cells that are remembered, and with the number of pairs of dense cells that touch, which can be far higher in many dimensions.
 
 ## What's proved
-These hold for every call that returns.
-- Every dense cell is in exactly one group, and no other cell is in any. Working out the cells' weights is only tested.
-- After a split, the part with the largest share has the name, unless a reported merger then absorbs that part. Adding up the shares is only tested.
+These are claims on `Tracker.new`, `add` and `checkpoint` in lifestories.stet, about the reports that you get. They hold for every call that returns.
+- Every dense cell is in exactly one group, and no other cell is in any.
+- No group is empty, and two dense cells are in the same group exactly when a chain of dense cells joins them, each touching the next.
+- If any of a group's cells is still dense, the part that shares the most weight has its name. It can only lose that in a reported merger, to a previous group that shares at least as much with that part. The name never goes to a smaller part, or to a group that shares nothing. Shared weight is what the previous group weighed in the cells that both have.
+- A group ends exactly when none of its cells is still dense, and splits exactly when they're in several groups. One is born exactly when it has no cell of a previous group, and is a merger exactly when it has cells of several. Splits and mergers list the right number of names.
 - No two groups have the same name, and a retired name never returns.
 - Applying a report's events to the previous groups' names succeeds, and gives exactly the current groups' names, in order.
-- A checkpoint is refused only if it's before the previous one. A refused point or checkpoint changes nothing.
+- A point waits in the cell that it falls in, with its own time, until the first checkpoint that isn't before that time.
+- Settings, points and checkpoints are refused exactly when the table above says. A refused point or checkpoint changes nothing.
+- A checkpoint never loops forever, and no index or size is ever out of range.
+
+The proofs stop at the cells' weights. They take a cell to be dense if the weight that the tracker holds for it is at least `dense_weight`, and don't say that it's the right weight. They also rely on the claims of Stet's own libraries.
+
+Your own `stet prove` or release proves some of these claims again, which takes about 15 s the first time.
 
 ## What's only tested
-Examples, and random streams that are compared with a slow model (tests/model.tests), check the rest: which cell a point falls in, how weight fades, that groups are exactly the connected sets of dense cells, that each event is of the right kind, and which name survives a merger or a tie.
+Examples, and random streams that are compared with a slow model (tests/model.tests), check the rest:
+- how much weight a point adds, how that fades, and when a cell is forgotten
+- who wins a tie, and which name survives a merger of parts that have all just split off
+- that the new names in a split lead to its smaller parts, directly or by a merger
+- the order of events and of a group's cells, and that names count up from 1
 
-A few indexes and sizes are checked at run time, and aren't proved to be in range.
+The streams vary the half-life, the threshold and the cells' widths, in one to three dimensions. They have early and late points, times at any microsecond, and lulls in which cells are forgotten. Weights have to match exactly at whole half-lives, and otherwise to 12 digits.
+
+Only examples check which failure a refused call gives, how failures and events are printed, and `Group.weight`.
+
+## What's checked at run time
+The count of names panics if it overflows, which takes 2^63 names. That's the one guard that `stet add` mentions. Running out of memory panics too, as does a grid of 2^32 cells.
