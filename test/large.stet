@@ -38,6 +38,27 @@ fn whole_history() {
   confirm(events == [:birth(1)], "one steady group")
 }
 
+// A month of a drifting crowd and of stray points comes before the first checkpoint, so most cells
+// have nothing but early points.
+fn drifting_history() {
+  minutes = 30 * 24 * 60
+  var tracker = plane(), events = List<Event>()
+  for time in 0..minutes {
+    for x in time..time + 2 { put(edit tracker, time, x, 0) }
+    for stray in 1..=10 { put(edit tracker, time, time, 2 * stray) }
+  }
+
+  // This takes a second, or minutes if each checkpoint looks at every early point's cell.
+  deadline = Clock.monotonic() + 30s
+  for time in 0..minutes {
+    events.append(events_at(edit tracker, time))
+    confirm(Clock.monotonic() < deadline, "the month to take under 30 s")
+  }
+
+  confirm(events.count(event => event is :ending(_)) == 10 * (minutes - 1), "each stray to end")
+  confirm(tracker.groups[0].name == 1, "the crowd to keep its name")
+}
+
 fn solid_square() {
   var tracker = plane()
   for at in 0..1_000_000 { put(edit tracker, 0, at % 1000, at / 1000) }
@@ -69,6 +90,7 @@ fn timed<E>(title: Str, work: fn() fails E) fails E {
 
 fn main() {
   timed("10 million points, 1,000 checkpoints", whole_history)
+  timed("a month passed in first, 43,200 checkpoints", drifting_history)
   timed("a square of a million cells, 1 checkpoint", solid_square)
   timed("half a million groups, 4 checkpoints", shattered_line)
 }
