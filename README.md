@@ -57,7 +57,7 @@ Apply the events in order. If part of #1 breaks off and joins #2 between two che
 - Take checkpoints often enough that a moving group still covers some of its previous cells. Otherwise it ends, and another is born.
 - A point takes memory until a checkpoint has counted it, and a cell does until it has faded to nearly nothing.
 
-In two dimensions, ten million points in 900 cells with 1,000 checkpoints took about 4 s, and adding and grouping a million dense cells took 0.7 s (test/large.stet). A checkpoint's time grows with the number of cells that are remembered, and with the number of pairs of dense cells that touch, which can be far higher in many dimensions.
+In two dimensions, ten million points in 900 cells with 1,000 checkpoints took about 4 s, and adding and grouping a million dense cells took 0.7 s (test/large.stet). Early points don't slow the checkpoints before their time, so you can load a whole history first. A checkpoint's time grows with the number of cells that still have weight, and with the number of pairs of dense cells that touch, which can be far higher in many dimensions.
 
 ## What's proved
 These are claims on `Tracker.new`, `add` and `checkpoint` in lifestories.stet, about the reports that you get. They hold for every call that returns.
@@ -83,6 +83,8 @@ Examples, and random streams that are compared with a slow model (tests/model.te
 - the order of events and of a group's cells, and that names count up from 1
 
 The streams vary the half-life, the threshold and the cells' widths, in one to three dimensions. They have early and late points, times at any microsecond, and lulls in which cells are forgotten. Weights have to match exactly at whole half-lives, and otherwise to 12 digits.
+
+test/arrival.stet checks that passing points in early, in any order, changes no report and takes little more time.
 
 Only examples check which failure a refused call gives, how failures and events are printed, and `Group.weight`.
 

@@ -1,5 +1,7 @@
 // A sparse grid whose cells hold the fading weight of the points that fell in them.
 
+import ./backlog { Backlog }
+
 // Past 2^53, a float can't tell a cell from its neighbor.
 const farthest_cell = 1 << 53
 
@@ -64,13 +66,17 @@ pub OutOfOrder is Shown {
 type Tally { weight: F64 = 0.0, waiting: Heap<Moment> = Heap() }
   claim is_heap(@waiting.items(), is_earlier)
 
+// Each checkpoint goes through all of `tallies`, so early points are set aside in `backlog`, where
+// they cost nothing until they're due.
 pub type Grid {
   settings: Settings,
   pub readonly time: Moment?,
   tallies: Map<List<Coordinate>, Tally>,
+  backlog: Backlog,
 }
   claim @settings.cell_widths.size > 0 and @settings.dense_weight > 0.0
   claim every index, _ in @tallies { index.size == @settings.cell_widths.size }
+  claim @backlog.has_axes(@settings.cell_widths.size)
 
 pub fn Grid.new(take settings: Settings) -> Grid fails BadSettings {
   claim succeeds == are_valid(old settings)
@@ -83,7 +89,7 @@ pub fn Grid.new(take settings: Settings) -> Grid fails BadSettings {
 
   if settings.half_life <= 0s { fail :half_life }
   if not is_positive(settings.dense_weight) { fail :dense_weight }
-  Grid { settings, time: none, tallies: Map() }
+  Grid { settings, time: none, tallies: Map(), backlog: Backlog.new() }
 }
 
 fn is_positive(number: F64) -> Bool { number.is_finite() and number > 0.0 }
@@ -124,33 +130,74 @@ pub fn Grid.advance(edit self, now: Moment) fails OutOfOrder {
 
   claim terminates
 
+  // The next checkpoint won't have to go through a cell that has nothing but early points.
+  claim if succeeds {
+    every _, tally in @tallies { tally.weight > 0.0 }
+  }
+
   previous = @time else now
   if now < previous { fail OutOfOrder { requested: now, previous } }
 
-  // This mustn't grow with dense_weight, or frequent checkpoints would wipe a cell that's filling
-  // slowly.
-  least = negligible * min(1.0, @settings.dense_weight)
+  @recall_due(now)
   half_life = @settings.half_life
   remaining = weight_after(now - previous, half_life)
-  for _, edit tally in @tallies {
-    // Each cell's due points are taken when the loop comes to it.
-    invariant every index: List<Coordinate> {
+  for index, edit tally in @tallies {
+    // Each cell's due points are taken when the loop comes to it, and the rest are set aside.
+    invariant @backlog.is_after(now)
+    invariant every other: List<Coordinate> {
       every time: Moment {
-        @waiting(index, time)
-          == if time > now or _rest.has(index) { (old self).waiting(index, time) } else { 0 }
+        @waiting(other, time)
+          == if time > now or _rest.has(other) { (old self).waiting(other, time) } else { 0 }
       }
     }
 
     tally.weight *= remaining
     tally.count_due(now, half_life)
 
-    // A cell that's kept for a waiting point is wiped too, or it would matter when that was added.
-    if tally.weight <= least { tally.weight = 0.0 }
+    // Taking the whole heap also gives back the memory that a burst of points took.
+    @backlog.put(index, replace(edit tally.waiting, Heap()))
   }
 
-  prove @has_taken_due(now, old self)
-  @tallies.retain((_, tally) => tally.weight > 0.0 or not tally.waiting.is_empty())
+  // This mustn't grow with dense_weight, or frequent checkpoints would wipe a cell that's filling
+  // slowly.
+  least = negligible * min(1.0, @settings.dense_weight)
+  @tallies.retain((_, tally) => tally.weight > least)
   @time = now
+}
+
+// Returns each batch that has a point due by `now` to its cell.
+fn Grid.recall_due(edit self, now: Moment) {
+  claim identical(@settings, old @settings) and @time == old @time
+  claim @backlog.is_after(now)
+  claim every index: List<Coordinate> {
+    every time: Moment { @waiting(index, time) == (old self).waiting(index, time) }
+  }
+
+  while @backlog.take_due(now) is some((index, times)) {
+    decreases @backlog.size()
+    invariant every other: List<Coordinate> {
+      every time: Moment { @waiting(other, time) == (old self).waiting(other, time) }
+    }
+
+    @tallies.get_or_insert(index, Tally {}).take_back(times)
+  }
+}
+
+fn Tally.take_back(edit self, take times: Heap<Moment>) {
+  proved require is_heap(times.items(), is_earlier)
+  claim every time: Moment {
+    @waiting.items().count_of(time)
+      == (old @waiting).items().count_of(time) + (old times).items().count_of(time)
+  }
+
+  // A large batch can come back at every checkpoint, so it's the smaller heap that's gone through.
+  if times.size > @waiting.size { swap(edit times, edit @waiting) }
+  spec kept = @waiting.items()
+  for at, time in times.unordered() {
+    invariant is_permutation(@waiting.items(), kept + times.unordered()[..at])
+
+    @waiting.push(time, is_earlier)
+  }
 }
 
 fn Tally.count_due(edit self, now: Moment, half_life: Duration) {
@@ -171,12 +218,9 @@ fn Tally.count_due(edit self, now: Moment, half_life: Duration) {
     @weight += weight_after(now - time, half_life)
     _ = @waiting.pop(is_earlier)
   }
-
-  // This gives back the memory that a burst of points took.
-  if @waiting.is_empty() { @waiting = Heap() }
 }
 
-fn is_earlier(a: Moment, b: Moment) -> Bool { a < b }
+pub fn is_earlier(a: Moment, b: Moment) -> Bool { a < b }
 
 fn weight_after(age: Duration, half_life: Duration) -> F64 {
   (-F64(age.micros()) / F64(half_life.micros())).exp2()
@@ -193,7 +237,7 @@ pub spec fn are_valid(settings: Settings) -> Bool {
 }
 
 pub spec fn Grid.is_fresh(self, settings: Settings) -> Bool {
-  identical(@settings, settings) and @time is none and @tallies.is_empty()
+  identical(@settings, settings) and @time is none and @tallies.is_empty() and @backlog.size() == 0
 }
 
 // The coordinate of the cell that a value falls in, unless that's too far out.
@@ -218,7 +262,8 @@ pub spec fn Grid.can_place(self, position: [F64]) -> Bool {
 
 // How many points with this time are waiting to be counted in a cell.
 spec fn Grid.waiting(self, index: List<Coordinate>, time: Moment) -> Int {
-  if @tallies.get(index) is some(tally) { tally.waiting.items().count_of(time) } else { 0 }
+  (if @tallies.get(index) is some(tally) { tally.waiting.items().count_of(time) } else { 0 })
+    + @backlog.count_of(index, time)
 }
 
 // The point is waiting in its cell with its own time, and nothing else has changed since `before`.
