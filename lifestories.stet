@@ -152,6 +152,13 @@ pub fn Tracker.checkpoint(edit self, now: Moment) -> Report fails OutOfOrder {
     }
   }
 
+  // Nor does it return later in the same report, since each new name is given out just once.
+  claim if succeeds {
+    every name: Name {
+      result.events.count(event => event.introduces(name)) <= Int(name >= old @next_name)
+    }
+  }
+
   @grid.advance(now)
   dense = @grid.dense_cells()
   proof chains_are_dense(@grid, dense)

@@ -176,13 +176,14 @@ pub spec fn all_fit(names: [Name], events: [Event]) -> Bool {
   all_fit(names, earlier) and last.fits(names, earlier)
 }
 
-// The events only bring in names from `first_new` to just below `next`, and any name that they
-// retire stays out.
+// The events only bring in names from `first_new` to just below `next`, once each, and any name
+// that they retire stays out.
 pub spec fn reuses_no_name(names: [Name], events: [Event], first_new: Name, next: Name) -> Bool {
   first_new <= next
     and (every name: Name {
       if is_living(names, events, name) { name < next and (names.has(name) or first_new <= name) }
     })
+    and (every name: Name { events.count(event => event.introduces(name)) <= 1 })
     and every event in events {
       every name: Name {
         (if event.introduces(name) { first_new <= name < next })
