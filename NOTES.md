@@ -6,6 +6,9 @@
 - **What is shared weight?** It's taken to be the weight of the points that both groups hold: what the previous group had in the cells that the current one has. A burst of new points in a fragment doesn't win it the name.
 - **Do the events rebuild the groups' cells too?** No, they rebuild the list of names, in order. A group that only drifts, grows or shrinks has none of the spec's four events.
 - **Which cells are neighbors?** Those that touch, even at a corner, so that a crowd along a diagonal street is one group.
+- **Is a crowd that has been wholly replaced between two checkpoints the same group?** For now it is, if it has any of the same cells, even a month later with a half-life of 10 minutes. The alternative is an ending and a birth once the old weight is forgotten. But then a steady crowd would be renamed at every checkpoint, if those are far apart.
+- **Should a reading that's within rounding of a cell's edge count as on it?** For now it doesn't, so 0.0, 0.1 and so on to 0.9, with a width of 0.1, leave cells 3 and 7 empty and make three groups. The alternative is to snap to the edge, which would move a few readings that really are just below it.
+- **Should weights that differ only by rounding be a tie?** For now they aren't, so 7 points in one cell can beat 3 and 4 of the same age in two cells. The alternative is a tolerance, which would let a part that's reported as very slightly lighter keep the name.
 
 ## Rules that must always hold
 1. Every dense cell is in exactly one group, and no other cell is in any.
@@ -22,6 +25,6 @@
 - The order in which points are added between two checkpoints never changes a report.
 - A checkpoint forgets a cell that's down to a millionth of one point's weight, or of `dense_weight` if that's less. Points that are waiting there for a later checkpoint are kept, and start from nothing.
 - Names count up from 1.
-- In a split, a tie goes to the part that has the lowest of the previous group's cells. In a merger, it goes to the older group.
+- In a split, a tie goes to the part that has the lowest of the previous group's cells. In a merger, it goes to the older group. Weights only tie if they're equal after rounding, so either of two equal crowds may win.
 - A report lists splits and endings first, oldest group first, and then mergers and births, in order of each group's lowest cell.
 - A checkpoint may be at the same time as the previous one.

@@ -55,19 +55,24 @@ Apply the events in order. If part of #1 breaks off and joins #2 between two che
 ## Choosing settings
 - A cell that steadily gets n points in each half-life settles at a weight of about 1.44 n. Put `dense_weight` well between the background's weight and a crowd's, since a cell that hovers around it makes groups come and go.
 - Take checkpoints often enough that a moving group still covers some of its previous cells. Otherwise it ends, and another is born.
+- Only checkpoints are compared. If a crowd leaves and another gathers in the same cells before the next one, there's no event, and the new crowd has the old name.
+- If your readings are rounded to a step, such as 0.1, add half a step to each. Otherwise one that's on an edge can land in the cell below, as 0.3 does with a width of 0.1, and the empty cell can cut a group in two.
+- With many axes, put those that spread the points over the most cells first.
 - A point takes memory until a checkpoint has counted it, and a cell does until it has faded to nearly nothing.
 
-In two dimensions, ten million points in 900 cells with 1,000 checkpoints took about 4 s, and adding and grouping a million dense cells took 0.7 s (test/large.stet). Early points don't slow the checkpoints before their time, so you can load a whole history first. A checkpoint's time grows with the number of cells that still have weight, and with the number of pairs of dense cells that touch, which can be far higher in many dimensions.
+In two dimensions, ten million points in 900 cells with 1,000 checkpoints took about 4 s, and adding and grouping a million dense cells took 0.7 s (test/large.stet). Early points don't slow the checkpoints before their time, so you can load a whole history first.
+
+A checkpoint's time grows with the number of cells that still have weight. In many dimensions it can grow with the square of the number of dense cells, if they touch or are only told apart by the last axes. On 19 on/off axes and one wide one, 20,000 dense cells took 28 s with the wide axis last, and 8 ms with it first.
 
 ## What's proved
 These are claims on `Tracker.new`, `add` and `checkpoint` in lifestories.stet, about the reports that you get. They hold for every call that returns.
 - Every dense cell is in exactly one group, and no other cell is in any.
 - No group is empty, and two dense cells are in the same group exactly when a chain of dense cells joins them, each touching the next.
-- If any of a group's cells is still dense, the part that shares the most weight has its name. It can only lose that in a reported merger, to a previous group that shares at least as much with that part. The name never goes to a smaller part, or to a group that shares nothing. Shared weight is what the previous group weighed in the cells that both have.
+- If any of a group's cells is still dense, the part that shares the most weight has its name. It can only lose that in a reported merger, to a previous group that shares at least as much with that part. The name never goes to a smaller part, or to a group that shares nothing. Shared weight is what the previous group weighed in the cells that both have, added up as floats.
 - A group ends exactly when none of its cells is still dense, and splits exactly when they're in several groups. One is born exactly when it has no cell of a previous group, and is a merger exactly when it has cells of several. Splits and mergers list the right number of names.
 - No two groups have the same name, and a retired name never returns.
 - Applying a report's events to the previous groups' names succeeds, and gives exactly the current groups' names, in order.
-- A point waits in the cell that it falls in, with its own time, until the first checkpoint that isn't before that time.
+- A point waits, with its own time, until the first checkpoint that isn't before that time. Its cell is its position divided by the widths, as floats, and rounded down.
 - Settings, points and checkpoints are refused exactly when the table above says. A refused point or checkpoint changes nothing.
 - A checkpoint never loops forever, and no index or size is ever out of range.
 

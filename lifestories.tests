@@ -86,6 +86,22 @@ test "a cell that changes sides splits from one group and merges into the other"
   expect tracker.drawn() == "1.222.."
 }
 
+test "a crowd that's replaced between checkpoints passes its name on" {
+  var tracker = street()
+  _ = tracker.step(0, "0220")
+  expect tracker.step(30 * 24 * 60, "0022").events.is_empty()
+  expect tracker.drawn() == "..11..."
+}
+
+test "rounded readings fill every cell if half a step is added to them" {
+  var tracker = Tracker.new(Settings { cell_widths: [0.1], half_life: 1m, dense_weight: 1.0 })
+  for tenths in -500..500 {
+    tracker.add(Point { time: minute(0), position: [F64(tenths) / 10.0 + 0.05] })
+  }
+
+  expect tracker.checkpoint(minute(0)).groups.map(group => group.cells.size) == [1000]
+}
+
 test "a repeated checkpoint has the same groups, and no events" {
   var tracker = street()
   first = tracker.step(0, "1020304")

@@ -22,7 +22,8 @@ pub data Settings {
 
 pub data Point { time: Moment, position: List<F64> }
 
-// Along each axis, a cell runs from `index * width` to just short of `(index + 1) * width`.
+// Along each axis, a cell runs from `index * width` to just short of `(index + 1) * width`, as far
+// as dividing floats can tell.
 pub data Cell { index: List<Coordinate>, weight: F64 }
 
 pub type BadSettings = no_axes | cell_width(Size) | half_life | dense_weight
