@@ -126,6 +126,18 @@ spec fn in_region_order(names: [Name], current: [List<Cell>]) -> [Group] {
     .map(at => Group { name: names[at], cells: current[at] })
 }
 
+proof fn parts_are_regions(earlier: Group, ordered: [Group], current: [List<Cell>]) {
+  require ordered.size == current.size
+  require every at, group in ordered { identical(group.cells, current[at]) }
+  claim ordered.count(later => overlaps(earlier.cells, later.cells))
+    == current.count(cells => overlaps(earlier.cells, cells))
+
+  // By induction, since each group counts just when its region does.
+  if not ordered.is_empty() {
+    parts_are_regions(earlier, ordered[..ordered.size - 1], current[..current.size - 1])
+  }
+}
+
 proof fn shares_are_parts(
   before: [Group],
   previous: [Predecessor],
@@ -141,6 +153,16 @@ proof fn shares_are_parts(
   }
 
   claim naming.share_counts(previous) == part_counts(before, groups)
+
+  // Without these steps the search only just passes, and can fail in a program that imports this.
+  ordered = in_region_order(names, current)
+  prove every k, earlier in before {
+    previous[k].shares.size == groups.count(later => overlaps(earlier.cells, later.cells))
+  } by {
+    parts_are_regions(earlier, ordered, current)
+    prove groups.count(later => overlaps(earlier.cells, later.cells))
+      == ordered.count(later => overlaps(earlier.cells, later.cells))
+  }
 }
 
 proof fn shares_are_sources(
