@@ -154,12 +154,16 @@ proof fn shares_are_parts(
 
   claim naming.share_counts(previous) == part_counts(before, groups)
 
-  // Without these steps the search only just passes, and can fail in a program that imports this.
   ordered = in_region_order(names, current)
+
+  // Without this step the search only just passes, and can fail in a program that imports this.
   prove every k, earlier in before {
     previous[k].shares.size == groups.count(later => overlaps(earlier.cells, later.cells))
   } by {
+    // A group has as many parts among the regions as among the groups in their order.
     parts_are_regions(earlier, ordered, current)
+
+    // Sorting the groups by name doesn't change that.
     prove groups.count(later => overlaps(earlier.cells, later.cells))
       == ordered.count(later => overlaps(earlier.cells, later.cells))
   }
