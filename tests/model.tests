@@ -167,7 +167,7 @@ fn random_settings(edit rng: Rng, axes: Axes, rhythm: Rhythm) -> Settings {
   }
 
   Settings {
-    cell_widths: List.filled_by(axes, _ => pick(edit rng, [0.125, 0.5, 2.0, 10.0])),
+    cell_widths: List.filled_by(axes, _ => pick(edit rng, [0.1, 0.125, 0.5, 0.7, 2.0, 10.0])),
     half_life: pick(edit rng, [3us, 7ms, 1.5s, 1m, 97m, 1000h]),
     dense_weight,
   }
@@ -199,10 +199,12 @@ fn random_sample(edit rng: Rng, now: Moment, settings: Settings, rhythm: Rhythm)
   }
 }
 
-// Somewhere in the cell, which may be on its lower edge or close to its upper one.
+// Somewhere in the cell, which may be on its lower edge, less than a billionth of its width below
+// that, or just over a billionth below its upper one.
 fn random_position(edit rng: Rng, index: Index, widths: [F64]) -> List<F64> {
   List.filled_by(index.size, axis => {
-    (F64(index[axis]) + pick(edit rng, [0.0, 0.25, 0.5, 0.999])) * widths[axis]
+    (F64(index[axis]) + pick(edit rng, [-0.9e-9, 0.0, 0.25, 0.5, 0.999, 1.0 - 1.1e-9]))
+      * widths[axis]
   })
 }
 

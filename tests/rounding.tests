@@ -1,6 +1,7 @@
 // Rounding mustn't change the story.
 
 import lifestories { Cell, Group, Point, Report, Settings, Tracker }
+import random
 
 const street = Settings { cell_widths: [1.0], half_life: 10m, dense_weight: 1.0 }
 
@@ -38,4 +39,35 @@ test "a reading that's only just below an edge is in the cell above" {
   var tracker = Tracker.new(Settings { ..street, cell_widths: [0.1] })
   put(edit tracker, x)
   expect look(edit tracker, 0s) == even_crowd(cell, cell, 1.0)
+}
+
+// A cell's width as a user writes it, which is `digits` times 10 to the power of `exponent`.
+type Width { digits: Int, exponent: Int } where 1 <= digits <= 999_999, -300 <= exponent <= 290
+
+fn cell_of(position: [F64], widths: [Width]) -> List<Int> {
+  cell_widths = widths.map(width => F64.from_decimal(width.digits, width.exponent))
+  var tracker = Tracker.new(Settings { ..street, cell_widths })
+  tracker.add(Point { time: Moment.epoch(), position })
+  look(edit tracker, 0s).groups[0].cells[0].index.map(n => Int(n))
+}
+
+test "a whole number of widths is in that cell, up to a million" (widths: [Width; 3], seed: Int) {
+  var rng = random.new(seed)
+  for reach in [3, 1000, 1_000_000] {
+    cell = [rng.below(2 * reach + 1) - reach, reach - rng.below(3), rng.below(3) - reach]
+    position = List.filled_by(3, axis => {
+      F64.from_decimal(cell[axis] * widths[axis].digits, widths[axis].exponent)
+    })
+
+    expect cell_of(position, widths) == cell
+  }
+}
+
+test "an edge reaches down by a billionth of a cell, and no more" (width: Width, edge: i16) {
+  // These are in hundredths of a billionth of the width.
+  for gap in [-100, 1, 95, 105, 1000] {
+    digits = (Int(edge) * 100_000_000_000 - gap) * i128(width.digits)
+    x = "{digits}e{width.exponent - 11}".to_float() else panic("it's a number")
+    expect cell_of([x], [width]) == [if gap < 100 { Int(edge) } else { Int(edge) - 1 }]
+  }
 }
