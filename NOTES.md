@@ -7,7 +7,6 @@
 - **Do the events rebuild the groups' cells too?** No, they rebuild the list of names, in order. A group that only drifts, grows or shrinks has none of the spec's four events.
 - **Which cells are neighbors?** Those that touch, even at a corner, so that a crowd along a diagonal street is one group.
 - **Is a crowd that has been wholly replaced between two checkpoints the same group?** For now it is, if it has any of the same cells, even a month later with a half-life of 10 minutes. The alternative is an ending and a birth once the old weight is forgotten. But then a steady crowd would be renamed at every checkpoint, if those are far apart.
-- **Should a reading that's within rounding of a cell's edge count as on it?** For now it doesn't, so 0.0, 0.1 and so on to 0.9, with a width of 0.1, leave cells 3 and 7 empty and make three groups. The alternative is to snap to the edge, which would move a few readings that really are just below it.
 - **Should weights that differ only by rounding be a tie?** For now they aren't, so 7 points in one cell can beat 3 and 4 of the same age in two cells. The alternative is a tolerance, which would let a part that's reported as very slightly lighter keep the name.
 
 ## Rules that must always hold
@@ -18,10 +17,11 @@
 5. Applying the reported events to the previous list of groups gives exactly the current list.
 6. A point counts from its own timestamp, however early or late I pass it in.
 7. A call that's refused changes nothing.
+8. A reading that I write in decimal as a whole number of cell widths is in the cell of that number, up to a million cells from 0.
 
 ## Other rules
 - Every point weighs 1 at its own time. A cell whose weight equals `dense_weight` is dense. Weights are rounded at each checkpoint, so one that should fade to exactly `dense_weight` can land on either side, unless its points and the checkpoints are whole half-lives apart.
-- A cell includes its lower edge and not its upper one, as far as dividing floats can tell. Cell 0 starts at 0.
+- A cell includes its lower edge and not its upper one. Cell 0 starts at 0. A coordinate that's less than a billionth of a cell's width below an edge counts as on that edge, and so is in the cell above. This goes for every axis, on both sides of 0.
 - The order in which points are added between two checkpoints never changes a report.
 - A checkpoint forgets a cell that's down to a millionth of one point's weight, or of `dense_weight` if that's less. Points that are waiting there for a later checkpoint are kept, and start from nothing.
 - Names count up from 1.

@@ -56,13 +56,19 @@ Apply the events in order. If part of #1 breaks off and joins #2 between two che
 - A cell that steadily gets n points in each half-life settles at a weight of about 1.44 n. Put `dense_weight` well between the background's weight and a crowd's, since a cell that hovers around it makes groups come and go.
 - Take checkpoints often enough that a moving group still covers some of its previous cells. Otherwise it ends, and another is born.
 - Only checkpoints are compared. If a crowd leaves and another gathers in the same cells before the next one, there's no event, and the new crowd has the old name.
-- If your readings are rounded to a step, such as 0.1, add half a step to each. Otherwise one that's on an edge can land in the cell below, as 0.3 does with a width of 0.1, and the empty cell can cut a group in two.
 - With many axes, put those that spread the points over the most cells first.
 - A point takes memory until a checkpoint has counted it, and a cell does until it has faded to nearly nothing.
 
 In two dimensions, ten million points in 900 cells with 1,000 checkpoints took about 4 s, and adding and grouping a million dense cells took 0.7 s (test/large.stet). Early points don't slow the checkpoints before their time, so you can load a whole history first.
 
 A checkpoint's time grows with the number of cells that still have weight. In many dimensions it can grow with the square of the number of dense cells, if they touch or are only told apart by the last axes. On 19 on/off axes and one wide one, 20,000 dense cells took 28 s with the wide axis last, and 8 ms with it first.
+
+## Rounding
+Floats round, so the package allows a billionth where that would change the story.
+- **Cells.** A coordinate that's less than a billionth of a cell's width below an edge is in the cell above. So 0.3 is in cell 3 with a width of 0.1, though dividing them gives just under 3.
+
+Rounding itself stays under a billionth within these limits. Past them, calls still work, but it can decide a close case.
+- A reading is at most a million cells from 0, and the cells' width is at least 1e-300. That's for a reading and a width that you write in decimal. If you calculate them, your own rounding counts too.
 
 ## What's proved
 These are claims on `Tracker.new`, `add` and `checkpoint` in lifestories.stet, about the reports that you get. They hold for every call that returns.
@@ -72,7 +78,7 @@ These are claims on `Tracker.new`, `add` and `checkpoint` in lifestories.stet, a
 - A group ends exactly when none of its cells is still dense, and splits exactly when they're in several groups. One is born exactly when it has no cell of a previous group, and is a merger exactly when it has cells of several. Splits and mergers list the right number of names.
 - No two groups have the same name, and a retired name never returns.
 - Applying a report's events to the previous groups' names succeeds, and gives exactly the current groups' names, in order.
-- A point waits, with its own time, until the first checkpoint that isn't before that time. Its cell is its position divided by the widths, as floats, and rounded down.
+- A point waits, with its own time, until the first checkpoint that isn't before that time. Its cell is its position divided by the widths, as floats, and rounded down, or up if that's by less than a billionth.
 - Settings, points and checkpoints are refused exactly when the table above says. A refused point or checkpoint changes nothing.
 - A checkpoint never loops forever, and no index or size is ever out of range.
 
@@ -82,6 +88,7 @@ Your own `stet prove` or release proves some of these claims again, which takes 
 
 ## What's only tested
 Examples, and random streams that are compared with a slow model (tests/model.tests), check the rest:
+- that a decimal reading which is a whole number of widths is in the cell of that number (tests/rounding.tests)
 - how much weight a point adds, how that fades, and when a cell is forgotten
 - who wins a tie, and which name survives a merger of parts that have all just split off
 - that the new names in a split lead to its smaller parts, directly or by a merger

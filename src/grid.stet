@@ -5,6 +5,10 @@ import ./backlog { Backlog }
 // Past 2^53, a float can't tell a cell from its neighbor.
 const farthest_cell = 1 << 53
 
+// A coordinate that's less than this part of a cell's width below an edge counts as on the edge.
+// Otherwise 0.3 would be in cell 2 with a width of 0.1, since their quotient is just under 3.
+const edge_tolerance = 1e-9
+
 // A cell is forgotten when it has less than this part of one point's weight. That takes a lone
 // point 20 half-lives.
 const negligible = 1e-6
@@ -22,8 +26,8 @@ pub data Settings {
 
 pub data Point { time: Moment, position: List<F64> }
 
-// Along each axis, a cell runs from `index * width` to just short of `(index + 1) * width`, as far
-// as dividing floats can tell.
+// Along each axis, a cell runs from `index * width` up to `(index + 1) * width`. A coordinate
+// that's on an edge, or less than a billionth of the width below it, is in the cell above.
 pub data Cell { index: List<Coordinate>, weight: F64 }
 
 pub type BadSettings = no_axes | cell_width(Size) | half_life | dense_weight
@@ -113,11 +117,20 @@ fn cell_index(position: [F64], widths: [F64]) -> List<Coordinate> fails BadPoint
   var index = List<Coordinate>()
   for axis, value in position {
     if not value.is_finite() { fail :not_finite(axis) }
-    steps = (value / widths[axis]).floor()
-    index.push(steps.to_int(-farthest_cell, farthest_cell) else fail :too_far(axis))
+    index.push(coordinate(value / widths[axis]) else fail :too_far(axis))
   }
 
   index
+}
+
+// The cell of a value that's `steps` widths from 0, unless that's too far out.
+fn coordinate(steps: F64) -> Coordinate? {
+  claim (result is not none) == is_in_range(steps)
+  claim if result is some(cell) { cell == coordinate_of(steps) }
+
+  // Adding the tolerance and rounding down would move too many, since far from 0 that sum rounds.
+  edge = if steps.ceil() - steps < edge_tolerance { steps.ceil() } else { steps.floor() }
+  edge.to_int(-farthest_cell, farthest_cell)
 }
 
 // Brings every cell's weight up to `now`, and forgets the cells that have faded to nearly nothing.
@@ -241,20 +254,22 @@ pub spec fn Grid.is_fresh(self, settings: Settings) -> Bool {
   identical(@settings, settings) and @time is none and @tallies.is_empty() and @backlog.size() == 0
 }
 
-// The coordinate of the cell that a value falls in, unless that's too far out.
-spec fn coordinate_of(value: F64, width: F64) -> Int? {
-  (value / width).floor().to_int(-farthest_cell, farthest_cell)
+spec fn is_in_range(steps: F64) -> Bool { steps.abs() <= F64(farthest_cell) }
+
+// The cell of a value that's `steps` widths from 0. That's rounded down, unless it's less than a
+// billionth below a whole number.
+spec fn coordinate_of(steps: F64) -> Int? {
+  if steps.ceil() - steps < 1e-9 { steps.ceil().to_int() } else { steps.floor().to_int() }
 }
 
 spec fn has_index(position: [F64], widths: [F64]) -> Bool {
-  position.size == widths.size and every axis, value in position {
-    value.is_finite() and coordinate_of(value, widths[axis]) is not none
-  }
+  position.size == widths.size
+    and every axis, value in position { value.is_finite() and is_in_range(value / widths[axis]) }
 }
 
 spec fn is_index_of(index: [Coordinate], position: [F64], widths: [F64]) -> Bool {
   index.size == position.size == widths.size
-    and every axis, value in position { coordinate_of(value, widths[axis]) == index[axis] }
+    and every axis, value in position { coordinate_of(value / widths[axis]) == index[axis] }
 }
 
 pub spec fn Grid.can_place(self, position: [F64]) -> Bool {

@@ -25,6 +25,17 @@ test "a cell includes its lower edge, on both sides of 0" {
   expect cell_index([3.0, 3.0], [0.5, 2.0]) == [6, 1]
 }
 
+test "far from 0, the nearest float below an edge is too far below to be on it" {
+  edge = each(1 << 24, -(1 << 23), 1 << 52, 1 << 53)
+  expect cell_index([F64(edge), F64(edge).nextafter(-F64.infinity())], [1.0; 2]) == [edge, edge - 1]
+}
+
+test "the farthest cells are 2^53 from 0" {
+  edge = each(1 << 53, -(1 << 53))
+  expect cell_index([F64(edge)], [1.0]) == [edge]
+  expect cell_index([F64(edge + 2 * edge.sign())], [1.0]) fails :too_far(0)
+}
+
 test "a point that has no cell is refused" {
   var grid = Grid.new(Settings { ..line, cell_widths: [1.0, 0.5] })
   expect grid.put(0, [1.0]) fails :axis_count(2)
