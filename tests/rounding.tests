@@ -71,3 +71,16 @@ test "an edge reaches down by a billionth of a cell, and no more" (width: Width,
     expect cell_of([x], [width]) == [if gap < 100 { Int(edge) } else { Int(edge) - 1 }]
   }
 }
+
+test "a group that has faded to exactly dense_weight is still there, however often I look" {
+  step = each(10m, 2m, 1s)
+  var tracker = Tracker.new(street)
+  put(edit tracker, 0.0, count: 2)
+  expect look(edit tracker, 0s).events == [:birth(1)]
+  for count in 1..=10m.micros() / step.micros() {
+    expect look(edit tracker, step * count).events.is_empty()
+  }
+
+  expect tracker.groups.map(group => group.name) == [1]
+  expect look(edit tracker, 10m + 1ms).events == [:ending(1)]
+}
