@@ -8,9 +8,11 @@ type Axes = Int where 1 <= it <= 3
 type Index = List<Int>
 type Sample { time: Moment, index: Index }
 
-// `whole` streams have a few whole half-lives, so weights are exact and ties are common. In
-// `ragged` ones, times are any microsecond, and there are lulls in which cells are forgotten.
-type Rhythm = whole | ragged
+// `whole` streams have a few whole half-lives, so weights are exact and ties are common.
+// `offbeat` ones have the same points, but some checkpoints fall between the half-lives, so those
+// weights are rounded. In `ragged` ones, times are any microsecond, and there are lulls in which
+// cells are forgotten.
+type Rhythm = whole | offbeat | ragged
 
 fn weights_at(samples: [Sample], now: Moment, half_life: Duration) -> Map<Index, F64> {
   var weights = Map<Index, F64>()
@@ -21,6 +23,9 @@ fn weights_at(samples: [Sample], now: Moment, half_life: Duration) -> Map<Index,
 
   weights
 }
+
+// The weight reaches the target, or falls short by no more than a billionth of the target.
+fn is_enough(weight: F64, target: F64) -> Bool { target - weight <= target / 1e9 }
 
 fn are_neighbors(a: Index, b: Index) -> Bool {
   every axis in 0..a.size { (a[axis] - b[axis]).abs() <= 1 }
@@ -47,7 +52,7 @@ fn names(groups: [Group]) -> List<Name> { groups.map(group => group.name) }
 fn is_same_weight(actual: F64, expected: F64, rhythm: Rhythm) -> Bool {
   match rhythm {
     :whole => actual == expected
-    :ragged => (actual - expected).abs() <= 1e-12 * expected
+    :offbeat | :ragged => (actual - expected).abs() <= 1e-12 * expected
   }
 }
 
@@ -159,10 +164,9 @@ fn check_new_names(events: [Event], edit used: Set<Name>) {
 fn pick<T: Copy>(edit rng: Rng, choices: [T]) -> T { choices[rng.below(choices.size)] }
 
 fn random_settings(edit rng: Rng, axes: Axes, rhythm: Rhythm) -> Settings {
-  // Only exact weights can be expected to land on the threshold itself, so the ragged streams have
-  // thresholds that no sum of halves is near.
+  // Weights often land on the threshold itself, except in the ragged streams.
   dense_weight = match rhythm {
-    :whole => pick(edit rng, [0.25, 1.0, 1.5, 3.0])
+    :whole | :offbeat => pick(edit rng, [0.25, 1.0, 1.5, 3.0])
     :ragged => pick(edit rng, [1e-9, 0.3, 1.1, 1.7, 3.3])
   }
 
@@ -176,7 +180,7 @@ fn random_settings(edit rng: Rng, axes: Axes, rhythm: Rhythm) -> Settings {
 // A time of up to `count` half-lives.
 fn random_wait(edit rng: Rng, count: Int, half_life: Duration, rhythm: Rhythm) -> Duration {
   match rhythm {
-    :whole => half_life * rng.below(count + 1)
+    :whole | :offbeat => half_life * rng.below(count + 1)
     :ragged => 1us * rng.below(half_life.micros() * count + 1)
   }
 }
@@ -220,7 +224,7 @@ fn check_stream(seed: Int, axes: Axes, rhythm: Rhythm) -> Coverage {
   var now = Moment.epoch() + 1us * pick(edit rng, [0, -123_456_789, 1_800_000_000_654_321])
   for _ in 0..15 {
     now += match rhythm {
-      :whole => settings.half_life
+      :whole | :offbeat => settings.half_life
       :ragged => random_wait(edit rng, longest_wait(edit rng), settings.half_life, rhythm)
     }
 
@@ -232,11 +236,13 @@ fn check_stream(seed: Int, axes: Axes, rhythm: Rhythm) -> Coverage {
     }
 
     if rng.chance(0.2) { continue }
-    report = tracker.checkpoint(now)
-    weights = weights_at(samples, now, settings.half_life)
+    is_off_beat = rhythm is :offbeat and rng.chance(0.5)
+    time = if is_off_beat { now - 1us * rng.below(settings.half_life.micros()) } else { now }
+    report = tracker.checkpoint(time)
+    weights = weights_at(samples, time, settings.half_life)
     check_groups(
       report.groups,
-      weights.filter((_, weight) => weight >= settings.dense_weight),
+      weights.filter((_, weight) => is_enough(weight, settings.dense_weight)),
       rhythm,
     )
     check_story(previous, report)
@@ -246,7 +252,7 @@ fn check_stream(seed: Int, axes: Axes, rhythm: Rhythm) -> Coverage {
 
     // A cell is forgotten at a millionth of one point's weight, or of dense_weight if that's less.
     faint = weights.filter((_, weight) => weight <= 1e-6 and weight <= settings.dense_weight / 1e6)
-    samples.retain(sample => sample.time > now or not faint.has(sample.index))
+    samples.retain(sample => sample.time > time or not faint.has(sample.index))
     previous = report.groups
     coverage.events.extend(report.events)
     coverage.forgotten += faint.size
@@ -257,6 +263,10 @@ fn check_stream(seed: Int, axes: Axes, rhythm: Rhythm) -> Coverage {
 
 test "a Tracker agrees with the model exactly, at whole half-lives" (seed: Int, axes: Axes) {
   _ = check_stream(seed, axes, :whole)
+}
+
+test "a Tracker agrees with the model when equal weights are rounded" (seed: Int, axes: Axes) {
+  _ = check_stream(seed, axes, :offbeat)
 }
 
 test "a Tracker agrees with the model at any times" (seed: Int, axes: Axes) {

@@ -84,3 +84,23 @@ test "a group that has faded to exactly dense_weight is still there, however oft
   expect tracker.groups.map(group => group.name) == [1]
   expect look(edit tracker, 10m + 1ms).events == [:ending(1)]
 }
+
+type Count = Int where 1 <= it <= 50
+
+// With this half-life, a weight fades by 0.87 billionths in 3 microseconds, and by 1.16 in 4.
+const slow_street = Settings { ..street, half_life: 40m }
+
+test "whenever I look, a group lasts until it's a billionth short" (count: Count, seed: Int) {
+  var rng = random.new(seed)
+  half_lives = rng.below(60) + 1
+  dense_weight = F64(count).ldexp(-half_lives)
+  due = slow_street.half_life * half_lives
+  var tracker = Tracker.new(Settings { ..slow_street, dense_weight })
+  put(edit tracker, 0.0, count)
+  _ = look(edit tracker, 0s)
+
+  earlier = List.filled_by(rng.below(200), _ => 1us * rng.below(due.micros())).sorted()
+  for time in earlier + [due, due + 3us] { expect look(edit tracker, time).events.is_empty() }
+
+  expect look(edit tracker, due + 4us).events == [:ending(1)]
+}
