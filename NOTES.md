@@ -18,9 +18,10 @@
 6. A point counts from its own timestamp, however early or late I pass it in.
 7. A call that's refused changes nothing.
 8. A reading that I write in decimal as a whole number of cell widths is in the cell of that number, up to a million cells from 0.
+9. Rounding alone doesn't end a group, within the limit that README.md gives.
 
 ## Other rules
-- Every point weighs 1 at its own time. A cell whose weight equals `dense_weight` is dense. Weights are rounded at each checkpoint, so one that should fade to exactly `dense_weight` can land on either side, unless its points and the checkpoints are whole half-lives apart.
+- Every point weighs 1 at its own time. A cell is dense if its weight reaches `dense_weight`, or falls short by no more than a billionth of `dense_weight`.
 - A cell includes its lower edge and not its upper one. Cell 0 starts at 0. A coordinate that's less than a billionth of a cell's width below an edge counts as on that edge, and so is in the cell above. This goes for every axis, on both sides of 0.
 - The order in which points are added between two checkpoints never changes a report.
 - A checkpoint forgets a cell that's down to a millionth of one point's weight, or of `dense_weight` if that's less. Points that are waiting there for a later checkpoint are kept, and start from nothing.

@@ -66,9 +66,11 @@ A checkpoint's time grows with the number of cells that still have weight. In ma
 ## Rounding
 Floats round, so the package allows a billionth where that would change the story.
 - **Cells.** A coordinate that's less than a billionth of a cell's width below an edge is in the cell above. So 0.3 is in cell 3 with a width of 0.1, though dividing them gives just under 3.
+- **Density.** A cell is dense if its weight reaches `dense_weight`, or falls short by no more than a billionth of `dense_weight`. Reported weights aren't adjusted, so one can be that little below it.
 
 Rounding itself stays under a billionth within these limits. Past them, calls still work, but it can decide a close case.
 - A reading is at most a million cells from 0, and the cells' width is at least 1e-300. That's for a reading and a width that you write in decimal. If you calculate them, your own rounding counts too.
+- A group's points, and the checkpoints since the first of them, come to at most a million, and `dense_weight` is at least 1e-300. Rounding fades with the weight, so for a crowd that's steadily renewed, only count the last two half-lives.
 
 ## What's proved
 These are claims on `Tracker.new`, `add` and `checkpoint` in lifestories.stet, about the reports that you get. They hold for every call that returns.
@@ -82,19 +84,20 @@ These are claims on `Tracker.new`, `add` and `checkpoint` in lifestories.stet, a
 - Settings, points and checkpoints are refused exactly when the table above says. A refused point or checkpoint changes nothing.
 - A checkpoint never loops forever, and no index or size is ever out of range.
 
-The proofs stop at the cells' weights. They take a cell to be dense if the weight that the tracker holds for it is at least `dense_weight`, and don't say that it's the right weight. They also rely on the claims of Stet's own libraries.
+The proofs stop at the cells' weights. They take a cell to be dense if the weight that the tracker holds for it is at least 0.999999999 times `dense_weight`, and don't say that it's the right weight. They also rely on the claims of Stet's own libraries.
 
 Your own `stet prove` or release proves some of these claims again, which takes about 15 s the first time.
 
 ## What's only tested
 Examples, and random streams that are compared with a slow model (tests/model.tests), check the rest:
 - that a decimal reading which is a whole number of widths is in the cell of that number (tests/rounding.tests)
+- that rounding alone doesn't end a group
 - how much weight a point adds, how that fades, and when a cell is forgotten
 - who wins a tie, and which name survives a merger of parts that have all just split off
 - that the new names in a split lead to its smaller parts, directly or by a merger
 - the order of events and of a group's cells, and that names count up from 1
 
-The streams vary the half-life, the threshold and the cells' widths, in one to three dimensions. They have early and late points, times at any microsecond, and lulls in which cells are forgotten. Weights have to match exactly at whole half-lives, and otherwise to 12 digits.
+The streams vary the half-life, the threshold and the cells' widths, in one to three dimensions. They have early and late points, points beside an edge, equal weights that checkpoints have rounded, times at any microsecond, and lulls in which cells are forgotten. Weights have to match exactly at whole half-lives, and otherwise to 12 digits.
 
 test/arrival.stet checks that passing points in early, in any order, changes no report and takes little more time.
 

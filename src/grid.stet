@@ -1,6 +1,7 @@
 // A sparse grid whose cells hold the fading weight of the points that fell in them.
 
 import ./backlog { Backlog }
+import ./weights { is_nearly_at_least, reaches }
 
 // Past 2^53, a float can't tell a cell from its neighbor.
 const farthest_cell = 1 << 53
@@ -20,7 +21,7 @@ pub data Settings {
   cell_widths: List<F64>,
   // A point weighs 1 at its own time, and half as much after each half-life.
   half_life: Duration,
-  // A cell is dense when its points weigh at least this much.
+  // A cell is dense when its points weigh this much, or no more than a billionth of it less.
   dense_weight: F64,
 }
 
@@ -145,9 +146,7 @@ pub fn Grid.advance(edit self, now: Moment) fails OutOfOrder {
   claim terminates
 
   // The next checkpoint won't have to go through a cell that has nothing but early points.
-  claim if succeeds {
-    every _, tally in @tallies { tally.weight > 0.0 }
-  }
+  claim if succeeds { @has_no_empty_cell() }
 
   previous = @time else now
   if now < previous { fail OutOfOrder { requested: now, previous } }
@@ -302,9 +301,13 @@ pub spec fn Grid.has_taken_due(self, now: Moment, before: Grid) -> Bool {
   }
 }
 
+pub spec fn Grid.has_no_empty_cell(self) -> Bool {
+  every _, tally in @tallies { tally.weight > 0.0 }
+}
+
 // Whether a cell was dense when the grid last advanced.
 pub spec fn Grid.is_dense(self, index: List<Coordinate>) -> Bool {
-  @tallies.get(index) is some(tally) and tally.weight >= @settings.dense_weight
+  @tallies.get(index) is some(tally) and is_nearly_at_least(tally.weight, @settings.dense_weight)
 }
 
 // What a cell weighed when the grid last advanced.
@@ -330,6 +333,7 @@ pub spec fn is_in_order(cells: [Cell]) -> Bool {
 
 // The cells that were dense when the grid last advanced, in order of their indexes.
 pub fn Grid.dense_cells(self) -> List<Cell> {
+  proved require @has_no_empty_cell()
   claim every index: List<Coordinate> { occurrences(result, index) == Int(@is_dense(index)) }
   claim every index: List<Coordinate> { has_cell(result, index) == @is_dense(index) }
   claim every cell in result { cell.weight > 0.0 and cell.weight == @weight_of(cell.index) }
@@ -343,7 +347,9 @@ pub fn Grid.dense_cells(self) -> List<Cell> {
       occurrences(cells, other) == Int(@is_dense(other) and not _rest.has(other))
     }
 
-    if tally.weight >= @settings.dense_weight { cells.push(Cell { index, weight: tally.weight }) }
+    if reaches(tally.weight, @settings.dense_weight) {
+      cells.push(Cell { index, weight: tally.weight })
+    }
   }
 
   // The sort only promises an order if its comparison is a valid one.
