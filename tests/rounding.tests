@@ -104,3 +104,42 @@ test "whenever I look, a group lasts until it's a billionth short" (count: Count
 
   expect look(edit tracker, due + 4us).events == [:ending(1)]
 }
+
+// A tracker with this many points in cell 0, cell 1 and so on.
+fn crowd(counts: [Int], settings: Settings = street) -> Tracker {
+  var tracker = Tracker.new(settings)
+  for x, count in counts { put(edit tracker, F64(x), count) }
+  tracker
+}
+
+// Each group's name and cells.
+fn places(report: Report) -> List<(Int, List<Int>)> {
+  report.groups.map(group => (Int(group.name), group.cells.map(cell => Int(cell.index[0]))))
+}
+
+test "an even split gives the name to the lower part" {
+  var tracker = crowd([3, 4, 6, 2, 6, 4, 3])
+  _ = look(edit tracker, 2s)
+  report = look(edit tracker, 11m)
+  expect report.events == [:split(1, [2])]
+  expect places(report) == [(1, [0, 1, 2]), (2, [4, 5, 6])]
+}
+
+test "a part with one point that's a millisecond newer really is heavier" {
+  var tracker = crowd([3, 4, 6, 2, 6, 4, 2])
+  put(edit tracker, 6.0, time: 1ms)
+  _ = look(edit tracker, 2s)
+  report = look(edit tracker, 11m)
+  expect report.events == [:split(1, [2])]
+  expect places(report) == [(1, [4, 5, 6]), (2, [0, 1, 2])]
+}
+
+test "the older of two equal groups keeps its name in a merger, whenever I first look" {
+  for seconds in 1..=599 {
+    var tracker = crowd([3, 4, 0, 7])
+    put(edit tracker, 2.0, time: 10m)
+    first = look(edit tracker, 1s * seconds)
+    expect first.events == [:birth(1), :birth(2)] and places(first) == [(1, [0, 1]), (2, [3])]
+    expect look(edit tracker, 10m).events == [:merger(1, [2])]
+  }
+}
