@@ -31,6 +31,16 @@ test "a tie goes to the first part, or the older group" {
   expect named(1, [[(0, 3.0)], [(0, 3.0)]]) == ([1], [:merger(1, [2])])
 }
 
+test "a heavier part that has just split off has no say in a tie between older names" {
+  expect named(2, [[(1, 1.0)], [(1, 1.0 + 6e-10)], [(0, 9.0), (1, each(1.0 + 12e-10, 8.0))]])
+    == ([3, 1], [:split(3, [10]), :merger(1, [2, 10])])
+}
+
+test "a tie between parts that have all just split off goes to the older group's" {
+  expect named(3, [[(0, 9.0), (1, 1.0)], [(1, 1.0 + 6e-10), (2, 9.0)]])
+    == ([1, 10, 2], [:split(1, [10]), :split(2, [11]), :merger(10, [11])])
+}
+
 test "a part that changes sides doesn't rename the group that it joins, even if it's heavier" {
   expect named(2, [[(0, 9.0), (1, 8.0)], [(1, 1.0)]])
     == ([1, 2], [:split(1, [10]), :merger(2, [10])])

@@ -90,6 +90,24 @@ fn offshoots(name: Name, report: Report) -> List<Name> {
   })
 }
 
+// Of the parts that tie with the largest, this is the one that has the lowest of the group's cells.
+fn heir_of(earlier: Group, groups: [Group]) -> Name {
+  most = groups.map(later => shared_weight(earlier, later)).max() else panic("it has a part")
+  tied = groups.filter(later => is_enough(shared_weight(earlier, later), most))
+  for index in indexes(earlier) {
+    if tied.first_where(part => indexes(part).has(index)) is some(heir) { return heir.name }
+  }
+
+  panic("the largest has one of its cells")
+}
+
+// Of the groups that tie with the one that brings the most to a merger, this is the oldest.
+fn oldest_of_heaviest(rivals: [Group], later: Group) -> Name {
+  most = rivals.map(earlier => shared_weight(earlier, later)).max() else panic("there's a rival")
+  tied = rivals.filter(earlier => is_enough(shared_weight(earlier, later), most))
+  names(tied).min() else panic("the largest ties with itself")
+}
+
 fn check_story(previous: [Group], report: Report) {
   for earlier in previous {
     parts = report.groups.filter(later => shared_weight(earlier, later) > 0.0)
@@ -102,32 +120,22 @@ fn check_story(previous: [Group], report: Report) {
     reached =
       ([earlier.name] + offshoots(earlier.name, report)).map(name => destination(name, report))
     expect reached.sorted() == names(parts)
-    heir = parts.first_where(part => part.name == reached[0]) else panic("it's among the parts")
-    most = shared_weight(earlier, heir)
-    expect parts.all(part => shared_weight(earlier, part) <= most)
-
-    // Of the parts that tie, it's the one that has the lowest of the group's cells.
-    tied =
-      parts.filter(part => shared_weight(earlier, part) == most).flat_map(part => indexes(part))
-    lowest = indexes(earlier).first_where(index => tied.has(index)) else panic("the heir has one")
-    expect indexes(heir).has(lowest)
-
-    // It only loses its name to a group that brings more, or as much and is older.
-    winner = previous.first_where(other => other.name == heir.name) else panic("a new name won")
-    expect (shared_weight(winner, heir), -winner.name) >= (most, -earlier.name)
+    expect reached[0] == heir_of(earlier, report.groups)
   }
 
   for later in report.groups {
-    sources = previous.count(earlier => shared_weight(earlier, later) > 0.0)
-    expect report.events.has(:birth(later.name)) == (sources == 0)
+    sources = previous.filter(earlier => shared_weight(earlier, later) > 0.0)
+    expect report.events.has(:birth(later.name)) == sources.is_empty()
     expect report.events.any(event => event is :merger(name, _) and name == later.name)
-      == (sources > 1)
+      == (sources.size > 1)
+    if sources.is_empty() { continue }
 
-    // A group that's made only of offshoots is named for the heaviest, or the oldest of those.
-    if sources > 0 and not names(previous).has(later.name) {
-      parent = previous.max_by(earlier => (shared_weight(earlier, later), -earlier.name))
-        else panic("it has a source")
-      expect offshoots(parent.name, report).has(later.name)
+    // A part that has only just split off never displaces an older name.
+    keepers = sources.filter(earlier => heir_of(earlier, report.groups) == later.name)
+    if keepers.is_empty() {
+      expect offshoots(oldest_of_heaviest(sources, later), report).has(later.name)
+    } else {
+      expect later.name == oldest_of_heaviest(keepers, later)
     }
   }
 }

@@ -1,7 +1,7 @@
 // Rounding mustn't change the story.
 
 import lifestories { Cell, Group, Point, Report, Settings, Tracker }
-import random
+import random { Rng }
 
 const street = Settings { cell_widths: [1.0], half_life: 10m, dense_weight: 1.0 }
 
@@ -142,4 +142,50 @@ test "the older of two equal groups keeps its name in a merger, whenever I first
     expect first.events == [:birth(1), :birth(2)] and places(first) == [(1, [0, 1]), (2, [3])]
     expect look(edit tracker, 10m).events == [:merger(1, [2])]
   }
+}
+
+// How many microseconds after 0 a crowd's points are dated, which makes it that much heavier.
+type Delay = Int where 0 <= it <= 8
+type Delays = List<Delay> where 2 <= it.size <= 6
+
+// Crowd n is in cells 3n and 3n + 1. Each has as many points, shared differently between the two.
+fn rivals(edit rng: Rng, delays: Delays) -> Tracker {
+  var tracker = Tracker.new(slow_street)
+  spare = rng.below(50)
+  for at, delay in delays {
+    left = rng.below(spare + 1)
+    put(edit tracker, F64(3 * at), 3 + left, 1us * delay)
+    put(edit tracker, F64(3 * at + 1), 3 + spare - left, 1us * delay)
+  }
+
+  tracker
+}
+
+fn look_a_few_times(edit tracker: Tracker, edit rng: Rng) {
+  for seconds in List.filled_by(rng.below(5) + 1, _ => rng.below(2400) + 1).sorted() {
+    _ = look(edit tracker, 1s * seconds)
+  }
+}
+
+// The first crowd that's within a billionth of the heaviest.
+fn winner(delays: Delays) -> Int {
+  delays.find_where(delay => delays.all(other => other - delay <= 3)) else panic("one is heaviest")
+}
+
+test "the lowest part within a billionth of the heaviest wins a split" (delays: Delays, seed: Int) {
+  var rng = random.new(seed)
+  var tracker = rivals(edit rng, delays)
+  for at in 1..delays.size { put(edit tracker, F64(3 * at - 1), count: 2) }
+  look_a_few_times(edit tracker, edit rng)
+  after = places(look(edit tracker, 1h))
+  expect after.size == delays.size
+  expect after[0] == (1, [3 * winner(delays), 3 * winner(delays) + 1])
+}
+
+test "the oldest within a billionth of the heaviest names a merger" (delays: Delays, seed: Int) {
+  var rng = random.new(seed)
+  var tracker = rivals(edit rng, delays)
+  for at in 1..delays.size { put(edit tracker, F64(3 * at - 1), time: 1h) }
+  look_a_few_times(edit tracker, edit rng)
+  expect look(edit tracker, 1h).groups.map(group => group.name) == [winner(delays) + 1]
 }
