@@ -1,24 +1,24 @@
 # Notes
 
 ## Open questions about the spec
+- **In a merger, is a tie measured against a part that has only just split off?** It's taken not to be, if the merger has any older name. Such a part can't win, and if it set the mark, then rounding could decide between two equal groups. So "the largest" is the largest of those that can win.
 - **What if a group splits and merges at one checkpoint?** Two groups can have their largest parts in the same new group, which can't keep both names. So splits are reported first, and the largest part always keeps the name there. A merger that follows may then retire it. A smaller part never inherits it.
 - **Which name survives a merger?** The spec doesn't say. It's the name of the group that brings the most shared weight. A part that has only just split off never displaces an older name.
 - **What is shared weight?** It's taken to be the weight of the points that both groups hold: what the previous group had in the cells that the current one has. A burst of new points in a fragment doesn't win it the name.
 - **Do the events rebuild the groups' cells too?** No, they rebuild the list of names, in order. A group that only drifts, grows or shrinks has none of the spec's four events.
 - **Which cells are neighbors?** Those that touch, even at a corner, so that a crowd along a diagonal street is one group.
 - **Is a crowd that has been wholly replaced between two checkpoints the same group?** For now it is, if it has any of the same cells, even a month later with a half-life of 10 minutes. The alternative is an ending and a birth once the old weight is forgotten. But then a steady crowd would be renamed at every checkpoint, if those are far apart.
-- **Should weights that differ only by rounding be a tie?** For now they aren't, so 7 points in one cell can beat 3 and 4 of the same age in two cells. The alternative is a tolerance, which would let a part that's reported as very slightly lighter keep the name.
 
 ## Rules that must always hold
 1. Every dense cell is in exactly one group, and no other cell is in any.
 2. Two dense cells are in the same group exactly when a chain of dense neighbors joins them.
-3. After a split, the part that shares the most weight keeps the name.
+3. After a split, the part that shares the most weight keeps the name, or one that ties with it does. A part that's lighter than another by more than a billionth never keeps the name in a split.
 4. No two groups have the same name, and a retired name never returns.
 5. Applying the reported events to the previous list of groups gives exactly the current list.
 6. A point counts from its own timestamp, however early or late I pass it in.
 7. A call that's refused changes nothing.
 8. A reading that I write in decimal as a whole number of cell widths is in the cell of that number, up to a million cells from 0.
-9. Rounding alone doesn't end a group, within the limit that README.md gives.
+9. Rounding alone doesn't end a group or decide a tie, within the limit that README.md gives.
 
 ## Other rules
 - Every point weighs 1 at its own time. A cell is dense if its weight reaches `dense_weight`, or falls short by no more than a billionth of `dense_weight`.
@@ -26,6 +26,6 @@
 - The order in which points are added between two checkpoints never changes a report.
 - A checkpoint forgets a cell that's down to a millionth of one point's weight, or of `dense_weight` if that's less. Points that are waiting there for a later checkpoint are kept, and start from nothing.
 - Names count up from 1.
-- In a split, a tie goes to the part that has the lowest of the previous group's cells. In a merger, it goes to the older group. Weights only tie if they're equal after rounding, so either of two equal crowds may win.
+- A shared weight ties with the largest if it falls short by no more than a billionth of the largest. Each is measured against the largest alone. Of those that tie, the name goes, in a split, to the part with the lowest of the previous group's cells, and in a merger, to the older group. A part that has only just split off never displaces an older name.
 - A report lists splits and endings first, oldest group first, and then mergers and births, in order of each group's lowest cell.
 - A checkpoint may be at the same time as the previous one.

@@ -67,16 +67,19 @@ A checkpoint's time grows with the number of cells that still have weight. In ma
 Floats round, so the package allows a billionth where that would change the story.
 - **Cells.** A coordinate that's less than a billionth of a cell's width below an edge is in the cell above. So 0.3 is in cell 3 with a width of 0.1, though dividing them gives just under 3.
 - **Density.** A cell is dense if its weight reaches `dense_weight`, or falls short by no more than a billionth of `dense_weight`. Reported weights aren't adjusted, so one can be that little below it.
+- **Ties.** A shared weight ties with the largest if it falls short by no more than a billionth of the largest. Of those that tie, the part with the lowest of the previous group's cells keeps the name in a split, and the older group does in a merger.
 
 Rounding itself stays under a billionth within these limits. Past them, calls still work, but it can decide a close case.
 - A reading is at most a million cells from 0, and the cells' width is at least 1e-300. That's for a reading and a width that you write in decimal. If you calculate them, your own rounding counts too.
-- A group's points, and the checkpoints since the first of them, come to at most a million, and `dense_weight` is at least 1e-300. Rounding fades with the weight, so for a crowd that's steadily renewed, only count the last two half-lives.
+- The points of the groups involved, and the checkpoints since the first of them, come to at most a million, and `dense_weight` is at least 1e-300. Rounding fades with the weight, so for a crowd that's steadily renewed, only count the last two half-lives.
+
+Forgetting isn't rounding. When a checkpoint forgets a faint cell, it drops up to a millionth of a point, which can be enough to decide a close case if that cell fills again.
 
 ## What's proved
 These are claims on `Tracker.new`, `add` and `checkpoint` in lifestories.stet, about the reports that you get. They hold for every call that returns.
 - Every dense cell is in exactly one group, and no other cell is in any.
 - No group is empty, and two dense cells are in the same group exactly when a chain of dense cells joins them, each touching the next.
-- If any of a group's cells is still dense, the part that shares the most weight has its name. It can only lose that in a reported merger, to a previous group that shares at least as much with that part. The name never goes to a smaller part, or to a group that shares nothing. Shared weight is what the previous group weighed in the cells that both have, added up as floats.
+- If any of a group's cells is still dense, the part that shares the most weight has its name, or one that's within a billionth of it does. It can only lose that in a reported merger, to a previous group that shares at most a billionth less with that part. The name never goes to a part that's lighter than another by more than a billionth, or to a group that shares nothing. Shared weight is what the previous group weighed in the cells that both have, added up as floats, and a billionth less is 0.999999999 times as much.
 - A group ends exactly when none of its cells is still dense, and splits exactly when they're in several groups. One is born exactly when it has no cell of a previous group, and is a merger exactly when it has cells of several. Splits and mergers list the right number of names.
 - No two groups have the same name, and a retired name never returns.
 - Applying a report's events to the previous groups' names succeeds, and gives exactly the current groups' names, in order.
@@ -91,9 +94,9 @@ Your own `stet prove` or release proves some of these claims again, which takes 
 ## What's only tested
 Examples, and random streams that are compared with a slow model (tests/model.tests), check the rest:
 - that a decimal reading which is a whole number of widths is in the cell of that number (tests/rounding.tests)
-- that rounding alone doesn't end a group
+- that rounding alone doesn't end a group or decide a tie
 - how much weight a point adds, how that fades, and when a cell is forgotten
-- who wins a tie, and which name survives a merger of parts that have all just split off
+- that weights within a billionth do tie, who wins then, and which name survives a merger of parts that have all just split off
 - that the new names in a split lead to its smaller parts, directly or by a merger
 - the order of events and of a group's cells, and that names count up from 1
 

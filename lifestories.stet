@@ -15,6 +15,7 @@ import ./src/grid { Grid, has_cell, occurrences }
 import ./src/naming { Predecessor }
 import ./src/regions { Chain }
 import ./src/sharing { Atlas, are_disjoint, are_shares, overlaps, shared_weight }
+import ./src/weights { is_nearly_at_least }
 
 pub type Settings = grid.Settings
 pub type Point = grid.Point
@@ -105,6 +106,7 @@ pub fn Tracker.checkpoint(edit self, now: Moment) -> Report fails OutOfOrder {
 
   // If any of a group's cells is still dense, the part that shares the most weight has its name.
   // It only loses that in a reported merger, to a previous group that shares at least as much.
+  // Both of these comparisons allow for a billionth.
   claim if succeeds {
     every earlier in old @groups {
       if result.groups.any(later => overlaps(earlier.cells, later.cells)) {
@@ -116,7 +118,8 @@ pub fn Tracker.checkpoint(edit self, now: Moment) -> Report fails OutOfOrder {
     }
   }
 
-  // A previous group's name never goes to a smaller part, or to a group that shares nothing.
+  // A previous group's name never goes to a part that's lighter than another by more than a
+  // billionth, or to a group that shares nothing.
   claim if succeeds {
     every earlier in old @groups {
       every later in result.groups {
@@ -241,19 +244,26 @@ spec fn all_weigh_something(cells: [Cell]) -> Bool {
   every cell in cells { cell.weight > 0.0 }
 }
 
+// The group is the earlier one's largest part, or ties with it.
 spec fn Group.is_largest_part(self, earlier: Group, groups: [Group]) -> Bool {
   overlaps(earlier.cells, @cells) and every other in groups {
-    shared_weight(earlier.cells, other.cells) <= shared_weight(earlier.cells, @cells)
+    is_nearly_at_least(
+      shared_weight(earlier.cells, @cells),
+      shared_weight(earlier.cells, other.cells),
+    )
   }
 }
 
 // The group has the earlier one's name, or that of a rival which has absorbed it and brought at
-// least as much weight.
+// least as much weight, to within a billionth.
 spec fn Group.carries_on(self, earlier: Group, previous: [Group], changes: [Event]) -> Bool {
   @name == earlier.name or any rival in previous {
     @name == rival.name
       and events.goes_on_as(changes, earlier.name, rival.name)
-      and shared_weight(earlier.cells, @cells) <= shared_weight(rival.cells, @cells)
+      and is_nearly_at_least(
+        shared_weight(rival.cells, @cells),
+        shared_weight(earlier.cells, @cells),
+      )
   }
 }
 

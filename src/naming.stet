@@ -7,6 +7,7 @@
 import ./events {
   Counted, Event, Name, all_fit, divisions, eventful, goes_on_as, is_living, reuses_no_name, unions,
 }
+import ./weights { is_nearly_at_least, reaches }
 
 // The weight that a previous group shares with one of the current regions.
 pub data Share { region: Size, weight: F64 }
@@ -35,7 +36,7 @@ spec fn Journal.holders(self, name: Name) -> Int { Int(is_living(@old_names, @ev
 
 spec fn count_named(parts: [Part], name: Name) -> Int { parts.count(part => part.name == name) }
 
-// The part has one of the group's shares. If it's the heir, it has the group's name and its largest
+// The part has one of the group's shares. If it's the heir, it has the group's name and the heir's
 // share, and otherwise it has a new name.
 spec fn Part.is_of(self, group: Predecessor, first_new_name: Name) -> Bool {
   (any share in group.shares { identical(@share, share) })
@@ -45,7 +46,7 @@ spec fn Part.is_of(self, group: Predecessor, first_new_name: Name) -> Bool {
 spec fn Part.is_heir_of(self, group: Predecessor) -> Bool {
   @is_heir
     and @name == group.name
-    and group.largest_share() is some(share)
+    and group.heir_share() is some(share)
     and identical(@share, share)
 }
 
@@ -53,18 +54,18 @@ spec fn has_heir(parts: [Part], group: Predecessor) -> Bool {
   group.shares.is_empty() or any part in parts { part.is_heir_of(group) }
 }
 
-// The name is that of one of the parts, which is the heaviest heir if there are any heirs.
+// The name is that of one of the parts, which ties with the heaviest heir if there are any heirs.
 spec fn is_survivor(parts: [Part], name: Name) -> Bool {
   any survivor in parts {
     survivor.name == name and every part in parts {
       if part.is_heir {
-        survivor.is_heir and part.share.weight <= survivor.share.weight
+        survivor.is_heir and is_nearly_at_least(survivor.share.weight, part.share.weight)
       }
     }
   }
 }
 
-pub spec fn Predecessor.largest_share(self) -> Share? { @shares[try largest(@shares)] }
+pub spec fn Predecessor.heir_share(self) -> Share? { @shares[try heir_position(@shares)] }
 
 pub spec fn share_counts(previous: [Predecessor]) -> [Counted] {
   previous.map(group => Counted { name: group.name, count: group.shares.size })
@@ -84,26 +85,45 @@ spec fn part_counts(regions: [List<Part>], names: [Name]) -> [Counted] {
     .map(at => Counted { name: names[at], count: regions[at].size })
 }
 
-// The region that shares the most with the group has its name. Or it has the name of a group whose
-// largest share is there too and is no smaller, and a merger says so.
+// The region of the group's heir has its name. Or it has the name of a group whose heir is there
+// too and is at most a billionth lighter, and a merger says so.
 pub spec fn Naming.continues(self, group: Predecessor, previous: [Predecessor]) -> Bool {
-  share = group.largest_share() else return true
+  share = group.heir_share() else return true
   any keeper in previous {
-    keeper.largest_share() is some(kept)
+    keeper.heir_share() is some(kept)
       and kept.region == share.region
-      and share.weight <= kept.weight
+      and is_nearly_at_least(kept.weight, share.weight)
       and @names.get(share.region) == keeper.name
       and goes_on_as(@events, group.name, keeper.name)
   }
 }
 
-fn largest(shares: [Share]) -> Int? {
+// The first share that ties with the largest.
+fn heir_position(shares: [Share]) -> Int? {
   claim (result is none) == shares.is_empty()
   claim if result is some(at) {
-    0 <= at < shares.size and not shares.any(other => other.weight > shares[at].weight)
+    0 <= at < shares.size
+      and if shares.all(share => share.weight > 0.0) {
+        every other in shares { is_nearly_at_least(shares[at].weight, other.weight) }
+      }
   }
 
-  shares.find_max_by(share => share.weight)
+  largest = try shares.find_max_by(share => share.weight)
+  shares[..largest].find_where(share => reaches(share.weight, shares[largest].weight)) else largest
+}
+
+// The first part that ties with the largest. If there are any heirs, only they are compared, so
+// that a name that was only just made never displaces an older one.
+fn survivor_position(parts: [Part]) -> Int? {
+  proved require every part in parts { part.share.weight > 0.0 }
+  claim (result is none) == parts.is_empty()
+  claim if result is some(at) { 0 <= at < parts.size and is_survivor(parts, parts[at].name) }
+
+  largest = try parts.find_max_by(part => (part.is_heir, part.share.weight))
+  Part { is_heir, share, .. } = parts[largest]
+  parts[..largest].find_where(
+    part => part.is_heir == is_heir and reaches(part.share.weight, share.weight)
+  ) else largest
 }
 
 // A tie goes to the share or the predecessor that's listed first.
@@ -127,9 +147,7 @@ pub fn name_regions(previous: [Predecessor], region_count: Size, next_name: Name
   // No other region has the group's name.
   claim every group in previous {
     every region, name in result.names {
-      if name == group.name {
-        group.largest_share() is some(share) and share.region == region
-      }
+      if name == group.name { group.heir_share() is some(share) and share.region == region }
     }
   }
 
@@ -201,7 +219,7 @@ fn Journal.divide(edit self, group: Predecessor) -> List<Part> {
   claim divisions(@events) == divisions(old @events) + eventful(share_counts([group]))
   claim unions(@events) == unions(old @events)
 
-  heir = largest(group.shares) else {
+  heir = heir_position(group.shares) else {
     @events.push(:ending(group.name))
     return []
   }
@@ -312,8 +330,7 @@ fn Journal.unite(edit self, parts: [Part]) -> Name {
   claim unions(@events)
     == unions(old @events) + eventful([Counted { name: result, count: parts.size }])
 
-  // Heirs come first, so that a name that was only just made never displaces an older one.
-  survivor = parts.find_max_by(part => (part.is_heir, part.share.weight)) else {
+  survivor = survivor_position(parts) else {
     name = @new_name()
     @events.push(:birth(name))
     return name

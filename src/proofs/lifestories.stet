@@ -71,7 +71,7 @@ spec fn names_its_heir(earlier: Group, before: [Group], groups: [Group], changes
     }
 }
 
-proof fn largest_share_is_largest_part(
+proof fn heir_is_largest_part(
   earlier: Group,
   group: Predecessor,
   current: [List<Cell>],
@@ -81,7 +81,7 @@ proof fn largest_share_is_largest_part(
   require all_weigh_something(earlier.cells),
     are_shares(group.shares, earlier.cells, current),
     are_named(groups, names, current)
-  claim if group.largest_share() is some(share) {
+  claim if group.heir_share() is some(share) {
     share.region < current.size and every heir in groups {
       if identical(heir.cells, current[share.region]) { heir.is_largest_part(earlier, groups) }
     }
@@ -112,13 +112,13 @@ proof fn heir_is_named(
   require named.continues(previous[at], previous), are_named(groups, named.names, current)
   require every region, name in named.names {
     if name == before[at].name {
-      previous[at].largest_share() is some(share) and share.region == region
+      previous[at].heir_share() is some(share) and share.region == region
     }
   }
 
   claim names_its_heir(before[at], before, groups, named.events)
 
-  largest_share_is_largest_part(before[at], previous[at], current, named.names, groups)
+  heir_is_largest_part(before[at], previous[at], current, named.names, groups)
 }
 
 spec fn in_region_order(names: [Name], current: [List<Cell>]) -> [Group] {
