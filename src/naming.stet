@@ -340,6 +340,11 @@ fn Journal.unite(edit self, parts: [Part]) -> Name {
   prove every other: Name { absorbed.count_of(other) == count_named(parts, other) }
   name = absorbed.remove(survivor)
 
+  // Without this step the search only just passes, and can fail in a program that imports this.
+  prove every other: Name {
+    count_named(parts, other) == absorbed.count_of(other) + Int(other == name)
+  }
+
   prove every other in absorbed {
     other != name and absorbed.count_of(other) == 1 and @holders(other) == 1
   }

@@ -11,5 +11,7 @@ pub fn reaches(weight: F64, target: F64) -> Bool {
 
 // Claims have their own copy of the billionth, so that they fail if the code allows more or less.
 pub spec fn is_nearly_at_least(weight: F64, target: F64) -> Bool {
+  // Keeping the float arithmetic out of the callers' proofs stops them needing a long search.
+  opaque
   weight >= target * 0.999_999_999
 }
