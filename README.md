@@ -94,7 +94,7 @@ Your own `stet prove` or release proves some of these claims again, which takes 
 ## What's only tested
 Examples, and random streams that are compared with a slow model (tests/model.tests), check the rest:
 - that a decimal reading which is a whole number of widths is in the cell of that number (tests/rounding.tests)
-- that rounding alone doesn't end a group or decide a tie
+- that rounding alone doesn't end a group or decide a tie, which test/large.stet tries with a million checkpoints and with a million points
 - how much weight a point adds, how that fades, and when a cell is forgotten
 - that weights within a billionth do tie, who wins then, and which name survives a merger of parts that have all just split off
 - that the new names in a split lead to its smaller parts, directly or by a merger

@@ -1,4 +1,5 @@
 // Runs inputs that are large enough to show a step that takes quadratic time or recurses too deep.
+// Two of them are at the limit that README.md gives for rounding.
 
 import lifestories { Event, Point, Settings, Tracker }
 import random
@@ -82,6 +83,35 @@ fn shattered_line() {
   confirm(events_at(edit tracker, 3) == [:ending(1)], "an ending")
 }
 
+// Evenly spaced checkpoints all fade by the same rounded factor, so its error builds up.
+fn restless_watcher() {
+  var tracker = plane()
+  for x, count in [3, 4, 0, 7, 0, 2] {
+    for _ in 0..count { put(edit tracker, 0, x, 0) }
+  }
+
+  put(edit tracker, 1, 2, 0)
+  for step in 0..999_980 { _ = tracker.checkpoint(minute(0) + 60us * step) }
+  confirm(events_at(edit tracker, 1) == [:merger(1, [2])], "a tie, and no ending")
+}
+
+// Two crowds have half a million points each. One has them in a single cell, and the other in a
+// line of cells that fade to exactly dense_weight.
+fn heavy_rivals() {
+  for heap in [-2, 250_001] {
+    var tracker = plane()
+    for at in 0..500_000 {
+      put(edit tracker, 0, heap, 0)
+      put(edit tracker, 0, at / 2, 0)
+    }
+
+    put(edit tracker, 1, if heap < 0 { heap + 1 } else { heap - 1 }, 0)
+    _ = tracker.checkpoint(minute(0) + 7s)
+    confirm(events_at(edit tracker, 1) == [:merger(1, [2])], "a tie, whichever is older")
+    confirm(tracker.groups[0].cells.size == 250_002, "every cell to be dense")
+  }
+}
+
 fn timed<E>(title: Str, work: fn() fails E) fails E {
   start = Clock.monotonic()
   work()
@@ -93,4 +123,6 @@ fn main() {
   timed("a month passed in first, 43,200 checkpoints", drifting_history)
   timed("a square of a million cells, 1 checkpoint", solid_square)
   timed("half a million groups, 4 checkpoints", shattered_line)
+  timed("a tie after a million checkpoints", restless_watcher)
+  timed("two ties of a million points", heavy_rivals)
 }
