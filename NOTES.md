@@ -2,12 +2,6 @@
 
 ## Open questions about the spec
 - **In a merger, is a tie measured against a part that has only just split off?** It's taken not to be, if the merger has any older name. Such a part can't win, and if it set the mark, then rounding could decide between two equal groups. So "the largest" is the largest of those that can win.
-- **What if a group splits and merges at one checkpoint?** Two groups can have their largest parts in the same new group, which can't keep both names. So splits are reported first, and the largest part always keeps the name there. A merger that follows may then retire it. A smaller part never inherits it.
-- **Which name survives a merger?** The spec doesn't say. It's the name of the group that brings the most shared weight. A part that has only just split off never displaces an older name.
-- **What is shared weight?** It's taken to be the weight of the points that both groups hold: what the previous group had in the cells that the current one has. A burst of new points in a fragment doesn't win it the name.
-- **Do the events rebuild the groups' cells too?** No, they rebuild the list of names, in order. A group that only drifts, grows or shrinks has none of the spec's four events.
-- **Which cells are neighbors?** Those that touch, even at a corner, so that a crowd along a diagonal street is one group.
-- **Is a crowd that has been wholly replaced between two checkpoints the same group?** For now it is, if it has any of the same cells, even a month later with a half-life of 10 minutes. The alternative is an ending and a birth once the old weight is forgotten. But then a steady crowd would be renamed at every checkpoint, if those are far apart.
 
 ## Rules that must always hold
 1. Every dense cell is in exactly one group, and no other cell is in any.
@@ -25,7 +19,14 @@
 - A cell includes its lower edge and not its upper one. Cell 0 starts at 0. A coordinate that's less than a billionth of a cell's width below an edge counts as on that edge, and so is in the cell above. This goes for every axis, on both sides of 0.
 - The order in which points are added between two checkpoints never changes a report.
 - A checkpoint forgets a cell that's down to a millionth of one point's weight, or of `dense_weight` if that's less. Points that are waiting there for a later checkpoint are kept, and start from nothing.
+- Cells are neighbors if they touch, even at a corner.
+- Shared weight is the weight of the points that both groups hold: what the previous group had in the cells that the current one has. A burst of new points in a fragment doesn't win it the name.
+- A crowd that's wholly replaced between two checkpoints keeps the name, if it has any of the same cells, however long the gap.
 - Names count up from 1.
-- A shared weight ties with the largest if it falls short by no more than a billionth of the largest. Each is measured against the largest alone. Of those that tie, the name goes, in a split, to the part with the lowest of the previous group's cells, and in a merger, to the older group. A part that has only just split off never displaces an older name.
+- A merger has the name of the group that brings the most shared weight. A part that has only just split off never displaces an older name.
+- If a group splits and merges at one checkpoint, the split is reported first, and the largest part keeps the name there. A merger that follows may then retire it. A smaller part never inherits it.
+- A shared weight ties with the largest if it falls short by no more than a billionth of the largest. Each is measured against the largest alone. Of those that tie, the name goes, in a split, to the part with the lowest of the previous group's cells, and in a merger, to the older group.
+- The events rebuild the list of names, in order, and not the groups' cells. A group that only drifts, grows or shrinks has no event.
 - A report lists splits and endings first, oldest group first, and then mergers and births, in order of each group's lowest cell.
 - A checkpoint may be at the same time as the previous one.
+- Axes are taken in the order given, so with many of them a checkpoint can be slow unless they follow README.md's advice.
