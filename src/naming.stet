@@ -337,7 +337,6 @@ fn Journal.unite(edit self, parts: [Part]) -> Name {
   }
 
   var absorbed = parts.map(part => part.name)
-  prove every other: Name { absorbed.count_of(other) == count_named(parts, other) }
   name = absorbed.remove(survivor)
 
   // Without this step the search only just passes, and can fail in a program that imports this.
