@@ -29,7 +29,7 @@ pub type BadPoint = grid.BadPoint
 pub type OutOfOrder = grid.OutOfOrder
 pub type Mismatch = events.Mismatch
 
-// Dense cells that are connected, in order of their indexes.
+// Warm cells that are connected, in order of their indexes.
 pub data Group { name: Name, cells: List<Cell> }
 
 pub fn Group.weight(self) -> F64 { @cells.sum(cell => cell.weight) }
@@ -79,10 +79,11 @@ pub fn Tracker.checkpoint(edit self, now: Moment) -> Report fails OutOfOrder {
   // A point is taken up by the first checkpoint that isn't before its time.
   claim if succeeds { @grid.has_taken_due(now, old @grid) }
 
-  // Every dense cell is in exactly one group, and no other cell is in any.
+  // Every warm cell is in exactly one group, and no other cell is in any.
   claim if succeeds {
     every index: List<Coordinate> {
-      result.groups.sum(group => occurrences(group.cells, index)) == Int(@grid.is_dense(index))
+      result.groups.sum(group => occurrences(group.cells, index))
+        == Int(is_warm(@grid, old @groups, index))
     }
   }
 
@@ -93,18 +94,18 @@ pub fn Tracker.checkpoint(edit self, now: Moment) -> Report fails OutOfOrder {
     }
   }
 
-  // No group is empty, and a cell is in a group with just those that a dense chain joins it to.
+  // No group is empty, and a cell is in a group with just those that a warm chain joins it to.
   claim if succeeds {
     every group in result.groups {
       group.cells.size > 0 and every cell in group.cells {
         every index: List<Coordinate> {
-          has_cell(group.cells, index) == is_chained(@grid, cell.index, index)
+          has_cell(group.cells, index) == is_chained(@grid, old @groups, cell.index, index)
         }
       }
     }
   }
 
-  // If any of a group's cells is still dense, the part that shares the most weight has its name.
+  // If any of a group's cells is still warm, the part that shares the most weight has its name.
   // It only loses that in a reported merger, to a previous group that shares at least as much.
   // Both of these comparisons allow for a billionth.
   claim if succeeds {
@@ -163,10 +164,10 @@ pub fn Tracker.checkpoint(edit self, now: Moment) -> Report fails OutOfOrder {
   }
 
   @grid.advance(now)
-  dense = @grid.dense_cells()
-  proof chains_are_dense(@grid, dense)
-  current = regions.connect(dense)
-  proof partition_is_disjoint(current, dense)
+  warm = warm_cells(@grid, @groups)
+  proof chains_are_warm(@grid, @groups, warm)
+  current = regions.connect(warm)
+  proof partition_is_disjoint(current, warm)
   previous = predecessors(@groups, current)
   named = naming.name_regions(previous, current.size, @next_name)
   @groups = grouped(named.names, current)
@@ -187,6 +188,21 @@ pub fn Tracker.checkpoint(edit self, now: Moment) -> Report fails OutOfOrder {
 // the next report's groups.
 pub fn apply_events(names: [Name], changes: [Event]) -> List<Name> fails Mismatch {
   events.apply(names, changes)
+}
+
+fn warm_cells(space: Grid, previous: [Group]) -> List<Cell> {
+  proved require space.has_no_empty_cell()
+
+  var members = Set<List<Coordinate>>()
+
+  // Without a keep_weight, it makes no difference which cells were in a group.
+  if space.settings.keep_weight is not none {
+    for group in previous {
+      for cell in group.cells { members.add(cell.index) }
+    }
+  }
+
+  space.warm_cells(members)
 }
 
 // Works out the weight that each previous group shares with each current region. That's the weight
@@ -283,10 +299,20 @@ spec fn source_counts(previous: [Group], current: [Group]) -> [Counted] {
   })
 }
 
-// Whether a chain of dense cells, each touching the next, leads from `a` to `b`.
-spec fn is_chained(space: Grid, a: List<Coordinate>, b: List<Coordinate>) -> Bool {
+// A cell is warm if it reaches dense_weight, or was in a previous group and reaches keep_weight.
+spec fn is_warm(space: Grid, previous: [Group], index: List<Coordinate>) -> Bool {
+  space.is_warm(index, previous.any(group => has_cell(group.cells, index)))
+}
+
+// Whether a chain of warm cells, each touching the next, leads from `a` to `b`.
+spec fn is_chained(
+  space: Grid,
+  previous: [Group],
+  a: List<Coordinate>,
+  b: List<Coordinate>,
+) -> Bool {
   opaque
   any chain: Chain {
-    chain.leads(a, b) and every index in chain.indexes { space.is_dense(index) }
+    chain.leads(a, b) and every index in chain.indexes { is_warm(space, previous, index) }
   }
 }

@@ -10,7 +10,7 @@ pub type Event =
   | split(Name, List<Name>)
   // The group has taken in those in the list, whose names are retired.
   | merger(Name, List<Name>)
-  // None of the group's cells is still dense, and its name is retired.
+  // None of the group's cells is still warm, and its name is retired.
   | ending(Name)
 
 pub Event is Shown {

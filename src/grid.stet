@@ -21,9 +21,14 @@ pub data Settings {
   cell_widths: List<F64>,
   // A point weighs 1 at its own time, and half as much after each half-life.
   half_life: Duration,
-  // A cell is dense when its points weigh this much, or no more than a billionth of it less.
+  // A cell is warm when it reaches this weight, or falls short by no more than a billionth of it.
   dense_weight: F64,
+  // A cell that was in a group at the previous checkpoint only has to reach this to stay warm.
+  // Left out, it equals `dense_weight`.
+  keep_weight: F64? = none,
 }
+
+fn Settings.weight_to_stay(self) -> F64 { @keep_weight else @dense_weight }
 
 pub data Point { time: Moment, position: List<F64> }
 
@@ -31,7 +36,7 @@ pub data Point { time: Moment, position: List<F64> }
 // that's on an edge, or less than a billionth of the width below it, is in the cell above.
 pub data Cell { index: List<Coordinate>, weight: F64 }
 
-pub type BadSettings = no_axes | cell_width(Size) | half_life | dense_weight
+pub type BadSettings = no_axes | cell_width(Size) | half_life | dense_weight | keep_weight
 
 pub BadSettings is Shown {
   fn text(self) -> Text {
@@ -40,6 +45,7 @@ pub BadSettings is Shown {
       :cell_width(axis) => "cell_widths[{axis}] has to be finite and above 0"
       :half_life => "half_life has to be above 0"
       :dense_weight => "dense_weight has to be finite and above 0"
+      :keep_weight => "keep_weight has to be above 0, and no more than dense_weight"
     }
   }
 }
@@ -75,12 +81,13 @@ type Tally { weight: F64 = 0.0, waiting: Heap<Moment> = Heap() }
 // Each checkpoint goes through all of `tallies`, so early points are set aside in `backlog`, where
 // they cost nothing until they're due.
 pub type Grid {
-  settings: Settings,
+  pub readonly settings: Settings,
   pub readonly time: Moment?,
   tallies: Map<List<Coordinate>, Tally>,
   backlog: Backlog,
 }
-  claim @settings.cell_widths.size > 0 and @settings.dense_weight > 0.0
+  claim @settings.cell_widths.size > 0
+  claim 0.0 < @settings.weight_to_stay() <= @settings.dense_weight
   claim every index, _ in @tallies { index.size == @settings.cell_widths.size }
   claim @backlog.has_axes(@settings.cell_widths.size)
 
@@ -95,6 +102,7 @@ pub fn Grid.new(take settings: Settings) -> Grid fails BadSettings {
 
   if settings.half_life <= 0s { fail :half_life }
   if not is_positive(settings.dense_weight) { fail :dense_weight }
+  if not (0.0 < settings.weight_to_stay() <= settings.dense_weight) { fail :keep_weight }
   Grid { settings, time: none, tallies: Map(), backlog: Backlog.new() }
 }
 
@@ -171,9 +179,9 @@ pub fn Grid.advance(edit self, now: Moment) fails OutOfOrder {
     @backlog.put(index, replace(edit tally.waiting, Heap()))
   }
 
-  // This mustn't grow with dense_weight, or frequent checkpoints would wipe a cell that's filling
+  // This mustn't grow with the threshold, or frequent checkpoints would wipe a cell that's filling
   // slowly.
-  least = negligible * min(1.0, @settings.dense_weight)
+  least = negligible * min(1.0, @settings.weight_to_stay())
   @tallies.retain((_, tally) => tally.weight > least)
   @time = now
 }
@@ -244,6 +252,7 @@ fn weight_after(age: Duration, half_life: Duration) -> F64 {
 pub spec fn are_valid(settings: Settings) -> Bool {
   settings.cell_widths.size > 0
     and settings.half_life > 0s
+    and (if settings.keep_weight is some(weight) { 0.0 < weight <= settings.dense_weight })
     and every number in settings.cell_widths + [settings.dense_weight] {
       0.0 < number < F64.infinity()
     }
@@ -305,9 +314,18 @@ pub spec fn Grid.has_no_empty_cell(self) -> Bool {
   every _, tally in @tallies { tally.weight > 0.0 }
 }
 
-// Whether a cell was dense when the grid last advanced.
-pub spec fn Grid.is_dense(self, index: List<Coordinate>) -> Bool {
+// Whether a cell reached dense_weight when the grid last advanced.
+pub spec fn Grid.reaches_dense_weight(self, index: List<Coordinate>) -> Bool {
   @tallies.get(index) is some(tally) and is_nearly_at_least(tally.weight, @settings.dense_weight)
+}
+
+pub spec fn Grid.reaches_keep_weight(self, index: List<Coordinate>) -> Bool {
+  @tallies.get(index) is some(tally)
+    and is_nearly_at_least(tally.weight, @settings.keep_weight else @settings.dense_weight)
+}
+
+pub spec fn Grid.is_warm(self, index: List<Coordinate>, was_grouped: Bool) -> Bool {
+  @reaches_dense_weight(index) or (was_grouped and @reaches_keep_weight(index))
 }
 
 // What a cell weighed when the grid last advanced.
@@ -331,23 +349,31 @@ pub spec fn is_in_order(cells: [Cell]) -> Bool {
     }
 }
 
-// The cells that were dense when the grid last advanced, in order of their indexes.
-pub fn Grid.dense_cells(self) -> List<Cell> {
+// The cells that were warm when the grid last advanced, in order of their indexes. `grouped` has
+// the cells that were in a group before that.
+pub fn Grid.warm_cells(self, grouped: Set<List<Coordinate>>) -> List<Cell> {
   proved require @has_no_empty_cell()
-  claim every index: List<Coordinate> { occurrences(result, index) == Int(@is_dense(index)) }
-  claim every index: List<Coordinate> { has_cell(result, index) == @is_dense(index) }
+  claim every index: List<Coordinate> {
+    occurrences(result, index) == Int(@is_warm(index, grouped.has(index)))
+  }
+
+  claim every index: List<Coordinate> {
+    has_cell(result, index) == @is_warm(index, grouped.has(index))
+  }
+
   claim every cell in result { cell.weight > 0.0 and cell.weight == @weight_of(cell.index) }
   claim is_in_order(result)
   claim result.size < 1 << 32
 
   var cells = List<Cell>()
   for index, tally in @tallies {
-    // Each dense cell is listed once, when the loop comes to it.
+    // Each warm cell is listed once, when the loop comes to it.
     invariant every other: List<Coordinate> {
-      occurrences(cells, other) == Int(@is_dense(other) and not _rest.has(other))
+      occurrences(cells, other) == Int(@is_warm(other, grouped.has(other)) and not _rest.has(other))
     }
 
-    if reaches(tally.weight, @settings.dense_weight) {
+    if reaches(tally.weight, @settings.dense_weight)
+        or (reaches(tally.weight, @settings.weight_to_stay()) and grouped.has(index)) {
       cells.push(Cell { index, weight: tally.weight })
     }
   }

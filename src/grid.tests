@@ -8,7 +8,7 @@ fn Grid.put(edit self, time: Int, position: [F64], count: Int = 1) {
 
 fn Grid.dense_at(edit self, time: Int) -> List<Cell> {
   @advance(minute(time))
-  @dense_cells()
+  @warm_cells(Set())
 }
 
 test "settings that make no grid are refused" {
@@ -109,6 +109,15 @@ test "a cell isn't forgotten while it's above a tiny threshold" {
   expect grid.dense_at(39).size == 1
 }
 
+test "a cell is forgotten at a millionth of keep_weight, if that's less than a point" {
+  var grid = Grid.new(Settings { ..line, keep_weight: 1.0 / 1024.0 })
+  grid.put(0, [0.5])
+  grid.advance(minute(29))
+  expect grid.tallies.size == 1
+  grid.advance(minute(30))
+  expect grid.tallies.is_empty()
+}
+
 test "the order of arrival doesn't change a bit of any weight" (points: List<(u8, Bool)>) {
   var forward = Grid.new(Settings { ..line, half_life: 97m, dense_weight: 0.1 })
   var backward = copy forward
@@ -127,6 +136,7 @@ expect "{BadSettings.no_axes}" == "cell_widths needs a width for at least one ax
 expect "{BadSettings.cell_width(1)}" == "cell_widths[1] has to be finite and above 0"
 expect "{BadSettings.half_life}" == "half_life has to be above 0"
 expect "{BadSettings.dense_weight}" == "dense_weight has to be finite and above 0"
+expect "{BadSettings.keep_weight}" == "keep_weight has to be above 0, and no more than dense_weight"
 expect "{BadPoint.axis_count(2)}" == "a position needs exactly 2 coordinates"
 expect "{BadPoint.not_finite(0)}" == "position[0] isn't a finite number"
 expect "{BadPoint.too_far(1)}" == "position[1] is more than 2^53 cells from 0"

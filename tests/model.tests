@@ -14,6 +14,9 @@ type Sample { time: Moment, index: Index }
 // cells are forgotten.
 type Rhythm = whole | offbeat | ragged
 
+// Which of the optional settings a stream has.
+type Options = neither | keeping
+
 fn weights_at(samples: [Sample], now: Moment, half_life: Duration) -> Map<Index, F64> {
   var weights = Map<Index, F64>()
   for sample in samples.filter(each => each.time <= now) {
@@ -31,10 +34,10 @@ fn are_neighbors(a: Index, b: Index) -> Bool {
   every axis in 0..a.size { (a[axis] - b[axis]).abs() <= 1 }
 }
 
-fn connected_to(start: Index, dense: Map<Index, F64>) -> Set<Index> {
+fn connected_to(start: Index, warm: Map<Index, F64>) -> Set<Index> {
   var found = Set.of([start]), done = 0
   while done < found.size {
-    for index, _ in dense {
+    for index, _ in warm {
       if are_neighbors(index, found.key_at(done)) { found.add(index) }
     }
 
@@ -56,13 +59,23 @@ fn is_same_weight(actual: F64, expected: F64, rhythm: Rhythm) -> Bool {
   }
 }
 
-fn check_groups(groups: [Group], dense: Map<Index, F64>, rhythm: Rhythm) {
-  expect groups.flat_map(group => indexes(group)).sorted() == dense.keys().sorted()
+fn keep_weight(settings: Settings) -> F64 { settings.keep_weight else settings.dense_weight }
+
+fn warm_cells(weights: Map<Index, F64>, previous: [Group], settings: Settings) -> Map<Index, F64> {
+  grouped = Set.of(previous.flat_map(group => indexes(group)))
+  weights.filter((index, weight) => {
+    is_enough(weight, settings.dense_weight)
+      or (grouped.has(index) and is_enough(weight, keep_weight(settings)))
+  })
+}
+
+fn check_groups(groups: [Group], warm: Map<Index, F64>, rhythm: Rhythm) {
+  expect groups.flat_map(group => indexes(group)).sorted() == warm.keys().sorted()
   for group in groups {
     members = indexes(group)
-    expect members == connected_to(members[0], dense).keys().sorted()
+    expect members == connected_to(members[0], warm).keys().sorted()
     for at, cell in group.cells {
-      expect is_same_weight(cell.weight, dense[members[at]], rhythm)
+      expect is_same_weight(cell.weight, warm[members[at]], rhythm)
     }
   }
 }
@@ -140,6 +153,15 @@ fn check_story(previous: [Group], report: Report) {
   }
 }
 
+// A group ends exactly when none of its cells reaches keep_weight.
+fn check_endings(previous: [Group], report: Report, weights: Map<Index, F64>, settings: Settings) {
+  lasting = weights.filter((_, weight) => is_enough(weight, keep_weight(settings)))
+  for earlier in previous {
+    expect report.events.has(:ending(earlier.name))
+      == not indexes(earlier).any(index => lasting.has(index))
+  }
+}
+
 // Splits and endings come first, by age, and then mergers and births, by lowest cell.
 fn check_order(report: Report) {
   places = report.events.map(event => match event {
@@ -171,18 +193,24 @@ fn check_new_names(events: [Event], edit used: Set<Name>) {
 
 fn pick<T: Copy>(edit rng: Rng, choices: [T]) -> T { choices[rng.below(choices.size)] }
 
-fn random_settings(edit rng: Rng, axes: Axes, rhythm: Rhythm) -> Settings {
+fn random_settings(edit rng: Rng, axes: Axes, rhythm: Rhythm, options: Options) -> Settings {
   // Weights often land on the threshold itself, except in the ragged streams.
   dense_weight = match rhythm {
     :whole | :offbeat => pick(edit rng, [0.25, 1.0, 1.5, 3.0])
     :ragged => pick(edit rng, [1e-9, 0.3, 1.1, 1.7, 3.3])
   }
 
-  Settings {
+  var settings = Settings {
     cell_widths: List.filled_by(axes, _ => pick(edit rng, [0.1, 0.125, 0.5, 0.7, 2.0, 10.0])),
     half_life: pick(edit rng, [3us, 7ms, 1.5s, 1m, 97m, 1000h]),
     dense_weight,
   }
+
+  if options is :keeping {
+    settings.keep_weight = dense_weight * pick(edit rng, [0.125, 0.25, 0.5, 0.75, 1.0])
+  }
+
+  settings
 }
 
 // A time of up to `count` half-lives.
@@ -224,9 +252,9 @@ fn random_position(edit rng: Rng, index: Index, widths: [F64]) -> List<F64> {
 type Coverage { events: List<Event> = [], forgotten: Int = 0 }
 
 // Checks every report of a random stream.
-fn check_stream(seed: Int, axes: Axes, rhythm: Rhythm) -> Coverage {
+fn check_stream(seed: Int, axes: Axes, rhythm: Rhythm, options: Options) -> Coverage {
   var rng = random.new(seed)
-  settings = random_settings(edit rng, axes, rhythm)
+  settings = random_settings(edit rng, axes, rhythm, options)
   var tracker = Tracker.new(settings), samples = List<Sample>()
   var previous = List<Group>(), used = Set<Name>(), coverage = Coverage {}
   var now = Moment.epoch() + 1us * pick(edit rng, [0, -123_456_789, 1_800_000_000_654_321])
@@ -248,18 +276,19 @@ fn check_stream(seed: Int, axes: Axes, rhythm: Rhythm) -> Coverage {
     time = if is_off_beat { now - 1us * rng.below(settings.half_life.micros()) } else { now }
     report = tracker.checkpoint(time)
     weights = weights_at(samples, time, settings.half_life)
-    check_groups(
-      report.groups,
-      weights.filter((_, weight) => is_enough(weight, settings.dense_weight)),
-      rhythm,
-    )
+    check_groups(report.groups, warm_cells(weights, previous, settings), rhythm)
     check_story(previous, report)
+    check_endings(previous, report, weights, settings)
     check_order(report)
     check_new_names(report.events, edit used)
     expect lifestories.apply_events(names(previous), report.events) == names(report.groups)
 
-    // A cell is forgotten at a millionth of one point's weight, or of dense_weight if that's less.
-    faint = weights.filter((_, weight) => weight <= 1e-6 and weight <= settings.dense_weight / 1e6)
+    // Looking again changes nothing. A copy looks, so that the stream doesn't depend on it.
+    var again = copy tracker
+    expect again.checkpoint(time) == Report { ..report, events: [] }
+
+    // A cell is forgotten at a millionth of one point's weight, or of keep_weight if that's less.
+    faint = weights.filter((_, weight) => weight <= 1e-6 and weight <= keep_weight(settings) / 1e6)
     samples.retain(sample => sample.time > time or not faint.has(sample.index))
     previous = report.groups
     coverage.events.extend(report.events)
@@ -270,21 +299,22 @@ fn check_stream(seed: Int, axes: Axes, rhythm: Rhythm) -> Coverage {
 }
 
 test "a Tracker agrees with the model exactly, at whole half-lives" (seed: Int, axes: Axes) {
-  _ = check_stream(seed, axes, :whole)
+  _ = check_stream(seed, axes, :whole, each(Options.all))
 }
 
 test "a Tracker agrees with the model when equal weights are rounded" (seed: Int, axes: Axes) {
-  _ = check_stream(seed, axes, :offbeat)
+  _ = check_stream(seed, axes, :offbeat, each(Options.all))
 }
 
 test "a Tracker agrees with the model at any times" (seed: Int, axes: Axes) {
-  _ = check_stream(seed, axes, :ragged)
+  _ = check_stream(seed, axes, :ragged, each(Options.all))
 }
 
 test "the random streams have every kind of event, and the ragged ones forget cells" {
   axes = Axes(each(1..=3))
   rhythm = each(Rhythm.all)
-  streams = [1, 2, 3, 4, 5, 6].map(seed => check_stream(seed, axes, rhythm))
+  options = each(Options.all)
+  streams = [1, 2, 3, 4, 5, 6].map(seed => check_stream(seed, axes, rhythm, options))
   events = streams.flat_map(stream => stream.events)
   expect events.any(event => event is :birth(_)) and events.any(event => event is :ending(_))
   expect events.any(event => event is :split(_, _)) and events.any(event => event is :merger(_, _))

@@ -93,9 +93,15 @@ const slow_street = Settings { ..street, half_life: 40m }
 test "whenever I look, a group lasts until it's a billionth short" (count: Count, seed: Int) {
   var rng = random.new(seed)
   half_lives = rng.below(60) + 1
-  dense_weight = F64(count).ldexp(-half_lives)
+  least = F64(count).ldexp(-half_lives)
   due = slow_street.half_life * half_lives
-  var tracker = Tracker.new(Settings { ..slow_street, dense_weight })
+  var tracker = Tracker.new(
+    each(
+      Settings { ..slow_street, dense_weight: least },
+      Settings { ..slow_street, keep_weight: least, dense_weight: F64(count) },
+    )
+  )
+
   put(edit tracker, 0.0, count)
   _ = look(edit tracker, 0s)
 
