@@ -228,7 +228,7 @@ fn predecessors(previous: [Group], current: [List<Cell>]) -> List<Predecessor> {
   }
 
   atlas = Atlas.of(current)
-  previous.map(group => Predecessor { name: group.name, shares: atlas.shares(group.cells) })
+  previous.map(group => Predecessor.new(group.name, atlas.shares(group.cells)))
 }
 
 fn grouped(names: [Name], current: [List<Cell>]) -> List<Group> {

@@ -12,8 +12,20 @@ import ./weights { is_nearly_at_least, reaches }
 // The weight that a previous group shares with one of the current regions.
 pub data Share { region: Size, weight: F64 }
 
-// A previous group, with a share for each region that has any of its cells.
-pub data Predecessor { name: Name, shares: List<Share> }
+// A previous group, with a share for each region that has any of its cells. `heir` is the position
+// of the share that keeps its name.
+pub type Predecessor {
+  pub readonly name: Name,
+  pub readonly shares: List<Share>,
+  pub readonly heir: Size?,
+}
+  claim if @heir is some(at) { at < @shares.size } else { @shares.is_empty() }
+
+// A tie goes to the share that's listed first.
+pub fn Predecessor.new(name: Name, take shares: List<Share>) -> Predecessor {
+  heir = heir_position(shares)
+  Predecessor { name, shares, heir }
+}
 
 // `names` has each region's name, and `next_name` is the first that has never been used.
 pub data Naming { names: List<Name>, events: List<Event>, next_name: Name }
@@ -65,7 +77,7 @@ spec fn is_survivor(parts: [Part], name: Name) -> Bool {
   }
 }
 
-pub spec fn Predecessor.heir_share(self) -> Share? { @shares[try heir_position(@shares)] }
+pub spec fn Predecessor.heir_share(self) -> Share? { @shares.get(try @heir) }
 
 pub spec fn share_counts(previous: [Predecessor]) -> [Counted] {
   previous.map(group => Counted { name: group.name, count: group.shares.size })
@@ -99,7 +111,7 @@ pub spec fn Naming.continues(self, group: Predecessor, previous: [Predecessor]) 
 }
 
 // The first share that ties with the largest.
-fn heir_position(shares: [Share]) -> Int? {
+fn heir_position(shares: [Share]) -> Size? {
   claim (result is none) == shares.is_empty()
   claim if result is some(at) {
     0 <= at < shares.size
@@ -126,7 +138,7 @@ fn survivor_position(parts: [Part]) -> Int? {
   ) else largest
 }
 
-// A tie goes to the share or the predecessor that's listed first.
+// A tie goes to the predecessor that's listed first.
 pub fn name_regions(previous: [Predecessor], region_count: Size, next_name: Name) -> Naming {
   spec old_names = previous.map(group => group.name)
 
@@ -219,7 +231,7 @@ fn Journal.divide(edit self, group: Predecessor) -> List<Part> {
   claim divisions(@events) == divisions(old @events) + eventful(share_counts([group]))
   claim unions(@events) == unions(old @events)
 
-  heir = heir_position(group.shares) else {
+  heir = group.heir else {
     @events.push(:ending(group.name))
     return []
   }

@@ -1,9 +1,8 @@
 // The previous groups are #1, #2 and so on, each with its (region, weight) pairs. New names start
 // at 10.
 fn named(region_count: Size, groups: [List<(Size, F64)>]) -> (List<Name>, List<Event>) {
-  previous = List.filled_by(groups.size, at => Predecessor {
-    name: at + 1,
-    shares: groups[at].map(((region, weight)) => Share { region, weight }),
+  previous = List.filled_by(groups.size, at => {
+    Predecessor.new(at + 1, groups[at].map(((region, weight)) => Share { region, weight }))
   })
 
   naming = name_regions(previous, region_count, 10)
