@@ -14,6 +14,7 @@ import ./src/events { Counted, divisions, eventful, unions }
 import ./src/grid { Grid, has_cell, occurrences }
 import ./src/naming { Predecessor }
 import ./src/regions { Chain }
+import ./src/selection { Selection }
 import ./src/sharing { Atlas, are_disjoint, are_shares, overlaps, shared_weight }
 import ./src/weights { is_nearly_at_least }
 
@@ -32,7 +33,7 @@ pub type Mismatch = events.Mismatch
 // Warm cells that are connected, in order of their indexes.
 pub data Group { name: Name, cells: List<Cell> }
 
-pub fn Group.weight(self) -> F64 { @cells.sum(cell => cell.weight) }
+pub fn Group.weight(self) -> F64 { grid.total_weight(@cells) }
 
 pub data Report {
   // The current groups, oldest name first.
@@ -166,9 +167,11 @@ pub fn Tracker.checkpoint(edit self, now: Moment) -> Report fails OutOfOrder {
   @grid.advance(now)
   warm = warm_cells(@grid, @groups)
   proof chains_are_warm(@grid, @groups, warm)
-  current = regions.connect(warm)
-  proof partition_is_disjoint(current, warm)
-  previous = predecessors(@groups, current)
+  patches = regions.connect(warm)
+  proof partition_is_disjoint(patches, warm)
+  candidates = predecessors(@groups, patches)
+  Selection { regions: current, previous } =
+    selection.select(patches, candidates, @grid.settings.naming_weight)
   named = naming.name_regions(previous, current.size, @next_name)
   @groups = grouped(named.names, current)
   @next_name = named.next_name

@@ -26,6 +26,9 @@ pub data Settings {
   // A cell that was in a group at the previous checkpoint only has to reach this to stay warm.
   // Left out, it equals `dense_weight`.
   keep_weight: F64? = none,
+  // Warm cells that touch form a patch, which has to reach this weight in all to earn a new name.
+  // Left out, every patch is a group.
+  naming_weight: F64? = none,
 }
 
 fn Settings.weight_to_stay(self) -> F64 { @keep_weight else @dense_weight }
@@ -36,7 +39,15 @@ pub data Point { time: Moment, position: List<F64> }
 // that's on an edge, or less than a billionth of the width below it, is in the cell above.
 pub data Cell { index: List<Coordinate>, weight: F64 }
 
-pub type BadSettings = no_axes | cell_width(Size) | half_life | dense_weight | keep_weight
+pub fn total_weight(cells: [Cell]) -> F64 { cells.sum(cell => cell.weight) }
+
+pub type BadSettings =
+  | no_axes
+  | cell_width(Size)
+  | half_life
+  | dense_weight
+  | keep_weight
+  | naming_weight
 
 pub BadSettings is Shown {
   fn text(self) -> Text {
@@ -46,6 +57,7 @@ pub BadSettings is Shown {
       :half_life => "half_life has to be above 0"
       :dense_weight => "dense_weight has to be finite and above 0"
       :keep_weight => "keep_weight has to be above 0, and no more than dense_weight"
+      :naming_weight => "naming_weight has to be finite and above 0"
     }
   }
 }
@@ -103,6 +115,7 @@ pub fn Grid.new(take settings: Settings) -> Grid fails BadSettings {
   if settings.half_life <= 0s { fail :half_life }
   if not is_positive(settings.dense_weight) { fail :dense_weight }
   if not (0.0 < settings.weight_to_stay() <= settings.dense_weight) { fail :keep_weight }
+  if settings.naming_weight is some(weight) and not is_positive(weight) { fail :naming_weight }
   Grid { settings, time: none, tallies: Map(), backlog: Backlog.new() }
 }
 
@@ -253,6 +266,7 @@ pub spec fn are_valid(settings: Settings) -> Bool {
   settings.cell_widths.size > 0
     and settings.half_life > 0s
     and (if settings.keep_weight is some(weight) { 0.0 < weight <= settings.dense_weight })
+    and (if settings.naming_weight is some(weight) { 0.0 < weight < F64.infinity() })
     and every number in settings.cell_widths + [settings.dense_weight] {
       0.0 < number < F64.infinity()
     }

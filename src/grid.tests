@@ -137,6 +137,7 @@ expect "{BadSettings.cell_width(1)}" == "cell_widths[1] has to be finite and abo
 expect "{BadSettings.half_life}" == "half_life has to be above 0"
 expect "{BadSettings.dense_weight}" == "dense_weight has to be finite and above 0"
 expect "{BadSettings.keep_weight}" == "keep_weight has to be above 0, and no more than dense_weight"
+expect "{BadSettings.naming_weight}" == "naming_weight has to be finite and above 0"
 expect "{BadPoint.axis_count(2)}" == "a position needs exactly 2 coordinates"
 expect "{BadPoint.not_finite(0)}" == "position[0] isn't a finite number"
 expect "{BadPoint.too_far(1)}" == "position[1] is more than 2^53 cells from 0"

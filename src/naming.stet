@@ -27,6 +27,21 @@ pub fn Predecessor.new(name: Name, take shares: List<Share>) -> Predecessor {
   Predecessor { name, shares, heir }
 }
 
+// Moves each share to its region's new place, and drops those whose regions have none.
+//
+// The heir isn't chosen again. If the largest share were dropped, another might tie with what's
+// left and take the name, and the heir would then need a new one, however light it is.
+pub fn Predecessor.renumbered(self, places: [Size?]) -> Predecessor {
+  var shares = List<Share>(), heir: Size? = none
+  for at, share in @shares {
+    region = places[share.region] else continue
+    if @heir == at { heir = shares.size }
+    shares.push(Share { ..share, region })
+  }
+
+  Predecessor { name: @name, shares, heir }
+}
+
 // `names` has each region's name, and `next_name` is the first that has never been used.
 pub data Naming { names: List<Name>, events: List<Event>, next_name: Name }
 

@@ -4,6 +4,8 @@ import lifestories { Point, Report, Settings, Tracker }
 
 const plain = Settings { cell_widths: [1.0], half_life: 10m, dense_weight: 4.0 }
 const keeping = Settings { ..plain, keep_weight: 2.0 }
+const naming = Settings { ..plain, naming_weight: 12.0 }
+const both = Settings { ..keeping, naming_weight: 12.0 }
 
 fn put(edit tracker: Tracker, x: Int, count: Int, time: Duration = 0s) {
   for _ in 0..count {
@@ -40,6 +42,69 @@ test "a cell stays down to keep_weight, and then needs dense_weight again" {
   expect told(look(edit tracker, 11m)) == ""
 }
 
+test "a patch is born when it reaches naming_weight, and keeps its name when it grows light" {
+  var tracker = crowd([4, 4, 0, 0, 0, 12, 0, 0, 0, 3], naming)
+  expect told(look(edit tracker, 0s)) == "#1 appeared; #1 has [5] and weighs 12"
+  put(edit tracker, 2, 4)
+  expect told(look(edit tracker, 0s))
+    == "#2 appeared; #1 has [5] and weighs 12; #2 has [0, 1, 2] and weighs 12"
+  expect told(look(edit tracker, 10m)) == "#2 faded away; #1 has [5] and weighs 6"
+}
+
+test "a light part breaks off with no event, and is born if it later earns a name" {
+  var tracker = crowd([16, 16, 4, 16, 8], both)
+  expect look(edit tracker, 0s).events == [:birth(1)]
+  for _ in 0..2 {
+    expect told(look(edit tracker, 20m)) == "#1 has [0, 1] and weighs 8"
+  }
+
+  put(edit tracker, 3, 8, 20m)
+  expect told(look(edit tracker, 20m))
+    == "#2 appeared; #1 has [0, 1] and weighs 8; #2 has [3] and weighs 12"
+}
+
+test "a part splits off only if it reaches naming_weight" {
+  (count, expected) = each(
+    (6, "#2 split from #1; #1 has [0, 1] and weighs 8; #2 has [3, 4] and weighs 12"),
+    (5, "#1 has [0, 1] and weighs 8"),
+  )
+
+  var tracker = crowd([16, 16, 4, 16, 8], both)
+  _ = look(edit tracker, 0s)
+  put(edit tracker, 3, count, 20m)
+  expect told(look(edit tracker, 20m)) == expected
+}
+
+test "a light patch that joins a group just makes it grow" {
+  var tracker = crowd([12, 0, 4], both)
+  _ = look(edit tracker, 0s)
+  put(edit tracker, 1, 4)
+  expect told(look(edit tracker, 0s)) == "#1 has [0, 1, 2] and weighs 20"
+}
+
+test "light groups still merge" {
+  var tracker = crowd([12, 0, 16], both)
+  expect look(edit tracker, 0s).events == [:birth(1), :birth(2)]
+  put(edit tracker, 1, 4, 20m)
+  expect told(look(edit tracker, 20m)) == "#1 merged into #2; #2 has [0, 1, 2] and weighs 11"
+}
+
+test "a light part that goes straight to another group splits and then merges" {
+  var tracker = crowd([32, 4, 8, 0, 16], both)
+  expect told(look(edit tracker, 0s))
+    == "#1 appeared; #2 appeared; #1 has [0, 1, 2] and weighs 44; #2 has [4] and weighs 16"
+  put(edit tracker, 3, 4, 20m)
+  expect told(look(edit tracker, 20m))
+    == "#3 split from #1; #3 merged into #2; #1 has [0] and weighs 8; #2 has [2, 3, 4] and weighs 10"
+}
+
+test "light parts of two groups that meet each other cause no event" {
+  var tracker = crowd([32, 4, 8, 0, 8, 4, 32], both)
+  _ = look(edit tracker, 0s)
+  put(edit tracker, 3, 4, 20m)
+  expect told(look(edit tracker, 20m)) == "#1 has [0] and weighs 8; #2 has [6] and weighs 8"
+}
+
 test "a cell isn't forgotten while it reaches a tiny keep_weight" {
   var tracker = crowd([1], Settings { ..plain, dense_weight: 1.0, keep_weight: 0.000_000_001 })
   expect look(edit tracker, 0s).events == [:birth(1)]
@@ -57,8 +122,15 @@ test "keep_weight has to be above 0, and no more than dense_weight" {
   expect Tracker.new(Settings { ..plain, keep_weight: 4.0 }) succeeds
 }
 
-test "the other settings are checked first" {
-  bad = Settings { ..plain, keep_weight: 5.0 }
+test "naming_weight has to be finite and above 0" {
+  bad = each(0.0, -1.0, F64.infinity(), 0.0 / 0.0)
+  expect Tracker.new(Settings { ..both, naming_weight: bad }) fails :naming_weight
+  expect Tracker.new(Settings { ..both, naming_weight: 1.0 }) succeeds
+}
+
+test "the other settings are checked first, then keep_weight, and then naming_weight" {
+  bad = Settings { ..plain, keep_weight: 5.0, naming_weight: 0.0 }
+  expect Tracker.new(bad) fails :keep_weight
   expect Tracker.new(Settings { ..bad, cell_widths: [] }) fails :no_axes
   expect Tracker.new(Settings { ..bad, cell_widths: [0.0] }) fails :cell_width(0)
   expect Tracker.new(Settings { ..bad, half_life: 0s }) fails :half_life

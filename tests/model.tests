@@ -6,6 +6,7 @@ import random { Rng }
 
 type Axes = Int where 1 <= it <= 3
 type Index = List<Int>
+type Patch = List<Index>
 type Sample { time: Moment, index: Index }
 
 // `whole` streams have a few whole half-lives, so weights are exact and ties are common.
@@ -15,7 +16,7 @@ type Sample { time: Moment, index: Index }
 type Rhythm = whole | offbeat | ragged
 
 // Which of the optional settings a stream has.
-type Options = neither | keeping
+type Options = neither | keeping | naming | both
 
 fn weights_at(samples: [Sample], now: Moment, half_life: Duration) -> Map<Index, F64> {
   var weights = Map<Index, F64>()
@@ -69,23 +70,37 @@ fn warm_cells(weights: Map<Index, F64>, previous: [Group], settings: Settings) -
   })
 }
 
-fn check_groups(groups: [Group], warm: Map<Index, F64>, rhythm: Rhythm) {
-  expect groups.flat_map(group => indexes(group)).sorted() == warm.keys().sorted()
+// Each patch is in order, and so is the list.
+fn patches_of(warm: Map<Index, F64>) -> List<Patch> {
+  var patches = List<Patch>()
+  for index in warm.keys().sorted() {
+    if not patches.any(patch => patch.has(index)) {
+      patches.push(connected_to(index, warm).keys().sorted())
+    }
+  }
+
+  patches
+}
+
+fn earns_name(patch: Patch, weights: Map<Index, F64>, settings: Settings) -> Bool {
+  is_enough(patch.sum(index => weights[index]), settings.naming_weight else return true)
+}
+
+fn check_groups(groups: [Group], expected: [Patch], weights: Map<Index, F64>, rhythm: Rhythm) {
+  expect groups.map(group => indexes(group)).sorted() == expected
   for group in groups {
-    members = indexes(group)
-    expect members == connected_to(members[0], warm).keys().sorted()
-    for at, cell in group.cells {
-      expect is_same_weight(cell.weight, warm[members[at]], rhythm)
+    for at, index in indexes(group) {
+      expect is_same_weight(group.cells[at].weight, weights[index], rhythm)
     }
   }
 }
 
 // The earlier group's weights were compared with the model's when it was reported.
-fn shared_weight(earlier: Group, later: Group) -> F64 {
-  earlier.cells
-    .filter(cell => later.cells.any(other => other.index == cell.index))
-    .sum(cell => cell.weight)
+fn weight_in(earlier: Group, patch: Patch) -> F64 {
+  earlier.cells.filter(cell => patch.has(cell.index.map(n => Int(n)))).sum(cell => cell.weight)
 }
+
+fn shared_weight(earlier: Group, later: Group) -> F64 { weight_in(earlier, indexes(later)) }
 
 // The group that a name belongs to once the report's mergers have happened.
 fn destination(name: Name, report: Report) -> Name {
@@ -104,11 +119,12 @@ fn offshoots(name: Name, report: Report) -> List<Name> {
 }
 
 // Of the parts that tie with the largest, this is the one that has the lowest of the group's cells.
-fn heir_of(earlier: Group, groups: [Group]) -> Name {
-  most = groups.map(later => shared_weight(earlier, later)).max() else panic("it has a part")
-  tied = groups.filter(later => is_enough(shared_weight(earlier, later), most))
+fn heir_of(earlier: Group, patches: [Patch]) -> Patch? {
+  parts = patches.filter(patch => weight_in(earlier, patch) > 0.0)
+  most = try parts.map(part => weight_in(earlier, part)).max()
+  tied = parts.filter(part => is_enough(weight_in(earlier, part), most))
   for index in indexes(earlier) {
-    if tied.first_where(part => indexes(part).has(index)) is some(heir) { return heir.name }
+    if tied.first_where(part => part.has(index)) is some(heir) { return heir }
   }
 
   panic("the largest has one of its cells")
@@ -121,7 +137,7 @@ fn oldest_of_heaviest(rivals: [Group], later: Group) -> Name {
   names(tied).min() else panic("the largest ties with itself")
 }
 
-fn check_story(previous: [Group], report: Report) {
+fn check_story(previous: [Group], patches: [Patch], report: Report) {
   for earlier in previous {
     parts = report.groups.filter(later => shared_weight(earlier, later) > 0.0)
     expect report.events.has(:ending(earlier.name)) == parts.is_empty()
@@ -133,7 +149,7 @@ fn check_story(previous: [Group], report: Report) {
     reached =
       ([earlier.name] + offshoots(earlier.name, report)).map(name => destination(name, report))
     expect reached.sorted() == names(parts)
-    expect reached[0] == heir_of(earlier, report.groups)
+    expect parts.any(part => part.name == reached[0] and heir_of(earlier, patches) == indexes(part))
   }
 
   for later in report.groups {
@@ -144,7 +160,7 @@ fn check_story(previous: [Group], report: Report) {
     if sources.is_empty() { continue }
 
     // A part that has only just split off never displaces an older name.
-    keepers = sources.filter(earlier => heir_of(earlier, report.groups) == later.name)
+    keepers = sources.filter(earlier => heir_of(earlier, patches) == indexes(later))
     if keepers.is_empty() {
       expect offshoots(oldest_of_heaviest(sources, later), report).has(later.name)
     } else {
@@ -153,12 +169,17 @@ fn check_story(previous: [Group], report: Report) {
   }
 }
 
-// A group ends exactly when none of its cells reaches keep_weight.
-fn check_endings(previous: [Group], report: Report, weights: Map<Index, F64>, settings: Settings) {
+// A group ends exactly when none of its cells reaches keep_weight, and one whose name is new
+// reaches naming_weight.
+fn check_lives(previous: [Group], report: Report, weights: Map<Index, F64>, settings: Settings) {
   lasting = weights.filter((_, weight) => is_enough(weight, keep_weight(settings)))
   for earlier in previous {
     expect report.events.has(:ending(earlier.name))
       == not indexes(earlier).any(index => lasting.has(index))
+  }
+
+  for later in report.groups {
+    expect names(previous).has(later.name) or earns_name(indexes(later), weights, settings)
   }
 }
 
@@ -206,8 +227,12 @@ fn random_settings(edit rng: Rng, axes: Axes, rhythm: Rhythm, options: Options) 
     dense_weight,
   }
 
-  if options is :keeping {
+  if options is :keeping | :both {
     settings.keep_weight = dense_weight * pick(edit rng, [0.125, 0.25, 0.5, 0.75, 1.0])
+  }
+
+  if options is :naming | :both {
+    settings.naming_weight = dense_weight * pick(edit rng, [0.5, 2.0, 3.0, 5.0, 12.0])
   }
 
   settings
@@ -258,13 +283,16 @@ fn check_stream(seed: Int, axes: Axes, rhythm: Rhythm, options: Options) -> Cove
   var tracker = Tracker.new(settings), samples = List<Sample>()
   var previous = List<Group>(), used = Set<Name>(), coverage = Coverage {}
   var now = Moment.epoch() + 1us * pick(edit rng, [0, -123_456_789, 1_800_000_000_654_321])
-  for _ in 0..15 {
+  for step in 0..15 {
     now += match rhythm {
       :whole | :offbeat => settings.half_life
       :ragged => random_wait(edit rng, longest_wait(edit rng), settings.half_life, rhythm)
     }
 
-    for _ in 0..rng.below(40 * axes) {
+    // The optional settings make groups last, so it takes a quiet spell to end them.
+    is_quiet = options is not :neither and 7 <= step < 12
+    count = if is_quiet { 0 } else { rng.below(40 * axes) }
+    for _ in 0..count {
       sample = random_sample(edit rng, now, settings, rhythm)
       position = random_position(edit rng, sample.index, settings.cell_widths)
       tracker.add(Point { time: sample.time, position })
@@ -276,9 +304,12 @@ fn check_stream(seed: Int, axes: Axes, rhythm: Rhythm, options: Options) -> Cove
     time = if is_off_beat { now - 1us * rng.below(settings.half_life.micros()) } else { now }
     report = tracker.checkpoint(time)
     weights = weights_at(samples, time, settings.half_life)
-    check_groups(report.groups, warm_cells(weights, previous, settings), rhythm)
-    check_story(previous, report)
-    check_endings(previous, report, weights, settings)
+    patches = patches_of(warm_cells(weights, previous, settings))
+    heirs = previous.filter_map(earlier => heir_of(earlier, patches))
+    expected = patches.filter(patch => earns_name(patch, weights, settings) or heirs.has(patch))
+    check_groups(report.groups, expected, weights, rhythm)
+    check_story(previous, patches, report)
+    check_lives(previous, report, weights, settings)
     check_order(report)
     check_new_names(report.events, edit used)
     expect lifestories.apply_events(names(previous), report.events) == names(report.groups)

@@ -195,3 +195,36 @@ test "the oldest within a billionth of the heaviest names a merger" (delays: Del
   look_a_few_times(edit tracker, edit rng)
   expect look(edit tracker, 1h).groups.map(group => group.name) == [winner(delays) + 1]
 }
+
+test "whenever I look, a patch earns a name unless it's over a billionth short" (seed: Int) {
+  var rng = random.new(seed)
+  (lateness, is_named) = each((0us, true), (3us, true), (4us, false))
+  left = rng.below(50) + 3
+  right = rng.below(50) + 3
+
+  // The two cells only weigh enough when the one between them fills, after a half-life.
+  var tracker = crowd([left, 0, right], Settings {
+    ..slow_street,
+    naming_weight: F64(left + right) / 2.0 + 60.0,
+  })
+
+  put(edit tracker, 1.0, 60, 40m)
+  for micros in List.filled_by(rng.below(200), _ => rng.below(40m.micros())).sorted() {
+    expect look(edit tracker, 1us * micros).events.is_empty()
+  }
+
+  expect look(edit tracker, 40m + lateness).events.size == Int(is_named)
+}
+
+test "a tie is measured against the largest part, even if that's too light to be a group" {
+  // Cell 2 ties with cell 4, the heaviest. Cell 0 only ties with cell 2.
+  var tracker = crowd([0, 2, 0, 2], Settings { ..slow_street, naming_weight: 10.0 })
+  for at in 0..3 { put(edit tracker, F64(2 * at), 4, 3us * at) }
+  expect places(look(edit tracker, 1s)) == [(1, [0, 1, 2, 3, 4])]
+
+  // Cell 0 earns a name of its own, and cell 2 is only a group because it keeps the old one.
+  put(edit tracker, 0.0, 10, 1h)
+  report = look(edit tracker, 1h)
+  expect report.events == [:split(1, [2])]
+  expect places(report) == [(1, [2]), (2, [0])]
+}
