@@ -40,6 +40,8 @@ pub data Report {
   groups: List<Group>,
   // What has happened since the previous checkpoint, in the order to apply it.
   events: List<Event>,
+  // The cells that reach dense_weight but are in no group, in order of their indexes.
+  strays: List<Cell> = [],
 }
 
 // `groups` are those of the latest checkpoint.
@@ -170,7 +172,7 @@ pub fn Tracker.checkpoint(edit self, now: Moment) -> Report fails OutOfOrder {
   patches = regions.connect(warm)
   proof partition_is_disjoint(patches, warm)
   candidates = predecessors(@groups, patches)
-  Selection { regions: current, previous } =
+  Selection { regions: current, previous, leftover } =
     selection.select(patches, candidates, @grid.settings.naming_weight)
   named = naming.name_regions(previous, current.size, @next_name)
   @groups = grouped(named.names, current)
@@ -184,7 +186,7 @@ pub fn Tracker.checkpoint(edit self, now: Moment) -> Report fails OutOfOrder {
   proof shares_are_parts(old @groups, previous, current, named.names, @groups)
   proof shares_are_sources(old @groups, previous, current, named.names, @groups)
   proof events.apply_gives(names_of(old @groups), named.events, names_of(@groups))
-  Report { groups: @groups, events: named.events }
+  Report { groups: @groups, events: named.events, strays: @grid.dense_among(leftover) }
 }
 
 // Given the names of one report's groups and the next report's events, this returns the names of

@@ -398,6 +398,13 @@ pub fn Grid.warm_cells(self, grouped: Set<List<Coordinate>>) -> List<Cell> {
   cells
 }
 
+// Those of the cells that reach dense_weight, in order of their indexes.
+pub fn Grid.dense_among(self, take cells: List<Cell>) -> List<Cell> {
+  cells.retain(cell => reaches(cell.weight, @settings.dense_weight))
+  cells.sort_with((a, b) => a.index < b.index)
+  cells
+}
+
 proof fn indexes_can_be_sorted(cells: [Cell]) {
   claim is_strict_weak_order(cells, (a, b) => a.index < b.index)
 

@@ -24,13 +24,14 @@ fn crowd(counts: [Int], settings: Settings) -> Tracker {
   tracker
 }
 
-// The events, and then each group's cells and weight.
+// The events, then each group's cells and weight, and then the strays.
 fn told(report: Report) -> Text {
   groups = report.groups.map(group => {
     "#{group.name} has {group.cells.map(cell => cell.index[0])} and weighs {group.weight()}"
   })
 
-  (report.events.map(event => "{event}") + groups).join("; ")
+  strays = report.strays.map(cell => "stray {cell.index[0]} weighs {cell.weight}")
+  (report.events.map(event => "{event}") + groups + strays).join("; ")
 }
 
 test "a cell stays down to keep_weight, and then needs dense_weight again" {
@@ -44,7 +45,8 @@ test "a cell stays down to keep_weight, and then needs dense_weight again" {
 
 test "a patch is born when it reaches naming_weight, and keeps its name when it grows light" {
   var tracker = crowd([4, 4, 0, 0, 0, 12, 0, 0, 0, 3], naming)
-  expect told(look(edit tracker, 0s)) == "#1 appeared; #1 has [5] and weighs 12"
+  expect told(look(edit tracker, 0s))
+    == "#1 appeared; #1 has [5] and weighs 12; stray 0 weighs 4; stray 1 weighs 4"
   put(edit tracker, 2, 4)
   expect told(look(edit tracker, 0s))
     == "#2 appeared; #1 has [5] and weighs 12; #2 has [0, 1, 2] and weighs 12"
@@ -55,7 +57,7 @@ test "a light part breaks off with no event, and is born if it later earns a nam
   var tracker = crowd([16, 16, 4, 16, 8], both)
   expect look(edit tracker, 0s).events == [:birth(1)]
   for _ in 0..2 {
-    expect told(look(edit tracker, 20m)) == "#1 has [0, 1] and weighs 8"
+    expect told(look(edit tracker, 20m)) == "#1 has [0, 1] and weighs 8; stray 3 weighs 4"
   }
 
   put(edit tracker, 3, 8, 20m)
@@ -66,7 +68,7 @@ test "a light part breaks off with no event, and is born if it later earns a nam
 test "a part splits off only if it reaches naming_weight" {
   (count, expected) = each(
     (6, "#2 split from #1; #1 has [0, 1] and weighs 8; #2 has [3, 4] and weighs 12"),
-    (5, "#1 has [0, 1] and weighs 8"),
+    (5, "#1 has [0, 1] and weighs 8; stray 3 weighs 9"),
   )
 
   var tracker = crowd([16, 16, 4, 16, 8], both)
@@ -102,7 +104,17 @@ test "light parts of two groups that meet each other cause no event" {
   var tracker = crowd([32, 4, 8, 0, 8, 4, 32], both)
   _ = look(edit tracker, 0s)
   put(edit tracker, 3, 4, 20m)
-  expect told(look(edit tracker, 20m)) == "#1 has [0] and weighs 8; #2 has [6] and weighs 8"
+  expect told(look(edit tracker, 20m))
+    == "#1 has [0] and weighs 8; #2 has [6] and weighs 8; stray 3 weighs 4"
+}
+
+test "strays are in order of index, whichever patches they're in" {
+  var tracker = Tracker.new(Settings { ..both, cell_widths: [1.0, 1.0] })
+  for position in [[1.0, 5.0], [1.0, 0.0], [0.0, 5.0], [0.0, 0.0]] {
+    for _ in 0..4 { tracker.add(Point { time: Moment.epoch(), position }) }
+  }
+
+  expect look(edit tracker, 0s).strays.map(cell => cell.index) == [[0, 0], [0, 5], [1, 0], [1, 5]]
 }
 
 test "a cell isn't forgotten while it reaches a tiny keep_weight" {

@@ -1,7 +1,7 @@
 // Compares a Tracker with a slow model, which keeps every point and is written from the spec's
 // words.
 
-import lifestories { Event, Group, Name, Point, Report, Settings, Tracker }
+import lifestories { Cell, Event, Group, Name, Point, Report, Settings, Tracker }
 import random { Rng }
 
 type Axes = Int where 1 <= it <= 3
@@ -48,7 +48,9 @@ fn connected_to(start: Index, warm: Map<Index, F64>) -> Set<Index> {
   found
 }
 
-fn indexes(group: Group) -> List<Index> { group.cells.map(cell => cell.index.map(n => Int(n))) }
+fn index_of(cell: Cell) -> Index { cell.index.map(n => Int(n)) }
+
+fn indexes(group: Group) -> List<Index> { group.cells.map(index_of) }
 
 fn names(groups: [Group]) -> List<Name> { groups.map(group => group.name) }
 
@@ -88,16 +90,29 @@ fn earns_name(patch: Patch, weights: Map<Index, F64>, settings: Settings) -> Boo
 
 fn check_groups(groups: [Group], expected: [Patch], weights: Map<Index, F64>, rhythm: Rhythm) {
   expect groups.map(group => indexes(group)).sorted() == expected
-  for group in groups {
-    for at, index in indexes(group) {
-      expect is_same_weight(group.cells[at].weight, weights[index], rhythm)
-    }
+  for group in groups { check_weights(group.cells, weights, rhythm) }
+}
+
+fn check_weights(cells: [Cell], weights: Map<Index, F64>, rhythm: Rhythm) {
+  for cell in cells {
+    expect is_same_weight(cell.weight, weights[index_of(cell)], rhythm)
   }
+}
+
+// Strays are the cells that reach dense_weight but are in no group, in order.
+fn check_strays(report: Report, weights: Map<Index, F64>, settings: Settings, rhythm: Rhythm) {
+  grouped = Set.of(report.groups.flat_map(group => indexes(group)))
+  expected = weights.filter((index, weight) => {
+    is_enough(weight, settings.dense_weight) and not grouped.has(index)
+  })
+
+  expect report.strays.map(index_of) == expected.keys().sorted()
+  check_weights(report.strays, weights, rhythm)
 }
 
 // The earlier group's weights were compared with the model's when it was reported.
 fn weight_in(earlier: Group, patch: Patch) -> F64 {
-  earlier.cells.filter(cell => patch.has(cell.index.map(n => Int(n)))).sum(cell => cell.weight)
+  earlier.cells.filter(cell => patch.has(index_of(cell))).sum(cell => cell.weight)
 }
 
 fn shared_weight(earlier: Group, later: Group) -> F64 { weight_in(earlier, indexes(later)) }
@@ -274,7 +289,7 @@ fn random_position(edit rng: Rng, index: Index, widths: [F64]) -> List<F64> {
 }
 
 // What a stream came to, which shows whether it tried anything.
-type Coverage { events: List<Event> = [], forgotten: Int = 0 }
+type Coverage { events: List<Event> = [], forgotten: Int = 0, strays: Int = 0 }
 
 // Checks every report of a random stream.
 fn check_stream(seed: Int, axes: Axes, rhythm: Rhythm, options: Options) -> Coverage {
@@ -308,6 +323,7 @@ fn check_stream(seed: Int, axes: Axes, rhythm: Rhythm, options: Options) -> Cove
     heirs = previous.filter_map(earlier => heir_of(earlier, patches))
     expected = patches.filter(patch => earns_name(patch, weights, settings) or heirs.has(patch))
     check_groups(report.groups, expected, weights, rhythm)
+    check_strays(report, weights, settings, rhythm)
     check_story(previous, patches, report)
     check_lives(previous, report, weights, settings)
     check_order(report)
@@ -324,6 +340,7 @@ fn check_stream(seed: Int, axes: Axes, rhythm: Rhythm, options: Options) -> Cove
     previous = report.groups
     coverage.events.extend(report.events)
     coverage.forgotten += faint.size
+    coverage.strays += report.strays.size
   }
 
   coverage
@@ -350,4 +367,5 @@ test "the random streams have every kind of event, and the ragged ones forget ce
   expect events.any(event => event is :birth(_)) and events.any(event => event is :ending(_))
   expect events.any(event => event is :split(_, _)) and events.any(event => event is :merger(_, _))
   expect streams.any(stream => stream.forgotten > 0) == (rhythm is :ragged)
+  expect streams.any(stream => stream.strays > 0) == (options is :naming | :both)
 }
