@@ -1,5 +1,5 @@
 // Runs inputs that are large enough to show a step that takes quadratic time or recurses too deep.
-// Two of them are at the limit that README.md gives for rounding.
+// Three of them are at the limit that README.md gives for rounding.
 
 import lifestories { Event, Point, Settings, Tracker }
 import random
@@ -12,9 +12,9 @@ fn confirm(is_true: Bool, expected: Str) {
 
 fn minute(count: Int) -> Moment { Moment.epoch() + 1m * count }
 
-fn plane() -> Tracker {
-  Tracker.new(Settings { cell_widths: [1.0, 1.0], half_life: 1m, dense_weight: 1.0 })
-}
+const plain = Settings { cell_widths: [1.0, 1.0], half_life: 1m, dense_weight: 1.0 }
+
+fn plane() -> Tracker { Tracker.new(plain) }
 
 fn put(edit tracker: Tracker, time: Int, x: Int, y: Int) {
   tracker.add(Point { time: minute(time), position: [F64(x), F64(y)] })
@@ -83,6 +83,21 @@ fn shattered_line() {
   confirm(events_at(edit tracker, 3) == [:ending(1)], "an ending")
 }
 
+// A long line breaks into a quarter of a million groups, with as many strays between them.
+fn groups_and_strays() {
+  var tracker = Tracker.new(Settings { ..plain, keep_weight: 0.5, naming_weight: 2.0 })
+  for x in 0..1_000_000 {
+    put(edit tracker, 0, x, 0)
+    for _ in 0..[2, 0, 1, 0][x % 4] { put(edit tracker, 2, x, 0) }
+  }
+
+  others = List.filled_by(249_999, at => at + 2)
+  confirm(events_at(edit tracker, 0) == [:birth(1)], "a birth")
+  confirm(events_at(edit tracker, 1).is_empty(), "every cell to stay")
+  confirm(events_at(edit tracker, 2) == [:split(1, others)], "a split")
+  confirm(tracker.checkpoint(minute(2)).strays.size == 250_000, "the light parts to be strays")
+}
+
 // Evenly spaced checkpoints all fade by the same rounded factor, so its error builds up.
 fn restless_watcher() {
   var tracker = plane()
@@ -93,6 +108,19 @@ fn restless_watcher() {
   put(edit tracker, 1, 2, 0)
   for step in 0..999_980 { _ = tracker.checkpoint(minute(0) + 60us * step) }
   confirm(events_at(edit tracker, 1) == [:merger(1, [2])], "a tie, and no ending")
+}
+
+// After a million checkpoints, #1 is at exactly keep_weight, and a patch at exactly naming_weight.
+fn restless_thresholds() {
+  var tracker =
+    Tracker.new(Settings { ..plain, dense_weight: 4.0, keep_weight: 2.0, naming_weight: 19.0 })
+  for x, count in [4, 4, 4, 4, 4, 0, 14, 0, 16] {
+    for _ in 0..count { put(edit tracker, 0, x, 0) }
+  }
+
+  for _ in 0..4 { put(edit tracker, 1, 7, 0) }
+  for step in 0..999_940 { _ = tracker.checkpoint(minute(0) + 60us * step) }
+  confirm(events_at(edit tracker, 1) == [:birth(2)], "a birth, and no ending")
 }
 
 // Two crowds have half a million points each. One has them in a single cell, and the other in a
@@ -123,6 +151,8 @@ fn main() {
   timed("a month passed in first, 43,200 checkpoints", drifting_history)
   timed("a square of a million cells, 1 checkpoint", solid_square)
   timed("half a million groups, 4 checkpoints", shattered_line)
+  timed("a million cells, with groups and strays, 4 checkpoints", groups_and_strays)
   timed("a tie after a million checkpoints", restless_watcher)
+  timed("both optional weights after a million checkpoints", restless_thresholds)
   timed("two ties of a million points", heavy_rivals)
 }

@@ -1,6 +1,7 @@
 // The optional settings that stop cells at a crowd's rim from causing events.
 
-import lifestories { Point, Report, Settings, Tracker }
+import lifestories { Event, Point, Report, Settings, Tracker }
+import random
 
 const plain = Settings { cell_widths: [1.0], half_life: 10m, dense_weight: 4.0 }
 const keeping = Settings { ..plain, keep_weight: 2.0 }
@@ -147,4 +148,26 @@ test "the other settings are checked first, then keep_weight, and then naming_we
   expect Tracker.new(Settings { ..bad, cell_widths: [0.0] }) fails :cell_width(0)
   expect Tracker.new(Settings { ..bad, half_life: 0s }) fails :half_life
   expect Tracker.new(Settings { ..bad, dense_weight: 0.0 }) fails :dense_weight
+}
+
+// The events of a day with three steady crowds that thin out toward their rims, seen each minute.
+fn taxi_day(settings: Settings) -> List<Event> {
+  var tracker = Tracker.new(Settings { ..settings, cell_widths: [1.0, 1.0] })
+  var rng = random.new(1), events = List<Event>()
+  for minute in 0..24 * 60 {
+    time = Moment.epoch() + 1m * minute
+    for at in 0..90 {
+      offset = List.filled_by(2, _ => 4.0 * (rng.float() + rng.float() + rng.float()))
+      tracker.add(Point { time, position: [F64(at % 3 * 30) + offset[0], offset[1]] })
+    }
+
+    events.append(tracker.checkpoint(time).events)
+  }
+
+  events
+}
+
+test "a day of three steady crowds has three events, where it had hundreds" {
+  expect taxi_day(plain).size > 200
+  expect taxi_day(Settings { ..keeping, naming_weight: 20.0 }) == [:birth(1), :birth(2), :birth(3)]
 }
