@@ -14,7 +14,7 @@ import ./src/events { Counted, divisions, eventful, unions }
 import ./src/grid { Grid, has_cell, occurrences }
 import ./src/naming { Predecessor }
 import ./src/regions { Chain }
-import ./src/selection { Selection }
+import ./src/selection { Selection, earns_name, has_patch }
 import ./src/sharing { Atlas, are_disjoint, are_shares, overlaps, shared_weight }
 import ./src/weights { is_nearly_at_least }
 
@@ -44,8 +44,13 @@ pub data Report {
   strays: List<Cell> = [],
 }
 
-// `groups` are those of the latest checkpoint.
-pub type Tracker { grid: Grid, pub readonly groups: List<Group>, next_name: Name }
+// `groups` are those of the latest checkpoint. So are `patches`, which only claims can read.
+pub type Tracker {
+  grid: Grid,
+  pub readonly groups: List<Group>,
+  patches: ProofOnly<List<List<Cell>>> = proof_only([]),
+  next_name: Name,
+}
   // No two groups have the same name, and none has a name that's still to be given out.
   claim every name: Name { names_of(@groups).count_of(name) <= Int(name < @next_name) }
   claim every group in @groups { all_weigh_something(group.cells) }
@@ -82,40 +87,79 @@ pub fn Tracker.checkpoint(edit self, now: Moment) -> Report fails OutOfOrder {
   // A point is taken up by the first checkpoint that isn't before its time.
   claim if succeeds { @grid.has_taken_due(now, old @grid) }
 
-  // Every warm cell is in exactly one group, and no other cell is in any.
+  // Every warm cell is in exactly one patch, and no other cell is in any.
   claim if succeeds {
     every index: List<Coordinate> {
-      result.groups.sum(group => occurrences(group.cells, index))
-        == Int(is_warm(@grid, old @groups, index))
+      @patches.sum(patch => occurrences(patch, index)) == Int(is_warm(@grid, old @groups, index))
     }
   }
 
-  // A group's cells have the weights that the grid has worked out.
+  claim if succeeds {
+    every patch in @patches { is_patch(patch, @grid, old @groups) }
+  }
+
+  // Every group is one of the patches, and every patch that reaches naming_weight is a group.
   claim if succeeds {
     every group in result.groups {
-      every cell in group.cells { cell.weight == @grid.weight_of(cell.index) }
+      has_patch(@patches, group.cells) and is_patch(group.cells, @grid, old @groups)
     }
   }
 
-  // No group is empty, and a cell is in a group with just those that a warm chain joins it to.
   claim if succeeds {
-    every group in result.groups {
-      group.cells.size > 0 and every cell in group.cells {
-        every index: List<Coordinate> {
-          has_cell(group.cells, index) == is_chained(@grid, old @groups, cell.index, index)
-        }
+    every patch in @patches {
+      if earns_name(patch, @grid.settings.naming_weight) {
+        any group in result.groups { identical(group.cells, patch) }
       }
     }
   }
 
-  // If any of a group's cells is still warm, the part that shares the most weight has its name.
-  // It only loses that in a reported merger, to a previous group that shares at least as much.
-  // Both of these comparisons allow for a billionth.
+  // A group whose name wasn't in the previous list reaches naming_weight.
+  claim if succeeds {
+    every group in result.groups {
+      earns_name(group.cells, @grid.settings.naming_weight) or names_of(old @groups).has(group.name)
+    }
+  }
+
+  // A cell that reaches dense_weight is in exactly one group or is a stray, and never both. Any
+  // other cell isn't a stray, and is in one group at most, and only if it's warm.
+  claim if succeeds {
+    every index: List<Coordinate> {
+      if @grid.reaches_dense_weight(index) {
+        memberships(result.groups, index) + occurrences(result.strays, index) == 1
+      } else {
+        occurrences(result.strays, index) == 0
+          and memberships(result.groups, index) <= Int(is_warm(@grid, old @groups, index))
+      }
+    }
+  }
+
+  claim if succeeds {
+    every cell in result.strays { cell.weight == @grid.weight_of(cell.index) }
+  }
+
+  // With no naming_weight, every warm cell is in exactly one group, and there are no strays.
+  claim if succeeds and @grid.settings.naming_weight is none {
+    result.strays.is_empty() and every index: List<Coordinate> {
+      memberships(result.groups, index) == Int(is_warm(@grid, old @groups, index))
+    }
+  }
+
+  // A previous group has a part left exactly when any of its cells reaches keep_weight.
+  claim if succeeds {
+    every earlier in old @groups {
+      result.groups.any(later => overlaps(earlier.cells, later.cells))
+        == earlier.cells.any(cell => @grid.reaches_keep_weight(cell.index))
+    }
+  }
+
+  // Then the patch that shares the most weight with it is a group, and has its name. It only loses
+  // that in a reported merger, to a previous group that shares at least as much. Both of these
+  // comparisons allow for a billionth.
   claim if succeeds {
     every earlier in old @groups {
       if result.groups.any(later => overlaps(earlier.cells, later.cells)) {
         any heir in result.groups {
-          heir.is_largest_part(earlier, result.groups)
+          is_largest_part(heir.cells, earlier, @patches)
             and heir.carries_on(earlier, old @groups, result.events)
         }
       }
@@ -123,11 +167,11 @@ pub fn Tracker.checkpoint(edit self, now: Moment) -> Report fails OutOfOrder {
   }
 
   // A previous group's name never goes to a part that's lighter than another by more than a
-  // billionth, or to a group that shares nothing.
+  // billionth, even if that other isn't a group, or to a group that shares nothing.
   claim if succeeds {
     every earlier in old @groups {
       every later in result.groups {
-        if later.name == earlier.name { later.is_largest_part(earlier, result.groups) }
+        if later.name == earlier.name { is_largest_part(later.cells, earlier, @patches) }
       }
     }
   }
@@ -170,18 +214,34 @@ pub fn Tracker.checkpoint(edit self, now: Moment) -> Report fails OutOfOrder {
   warm = warm_cells(@grid, @groups)
   proof chains_are_warm(@grid, @groups, warm)
   patches = regions.connect(warm)
+  @patches = proof_only(patches)
   proof partition_is_disjoint(patches, warm)
-  candidates = predecessors(@groups, patches)
   Selection { regions: current, previous, leftover } =
-    selection.select(patches, candidates, @grid.settings.naming_weight)
+    select_groups(@groups, patches, @grid.settings.naming_weight)
   named = naming.name_regions(previous, current.size, @next_name)
   @groups = grouped(named.names, current)
   @next_name = named.next_name
   prove every at, earlier in old @groups {
-    names_its_heir(earlier, old @groups, @groups, named.events)
+    names_its_heir(earlier, old @groups, @groups, @patches, named.events)
   } by {
-    heir_is_named(at, old @groups, previous, current, named, @groups)
+    heir_is_named(at, old @groups, previous, current, named, @groups, @patches)
   }
+
+  prove every at, earlier in old @groups {
+    @groups.any(later => overlaps(earlier.cells, later.cells))
+      == earlier.cells.any(cell => @grid.reaches_keep_weight(cell.index))
+  } by {
+    warm_cells_can_stay(@grid, old @groups, at, @patches)
+  }
+
+  proof light_groups_are_old(
+    old @groups,
+    previous,
+    current,
+    named,
+    @groups,
+    @grid.settings.naming_weight,
+  )
 
   proof shares_are_parts(old @groups, previous, current, named.names, @groups)
   proof shares_are_sources(old @groups, previous, current, named.names, @groups)
@@ -197,17 +257,65 @@ pub fn apply_events(names: [Name], changes: [Event]) -> List<Name> fails Mismatc
 
 fn warm_cells(space: Grid, previous: [Group]) -> List<Cell> {
   proved require space.has_no_empty_cell()
+  claim every index: List<Coordinate> {
+    occurrences(result, index) == Int(is_warm(space, previous, index))
+  }
+
+  claim every index: List<Coordinate> { has_cell(result, index) == is_warm(space, previous, index) }
+  claim every cell in result {
+    cell.weight > 0.0 and cell.weight == space.weight_of(cell.index)
+  }
+
+  claim grid.is_in_order(result) and result.size < 1 << 32
 
   var members = Set<List<Coordinate>>()
 
   // Without a keep_weight, it makes no difference which cells were in a group.
   if space.settings.keep_weight is not none {
-    for group in previous {
-      for cell in group.cells { members.add(cell.index) }
+    for done, group in previous {
+      invariant every index: List<Coordinate> {
+        members.has(index) == previous[..done].any(each => has_cell(each.cells, index))
+      }
+
+      spec before = members
+      for at, cell in group.cells {
+        invariant every index: List<Coordinate> {
+          members.has(index) == (before.has(index) or has_cell(group.cells[..at], index))
+        }
+
+        members.add(cell.index)
+      }
     }
   }
 
   space.warm_cells(members)
+}
+
+// Finds the patches that are groups, and what each previous group shares with those.
+fn select_groups(
+  previous: [Group],
+  take patches: List<List<Cell>>,
+  naming_weight: F64?,
+) -> Selection {
+  proved require are_disjoint(patches)
+  proved require every group in previous { all_weigh_something(group.cells) }
+  claim result.is_from(old patches, naming_weight)
+  claim result.previous.map(group => group.name) == names_of(previous)
+  claim result.previous.size == previous.size
+  claim every at, group in previous {
+    follows(group, result.previous[at], result.regions, old patches)
+  }
+
+  candidates = predecessors(previous, patches)
+  spec all = candidates
+  selected = selection.select(patches, candidates, naming_weight)
+  prove every at, group in previous {
+    follows(group, selected.previous[at], selected.regions, old patches)
+  } by {
+    selection_follows(group, all[at], old patches, selected.previous[at], selected.regions)
+  }
+
+  selected
 }
 
 // Works out the weight that each previous group shares with each current region. That's the weight
@@ -219,8 +327,10 @@ fn predecessors(previous: [Group], current: [List<Cell>]) -> List<Predecessor> {
   claim result.map(group => group.name) == names_of(previous)
   claim result.size == previous.size
   claim every group in result {
-    every share in group.shares { share.weight > 0.0 }
+    every share in group.shares { share.region < current.size and share.weight > 0.0 }
   }
+
+  claim every group in result { group.has_largest_heir() }
 
   claim every at, group in previous { are_shares(result[at].shares, group.cells, current) }
 
@@ -265,13 +375,25 @@ spec fn all_weigh_something(cells: [Cell]) -> Bool {
   every cell in cells { cell.weight > 0.0 }
 }
 
-// The group is the earlier one's largest part, or ties with it.
-spec fn Group.is_largest_part(self, earlier: Group, groups: [Group]) -> Bool {
-  overlaps(earlier.cells, @cells) and every other in groups {
-    is_nearly_at_least(
-      shared_weight(earlier.cells, @cells),
-      shared_weight(earlier.cells, other.cells),
-    )
+// How many times a cell is listed in the groups.
+spec fn memberships(groups: [Group], index: List<Coordinate>) -> Int {
+  groups.sum(group => occurrences(group.cells, index))
+}
+
+// There are some cells, which have the weights that the grid has worked out. Each is there with
+// just those that a warm chain joins it to.
+spec fn is_patch(cells: [Cell], space: Grid, previous: [Group]) -> Bool {
+  cells.size > 0 and every cell in cells {
+    cell.weight == space.weight_of(cell.index) and every index: List<Coordinate> {
+      has_cell(cells, index) == is_chained(space, previous, cell.index, index)
+    }
+  }
+}
+
+// Of all the patches, this one shares the most weight with the earlier group, or ties for that.
+spec fn is_largest_part(cells: [Cell], earlier: Group, patches: [List<Cell>]) -> Bool {
+  overlaps(earlier.cells, cells) and every other in patches {
+    is_nearly_at_least(shared_weight(earlier.cells, cells), shared_weight(earlier.cells, other))
   }
 }
 

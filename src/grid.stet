@@ -395,14 +395,37 @@ pub fn Grid.warm_cells(self, grouped: Set<List<Coordinate>>) -> List<Cell> {
   // The sort only promises an order if its comparison is a valid one.
   proof indexes_can_be_sorted(cells)
   cells.sort_with((a, b) => a.index < b.index)
+  proof sorted_cells_are_in_order(cells, @settings.cell_widths.size)
   cells
 }
 
 // Those of the cells that reach dense_weight, in order of their indexes.
 pub fn Grid.dense_among(self, take cells: List<Cell>) -> List<Cell> {
+  proved require every cell in cells { cell.weight > 0.0 and cell.weight == @weight_of(cell.index) }
+  claim every cell in result { cell.weight == @weight_of(cell.index) }
+  claim every index: List<Coordinate> {
+    occurrences(result, index)
+      == if @reaches_dense_weight(index) { occurrences(old cells, index) } else { 0 }
+  }
+
   cells.retain(cell => reaches(cell.weight, @settings.dense_weight))
   cells.sort_with((a, b) => a.index < b.index)
   cells
+}
+
+// keep_weight is no more than dense_weight, and taking a billionth off each doesn't change that.
+pub proof fn dense_can_stay(grid: Grid, index: List<Coordinate>) {
+  claim if grid.reaches_dense_weight(index) { grid.reaches_keep_weight(index) }
+}
+
+proof fn sorted_cells_are_in_order(cells: [Cell], axes: Int) {
+  require axes > 0, every cell in cells { cell.index.size == axes }
+  require every index: List<Coordinate> { occurrences(cells, index) <= 1 }
+  require every j in 0..cells.size {
+    every i in 0..j { not cells[j].index < cells[i].index }
+  }
+
+  claim is_in_order(cells)
 }
 
 proof fn indexes_can_be_sorted(cells: [Cell]) {

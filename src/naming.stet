@@ -23,6 +23,9 @@ pub type Predecessor {
 
 // A tie goes to the share that's listed first.
 pub fn Predecessor.new(name: Name, take shares: List<Share>) -> Predecessor {
+  claim result.name == name and identical(result.shares, old shares)
+  claim if result.shares.all(share => share.weight > 0.0) { result.has_largest_heir() }
+
   heir = heir_position(shares)
   Predecessor { name, shares, heir }
 }
@@ -32,13 +35,26 @@ pub fn Predecessor.new(name: Name, take shares: List<Share>) -> Predecessor {
 // The heir isn't chosen again. If the largest share were dropped, another might tie with what's
 // left and take the name, and the heir would then need a new one, however light it is.
 pub fn Predecessor.renumbered(self, places: [Size?]) -> Predecessor {
+  proved require @can_move(places)
+  claim result.is_moved(self, places)
+
   var shares = List<Share>(), heir: Size? = none
   for at, share in @shares {
+    invariant shares.size <= at
+    invariant are_moved(shares, @shares[..at], places)
+    invariant if @heir is some(was) and was < at {
+      heir is some(now) and now < shares.size and shares[now].is_moved(@shares[was], places)
+    } else {
+      heir is none
+    }
+
     region = places[share.region] else continue
     if @heir == at { heir = shares.size }
     shares.push(Share { ..share, region })
   }
 
+  // Without this step the search only just passes, and can fail in a program that imports this.
+  prove if heir is none { @heir is none and @shares.size == 0 and shares.size == 0 }
   Predecessor { name: @name, shares, heir }
 }
 
@@ -93,6 +109,44 @@ spec fn is_survivor(parts: [Part], name: Name) -> Bool {
 }
 
 pub spec fn Predecessor.heir_share(self) -> Share? { @shares.get(try @heir) }
+
+pub spec fn Predecessor.has_largest_heir(self) -> Bool {
+  kept = @heir_share() else return true
+  every other in @shares { is_nearly_at_least(kept.weight, other.weight) }
+}
+
+// Each share's region is in the list of places, and the heir's has a place there.
+pub spec fn Predecessor.can_move(self, places: [Size?]) -> Bool {
+  (every share in @shares { share.region < places.size })
+    and if @heir_share() is some(share) { places[share.region] is not none }
+}
+
+pub spec fn Predecessor.is_moved(self, before: Predecessor, places: [Size?]) -> Bool {
+  @name == before.name
+    and are_moved(@shares, before.shares, places)
+    and if before.heir_share() is some(was) {
+      @heir_share() is some(share) and share.is_moved(was, places)
+    } else {
+      @heir_share() is none
+    }
+}
+
+pub spec fn Share.is_moved(self, before: Share, places: [Size?]) -> Bool {
+  before.region < places.size
+    and places[before.region] == @region
+    and identical(@weight, before.weight)
+}
+
+// There's one share for each of those in `before` whose region has a place.
+pub spec fn are_moved(shares: [Share], before: [Share], places: [Size?]) -> Bool {
+  (every share in shares {
+    any was in before { share.is_moved(was, places) }
+  })
+    and every region: Size {
+      shares.count(share => share.region == region)
+        == before.count(was => was.region < places.size and places[was.region] == region)
+    }
+}
 
 pub spec fn share_counts(previous: [Predecessor]) -> [Counted] {
   previous.map(group => Counted { name: group.name, count: group.shares.size })

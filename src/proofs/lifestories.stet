@@ -62,38 +62,124 @@ spec fn are_named(groups: [Group], names: [Name], current: [List<Cell>]) -> Bool
     }
 }
 
-spec fn names_its_heir(earlier: Group, before: [Group], groups: [Group], changes: [Event]) -> Bool {
+spec fn names_its_heir(
+  earlier: Group,
+  before: [Group],
+  groups: [Group],
+  patches: [List<Cell>],
+  changes: [Event],
+) -> Bool {
   (if groups.any(later => overlaps(earlier.cells, later.cells)) {
     any heir in groups {
-      heir.is_largest_part(earlier, groups) and heir.carries_on(earlier, before, changes)
+      is_largest_part(heir.cells, earlier, patches) and heir.carries_on(earlier, before, changes)
     }
   })
     and every later in groups {
-      if later.name == earlier.name { later.is_largest_part(earlier, groups) }
+      if later.name == earlier.name { is_largest_part(later.cells, earlier, patches) }
     }
 }
 
-proof fn heir_is_largest_part(
+// The region of the group's heir is its largest part among all of the patches.
+spec fn leads_to_largest(
   earlier: Group,
   group: Predecessor,
   current: [List<Cell>],
-  names: [Name],
-  groups: [Group],
-) {
-  require all_weigh_something(earlier.cells),
-    are_shares(group.shares, earlier.cells, current),
-    are_named(groups, names, current)
-  claim if group.heir_share() is some(share) {
-    share.region < current.size and every heir in groups {
-      if identical(heir.cells, current[share.region]) { heir.is_largest_part(earlier, groups) }
-    }
+  patches: [List<Cell>],
+) -> Bool {
+  if group.heir_share() is some(share) {
+    share.region < current.size and is_largest_part(current[share.region], earlier, patches)
   }
+}
 
-  prove every later in current {
+proof fn heir_is_largest_part(earlier: Group, group: Predecessor, patches: [List<Cell>]) {
+  require all_weigh_something(earlier.cells),
+    are_shares(group.shares, earlier.cells, patches),
+    group.has_largest_heir()
+  claim leads_to_largest(earlier, group, patches, patches)
+
+  prove every later in patches {
     shared_weight(earlier.cells, later) >= 0.0
       and (overlaps(earlier.cells, later) or shared_weight(earlier.cells, later) == 0.0)
   } by {
     overlap_has_weight(earlier.cells, later)
+  }
+}
+
+// The predecessor has the earlier group's shares in the regions, and has an heir if any patch has a
+// part of it.
+spec fn follows(
+  earlier: Group,
+  group: Predecessor,
+  current: [List<Cell>],
+  patches: [List<Cell>],
+) -> Bool {
+  group.name == earlier.name
+    and are_shares(group.shares, earlier.cells, current)
+    and (every share in group.shares { share.weight > 0.0 })
+    and leads_to_largest(earlier, group, current, patches)
+    and current.any(cells => overlaps(earlier.cells, cells))
+      == patches.any(cells => overlaps(earlier.cells, cells))
+}
+
+proof fn selection_follows(
+  earlier: Group,
+  candidate: Predecessor,
+  patches: [List<Cell>],
+  group: Predecessor,
+  current: [List<Cell>],
+) {
+  require all_weigh_something(earlier.cells),
+    candidate.name == earlier.name,
+    candidate.has_largest_heir()
+  require are_shares(candidate.shares, earlier.cells, patches)
+  require selection.is_carried_over(candidate, patches, group, current)
+  claim follows(earlier, group, current, patches)
+
+  heir_is_largest_part(earlier, candidate, patches)
+  prove are_shares(group.shares, earlier.cells, current)
+  prove every later in current {
+    if overlaps(earlier.cells, later) { shared_weight(earlier.cells, later) > 0.0 }
+  } by {
+    overlap_has_weight(earlier.cells, later)
+  }
+}
+
+// A previous group's cell is in a patch exactly when it reaches keep_weight.
+proof fn warm_cells_can_stay(space: Grid, before: [Group], at: Int, patches: [List<Cell>]) {
+  require 0 <= at < before.size
+  require every index: List<Coordinate> {
+    patches.sum(patch => occurrences(patch, index)) == Int(is_warm(space, before, index))
+  }
+
+  claim patches.any(patch => overlaps(before[at].cells, patch))
+    == before[at].cells.any(cell => space.reaches_keep_weight(cell.index))
+
+  prove every cell in before[at].cells {
+    patches.any(patch => has_cell(patch, cell.index)) == space.reaches_keep_weight(cell.index)
+  } by {
+    grid.dense_can_stay(space, cell.index)
+    prove is_warm(space, before, cell.index) == space.reaches_keep_weight(cell.index)
+  }
+}
+
+// A region that doesn't earn a name is an heir, and so has a previous group's.
+proof fn light_groups_are_old(
+  before: [Group],
+  previous: [Predecessor],
+  current: [List<Cell>],
+  named: naming.Naming,
+  groups: [Group],
+  naming_weight: F64?,
+) {
+  require previous.map(group => group.name) == names_of(before),
+    are_named(groups, named.names, current)
+  require every group in previous { named.continues(group, previous) }
+  require every region, cells in current {
+    earns_name(cells, naming_weight) or selection.is_heir(previous, region)
+  }
+
+  claim every group in groups {
+    earns_name(group.cells, naming_weight) or names_of(before).has(group.name)
   }
 }
 
@@ -105,8 +191,10 @@ proof fn heir_is_named(
   current: [List<Cell>],
   named: naming.Naming,
   groups: [Group],
+  patches: [List<Cell>],
 ) {
-  require 0 <= at < before.size, previous.size == before.size, all_weigh_something(before[at].cells)
+  require 0 <= at < before.size, previous.size == before.size
+  require leads_to_largest(before[at], previous[at], current, patches)
   require every k, group in before {
     previous[k].name == group.name and are_shares(previous[k].shares, group.cells, current)
   }
@@ -118,9 +206,7 @@ proof fn heir_is_named(
     }
   }
 
-  claim names_its_heir(before[at], before, groups, named.events)
-
-  heir_is_largest_part(before[at], previous[at], current, named.names, groups)
+  claim names_its_heir(before[at], before, groups, patches, named.events)
 }
 
 spec fn in_region_order(names: [Name], current: [List<Cell>]) -> [Group] {
