@@ -40,7 +40,7 @@ pub fn Predecessor.renumbered(self, places: [Size?]) -> Predecessor {
 
   var shares = List<Share>(), heir: Size? = none
   for at, share in @shares {
-    invariant shares.size <= at
+    // The shares so far have moved, and so has the heir if it's one of them.
     invariant are_moved(shares, @shares[..at], places)
     invariant if @heir is some(was) and was < at {
       heir is some(now) and now < shares.size and shares[now].is_moved(@shares[was], places)

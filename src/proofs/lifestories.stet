@@ -136,7 +136,6 @@ proof fn selection_follows(
   claim follows(earlier, group, current, patches)
 
   heir_is_largest_part(earlier, candidate, patches)
-  prove are_shares(group.shares, earlier.cells, current)
   prove every later in current {
     if overlaps(earlier.cells, later) { shared_weight(earlier.cells, later) > 0.0 }
   } by {

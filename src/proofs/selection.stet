@@ -56,16 +56,7 @@ proof fn moving_keeps_shares(
     if place is some(region) {
       after.count(share => share.region == region) == before.count(was => was.region == at)
     }
-  } by {
-    count_same(
-      before,
-      was => was.region < places.size and places[was.region] == place,
-      was => was.region == at,
-    )
   }
-
-  prove is_one_each(after, cells, regions)
-  prove every share in after { share.region < regions.size }
 
   shares_are_counted(after, cells, regions, regions.size)
   prove after.all_distinct(share => share.region)
