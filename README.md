@@ -1,7 +1,7 @@
 # lifestories
 A Stet package that follows dense groups of any shape in a drifting stream of points, and reports when each appears, splits, merges or fades away.
 
-Each point adds fading weight to a cell of a sparse grid, in any number of dimensions. At a checkpoint, dense cells that touch, even at a corner, form a group. Groups keep their names for as long as they share weight from one checkpoint to the next.
+Each point adds fading weight to a cell of a sparse grid, in any number of dimensions. At a checkpoint, dense cells that touch, even at a corner, form a group. Groups keep their names for as long as they share weight from one checkpoint to the next. Two optional settings keep the flicker at a crowd's rim out of the story.
 
 ## Using it
 Add this folder to your project with `stet add DIR local/lifestories`.
@@ -38,9 +38,9 @@ demo/main.stet follows an evening of taxi pickups, and draws a map at each event
 
 | Call | What it does | Fails with |
 |-|-|-|
-| `Tracker.new(settings)` | Starts with no points and no groups. | `BadSettings`, unless there's an axis and each number is finite and above 0 |
+| `Tracker.new(settings)` | Starts with no points and no groups. | `BadSettings`, unless there's an axis, each number is finite and above 0, and `keep_weight` is no more than `dense_weight` |
 | `tracker.add(point)` | Takes points in any order. A late one counts with the weight that it has left, and an early one waits for its time. | `BadPoint`, if it has the wrong number of coordinates, or one that isn't finite or is over 2^53 cells from 0 |
-| `tracker.checkpoint(now)` | Returns the current `groups`, oldest name first, and the `events` since the previous checkpoint. `tracker.groups` keeps the former. | `OutOfOrder`, if `now` is before the previous checkpoint |
+| `tracker.checkpoint(now)` | Returns the current `groups`, oldest name first, the `events` since the previous checkpoint, and any `strays`. `tracker.groups` keeps the groups. | `OutOfOrder`, if `now` is before the previous checkpoint |
 | `apply_events(names, events)` | Turns the previous groups' names into the current ones. | `Mismatch`, if an event doesn't fit the list |
 
 | Event | Meaning |
@@ -48,12 +48,57 @@ demo/main.stet follows an evening of taxi pickups, and draws a map at each event
 | `:birth(name)` | A group shares no weight with any previous one. |
 | `:split(name, offshoots)` | The part that shares the most weight goes on as `name`, and the others get new names. |
 | `:merger(name, absorbed)` | `name` takes in the others, whose names are retired. |
-| `:ending(name)` | None of the group's cells is still dense, and its name is retired. |
+| `:ending(name)` | None of the group's cells still reaches `keep_weight`, which is `dense_weight` if you leave it out, and its name is retired. |
 
 Apply the events in order. If part of #1 breaks off and joins #2 between two checkpoints, you get `:split(1, [3])` and then `:merger(2, [3])`, so #3 is never in a list of groups.
 
+## Crowds without the flicker
+Cells at a crowd's rim hover around `dense_weight`, so specks keep appearing, splitting off and merging back. These settings stop that, alone or together.
+
+- **`keep_weight` is a lower threshold for staying.** A cell is *warm* if it reaches `dense_weight`, or if it was in a group at the previous checkpoint and reaches `keep_weight`. Once a checkpoint finds it in no group, it needs `dense_weight` again. Left out, `keep_weight` equals `dense_weight`.
+- **`naming_weight` is the least weight that earns a new name.** Warm cells that touch form a *patch*. A patch is a group if its cells together reach `naming_weight`, or if it's the part of a previous group that keeps the name. So a group that grows light goes on until none of its cells is warm. Left out, every patch is a group.
+
+Any other patch causes no event and uses up no name, even if it has just broken off a group. If it later earns a name, that's a birth, and if it joins a group, that group just grows. So that nothing busy is hidden, a report's `strays` are the cells that reach `dense_weight` but are in no group, with their weights, in order of index.
+
+```stet
+import local/lifestories { Point, Settings, Tracker }
+
+fn main() {
+  var tracker = Tracker.new(Settings {
+    cell_widths: [100.0],
+    half_life: 10m,
+    dense_weight: 4.0,
+    keep_weight: 2.0,
+    naming_weight: 20.0,
+  })
+
+  // There's a crowd in two cells, and a speck farther down the street.
+  start = Clock.now()
+  for (x, count) in [(50.0, 12), (150.0, 12), (950.0, 5)] {
+    for _ in 0..count { tracker.add(Point { time: start, position: [x] }) }
+  }
+
+  for now in [start, start + 20m, start + 30m] {
+    report = tracker.checkpoint(now)
+    for event in report.events { Console.print("{event}") }
+    for group in report.groups { Console.print("#{group.name} weighs {group.weight()}") }
+    for cell in report.strays { Console.print("cell {cell.index} is a stray of {cell.weight}") }
+  }
+}
+```
+```text
+#1 appeared
+#1 weighs 24
+cell [9] is a stray of 5
+#1 weighs 6
+#1 faded away
+```
+
+**With either setting, how often you look can change which cells are in a group,** since each checkpoint depends on the previous one's groups. A cell that dips below `keep_weight` and partly recovers stays in its group unless a checkpoint sees the dip. A patch that's only briefly heavy enough gets a name only if a checkpoint sees that.
+
 ## Choosing settings
 - A cell that steadily gets n points in each half-life settles at a weight of about 1.44 n. Put `dense_weight` well between the background's weight and a crowd's, since a cell that hovers around it makes groups come and go.
+- Half of `dense_weight` for `keep_weight`, and five times `dense_weight` for `naming_weight`, are a fair start. Lower `keep_weight` if groups still fray, and raise it if they linger or stay joined for too long. Put `naming_weight` above a speck's weight and below that of the smallest crowd that you care about. If the same cells are always strays, it may be too high.
 - Take checkpoints often enough that a moving group still covers some of its previous cells. Otherwise it ends, and another is born.
 - Only checkpoints are compared. If a crowd leaves and another gathers in the same cells before the next one, there's no event, and the new crowd has the old name.
 - With many axes, put those that spread the points over the most cells first.
@@ -66,41 +111,46 @@ A checkpoint's time grows with the number of cells that still have weight. In ma
 ## Rounding
 Floats round, so the package allows a billionth where that would change the story.
 - **Cells.** A coordinate that's less than a billionth of a cell's width below an edge is in the cell above. So 0.3 is in cell 3 with a width of 0.1, though dividing them gives just under 3.
-- **Density.** A cell is dense if its weight reaches `dense_weight`, or falls short by no more than a billionth of `dense_weight`. Reported weights aren't adjusted, so one can be that little below it.
-- **Ties.** A shared weight ties with the largest if it falls short by no more than a billionth of the largest. Of those that tie, the part with the lowest of the previous group's cells keeps the name in a split, and the older group does in a merger.
+- **Thresholds.** A weight reaches `dense_weight`, `keep_weight` or `naming_weight` if it falls short by no more than a billionth of that setting. Reported weights aren't adjusted, so one can be that little below it.
+- **Ties.** A shared weight ties with the largest if it falls short by no more than a billionth of the largest. Of those that tie, the part with the lowest of the previous group's cells keeps the name in a split, and the older group does in a merger. In a split, the largest part sets the mark even if it doesn't become a group.
 
 Rounding itself stays under a billionth within these limits. Past them, calls still work, but it can decide a close case.
 - A reading is at most a million cells from 0, and the cells' width is at least 1e-300. That's for a reading and a width that you write in decimal. If you calculate them, your own rounding counts too.
-- The points of the groups involved, and the checkpoints since the first of them, come to at most a million, and `dense_weight` is at least 1e-300. Rounding fades with the weight, so for a crowd that's steadily renewed, only count the last two half-lives.
+- The points of the groups and patches involved, and the checkpoints since the first of them, come to at most a million, and `dense_weight`, `keep_weight` and `naming_weight` are each at least 1e-300. Rounding fades with the weight, so for a crowd that's steadily renewed, only count the last two half-lives.
 
 Forgetting isn't rounding. When a checkpoint forgets a faint cell, it drops up to a millionth of a point, which can be enough to decide a close case if that cell fills again.
 
 ## What's proved
-These are claims on `Tracker.new`, `add` and `checkpoint` in lifestories.stet, about the reports that you get. They hold for every call that returns.
-- Every dense cell is in exactly one group, and no other cell is in any.
-- No group is empty, and two dense cells are in the same group exactly when a chain of dense cells joins them, each touching the next.
-- If any of a group's cells is still dense, the part that shares the most weight has its name, or one that's within a billionth of it does. It can only lose that in a reported merger, to a previous group that shares at most a billionth less with that part. The name never goes to a part that's lighter than another by more than a billionth, or to a group that shares nothing. Shared weight is what the previous group weighed in the cells that both have, added up as floats, and a billionth less is 0.999999999 times as much.
-- A group ends exactly when none of its cells is still dense, and splits exactly when they're in several groups. One is born exactly when it has no cell of a previous group, and is a merger exactly when it has cells of several. Splits and mergers list the right number of names.
+These are claims on `Tracker.new`, `add` and `checkpoint` in lifestories.stet, about the reports that you get. They hold for every call that returns, with any settings.
+- Every warm cell is in exactly one patch, and no other cell is in any. No patch is empty, and two warm cells are in the same patch exactly when a chain of warm cells joins them, each touching the next.
+- Every group is a whole patch, and no cell is in two groups. Every patch that reaches `naming_weight` is a group, and a group whose name wasn't in the previous list always reaches it. A patch's weight is its cells' weights added up as floats.
+- Every cell that reaches `dense_weight` is either in exactly one group or is a stray, and never both. No other cell is a stray.
+- With no `naming_weight`, every warm cell is in exactly one group, and there are no strays.
+- If any of a group's cells is still warm, the patch that shares the most weight is a group and has its name, or one that's within a billionth of it does. It can only lose that in a reported merger, to a previous group that shares at most a billionth less with that part. The name never goes to a part that's lighter than another patch by more than a billionth, or to a group that shares nothing. Shared weight is what the previous group weighed in the cells that both have, added up as floats, and a billionth less is 0.999999999 times as much.
+- A group ends exactly when none of its cells reaches `keep_weight`, and splits exactly when they're in several groups. One is born exactly when it has no cell of a previous group, and is a merger exactly when it has cells of several. Splits and mergers list the right number of names.
 - No two groups have the same name, and a retired name never returns.
 - Applying a report's events to the previous groups' names succeeds, and gives exactly the current groups' names, in order.
 - A point waits, with its own time, until the first checkpoint that isn't before that time. Its cell is its position divided by the widths, as floats, and rounded down, or up if that's by less than a billionth.
 - Settings, points and checkpoints are refused exactly when the table above says. A refused point or checkpoint changes nothing.
 - A checkpoint never loops forever, and no index or size is ever out of range.
 
-The proofs stop at the cells' weights. They take a cell to be dense if the weight that the tracker holds for it is at least 0.999999999 times `dense_weight`, and don't say that it's the right weight. They also rely on the claims of Stet's own libraries.
+The proofs stop at the cells' weights. They take a cell to reach a setting if the weight that the tracker holds for it is at least 0.999999999 times that setting, and don't say that it's the right weight. They also rely on the claims of Stet's own libraries.
 
 Your own `stet prove` or release proves some of these claims again, which takes about 15 s the first time.
 
 ## What's only tested
 Examples, and random streams that are compared with a slow model (tests/model.tests), check the rest:
 - that a decimal reading which is a whole number of widths is in the cell of that number (tests/rounding.tests)
-- that rounding alone doesn't end a group or decide a tie, which test/large.stet tries with a million checkpoints and with a million points
+- that a second checkpoint at the same time, with no points added, reports no events, and the same groups and strays
+- that rounding alone doesn't end a group, deny a patch a name or decide a tie, which test/large.stet tries with a million checkpoints and with a million points
 - how much weight a point adds, how that fades, and when a cell is forgotten
 - that weights within a billionth do tie, who wins then, and which name survives a merger of parts that have all just split off
 - that the new names in a split lead to its smaller parts, directly or by a merger
-- the order of events and of a group's cells, and that names count up from 1
+- the order of events, of a group's cells and of strays, and that names count up from 1
 
-The streams vary the half-life, the threshold and the cells' widths, in one to three dimensions. They have early and late points, points beside an edge, equal weights that checkpoints have rounded, times at any microsecond, and lulls in which cells are forgotten. Weights have to match exactly at whole half-lives, and otherwise to 12 digits.
+The streams vary the half-life, the thresholds and the cells' widths, in one to three dimensions, with neither, either or both of the optional settings. They have early and late points, points beside an edge, equal weights that checkpoints have rounded, times at any microsecond, and lulls in which cells are forgotten. Weights have to match exactly at whole half-lives, and otherwise to 12 digits.
+
+tests/flicker.tests follows a day of three steady crowds, which has over 200 events without the optional settings, and just three births with them.
 
 test/arrival.stet checks that passing points in early, in any order, changes no report and takes little more time.
 

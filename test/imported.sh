@@ -1,5 +1,5 @@
 #!/bin/sh
-# Adds the package to a new program, which runs README.md's example, and proves that program.
+# Adds the package to a new program, which runs README.md's examples, and proves that program.
 #
 # Each user's `stet prove` proves the package's type claims, `proved require`s and guards again,
 # without proofs/found. A proof that only just passes here can fail there, and a warm cache hides it.
@@ -10,8 +10,13 @@ program=$(mktemp -d)
 trap 'rm -rf "$program"' EXIT
 cd "$program"
 
-# Prints what's in the README's block of this kind.
-block() { sed -n "/^\`\`\`$1\$/,/^\`\`\`\$/p" "$package/README.md" | sed '1d;$d'; }
+# Prints what's in the README's nth block of this kind.
+block() {
+  awk -v kind="$1" -v n="$2" '
+    /^```/ { is_inside = $0 == "```" kind && ++count == n; next }
+    is_inside
+  ' "$package/README.md"
+}
 
 stet new . tool empty
 rm -f src/main.tests
@@ -20,7 +25,11 @@ stet add "$package" local/lifestories > added.txt 2>&1 || { cat added.txt; exit 
 # The only guard that's left is on the count of names, which overflows at 2^63.
 grep 'has 1 unproved guard that' added.txt || { cat added.txt; exit 1; }
 
-block stet > src/main.stet
+block stet 1 > src/main.stet
 stet prove --fresh
-stet run src/main.stet > printed.txt
-block text | diff - printed.txt
+
+for example in 1 2; do
+  block stet $example > src/main.stet
+  stet run src/main.stet > printed.txt
+  block text $example | diff - printed.txt
+done
