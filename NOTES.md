@@ -1,7 +1,7 @@
 # Notes
 
 ## Open questions about the spec
-None.
+- **What should happen when the number that I set leads to a name that's been used?** The ticket says that the next name is that number and that later ones count up by one, but rule 4 says that no name comes back. Rule 4 wins, just where they clash: a number that this tracker has given out is refused, and counting passes over any such name that it reaches. An unused number is accepted even if it's below those in use. Would you rather have that refused too? Names would then always rise, but a slip that's too high couldn't be undone once it had been used.
 
 ## Rules that must always hold
 1. Every dense cell is in exactly one group, and no other cell is in any. The dense cells are those of the patches that are groups.
@@ -16,6 +16,7 @@ None.
 10. Every cell that reaches `dense_weight` is either in exactly one group or is a stray, and never both.
 11. A group ends exactly when none of its cells reaches `keep_weight`, and a group whose name wasn't in the previous list always reaches `naming_weight`.
 12. A second checkpoint at the same time, with no points added, reports no events, and the same groups and strays.
+13. Setting the number for the next name changes only what new groups are called. Which cells are in a group, their weights, the strays and what happens to each group are just as they would have been.
 
 ## Other rules
 - Every point weighs 1 at its own time. A weight reaches `dense_weight`, `keep_weight` or `naming_weight` if it falls short by no more than a billionth of that setting.
@@ -31,7 +32,9 @@ None.
 - Cells are neighbors if they touch, even at a corner.
 - Shared weight is the weight of the points that both groups hold: what the previous group had in the cells that the current one has. A burst of new points in a fragment doesn't win it the name.
 - A crowd that's wholly replaced between two checkpoints keeps the name, if it has any of the same cells, however long the gap.
-- Names count up from 1.
+- Names count up by one, from 1 or from the number that I last set with `set_next_name`, and pass over any that the tracker has already given out. Counting may go past 1,000,000,000,000,000.
+- A number that I set must be from 1 to 1,000,000,000,000,000, and not a name that the tracker has given out, even to a part that merged away at once. The range is checked first. A number that was set and never used is still free.
+- A group is older than another if it got its name first, whichever number is lower. Ties and the order of events go by age. Lists of groups, and the names that `apply_events` returns, go by number.
 - A merger has the name of the group that brings the most shared weight. A part that has only just split off never displaces an older name.
 - If a group splits and merges at one checkpoint, the split is reported first, and the largest part keeps the name there. A merger that follows may then retire it. A smaller part never inherits it.
 - A shared weight ties with the largest if it falls short by no more than a billionth of the largest. Each is measured against the largest alone. Of those that tie, the name goes, in a split, to the part with the lowest of the previous group's cells, and in a merger, to the older group.
