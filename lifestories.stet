@@ -14,6 +14,7 @@ import ./src/events { Counted, divisions, eventful, unions }
 import ./src/grid { Grid, has_cell, occurrences }
 import ./src/naming { Predecessor }
 import ./src/regions { Chain }
+import ./src/register { Register }
 import ./src/selection { Selection, earns_name, has_patch }
 import ./src/sharing { Atlas, are_disjoint, are_shares, overlaps, shared_weight }
 import ./src/weights { is_nearly_at_least }
@@ -49,10 +50,12 @@ pub type Tracker {
   grid: Grid,
   pub readonly groups: List<Group>,
   patches: ProofOnly<List<List<Cell>>> = proof_only([]),
-  next_name: Name,
+  register: Register,
 }
   // No two groups have the same name, and none has a name that's still to be given out.
-  claim every name: Name { names_of(@groups).count_of(name) <= Int(name < @next_name) }
+  claim every name: Name {
+    names_of(@groups).count_of(name) <= Int(@register.has_given(name))
+  }
   claim every group in @groups { all_weigh_something(group.cells) }
 
 pub fn Tracker.new(take settings: Settings) -> Tracker fails BadSettings {
@@ -62,7 +65,7 @@ pub fn Tracker.new(take settings: Settings) -> Tracker fails BadSettings {
     result.grid.is_fresh(old settings) and result.groups.is_empty()
   }
 
-  Tracker { grid: Grid.new(settings), groups: [], next_name: 1 }
+  Tracker { grid: Grid.new(settings), groups: [], register: Register.new() }
 }
 
 // Points can come in any order. One that's late counts with the weight that it has left, and one
@@ -71,7 +74,7 @@ pub fn Tracker.add(edit self, point: Point) fails BadPoint {
   // A point is only refused if it has no cell. Otherwise it waits there with its own time.
   claim succeeds == @grid.can_place(point.position)
   claim if fails { identical(self, old self) } else { @grid.has_queued(point, old @grid) }
-  claim identical(@groups, old @groups) and @next_name == old @next_name
+  claim identical(@groups, old @groups) and identical(@register, old @register)
 
   @grid.add(point)
 }
@@ -206,7 +209,8 @@ pub fn Tracker.checkpoint(edit self, now: Moment) -> Report fails OutOfOrder {
   // Nor does it return later in the same report, since each new name is given out just once.
   claim if succeeds {
     every name: Name {
-      result.events.count(event => event.introduces(name)) <= Int(name >= old @next_name)
+      result.events.count(event => event.introduces(name))
+        <= Int(not (old @register).has_given(name))
     }
   }
 
@@ -218,9 +222,8 @@ pub fn Tracker.checkpoint(edit self, now: Moment) -> Report fails OutOfOrder {
   proof partition_is_disjoint(patches, warm)
   Selection { regions: current, previous, leftover } =
     select_groups(@groups, patches, @grid.settings.naming_weight)
-  named = naming.name_regions(previous, current.size, @next_name)
+  named = naming.name_regions(previous, current.size, edit @register)
   @groups = grouped(named.names, current)
-  @next_name = named.next_name
   prove every at, earlier in old @groups {
     names_its_heir(earlier, old @groups, @groups, @patches, named.events)
   } by {
@@ -366,9 +369,9 @@ fn grouped(names: [Name], current: [List<Cell>]) -> List<Group> {
 
 pub spec fn names_of(groups: [Group]) -> [Name] { groups.map(group => group.name) }
 
-// Whether a name's turn has passed, and no group has it.
+// Whether a name has been given out, and no group has it.
 pub spec fn Tracker.has_retired(self, name: Name) -> Bool {
-  name < @next_name and not names_of(@groups).has(name)
+  @register.has_given(name) and not names_of(@groups).has(name)
 }
 
 spec fn all_weigh_something(cells: [Cell]) -> Bool {

@@ -1,6 +1,8 @@
 // What can happen to a group, and what each event does to a list of names.
 
-// Names count up from 1, so a lower name is an older one.
+import ./register { Register }
+
+// Counting can be set to go on from a lower number, so a lower name isn't always an older one.
 pub type Name = Int
 
 pub type Event =
@@ -33,7 +35,7 @@ pub Mismatch is Shown {
   fn text(self) -> Text { "the event \"{@event}\" doesn't fit the list of groups" }
 }
 
-// Returns the names of the groups that there are after the events, oldest first.
+// Returns the names of the groups that there are after the events, lowest first.
 pub fn apply(names: [Name], events: [Event]) -> List<Name> fails Mismatch {
   claim succeeds == all_fit(names, events)
   claim if succeeds {
@@ -176,18 +178,27 @@ pub spec fn all_fit(names: [Name], events: [Event]) -> Bool {
   all_fit(names, earlier) and last.fits(names, earlier)
 }
 
-// The events only bring in names from `first_new` to just below `next`, once each, and any name
-// that they retire stays out.
-pub spec fn reuses_no_name(names: [Name], events: [Event], first_new: Name, next: Name) -> Bool {
-  first_new <= next
+// The events only bring in names that were given out between `before` and `after`, once each, and
+// any name that they retire stays out.
+pub spec fn reuses_no_name(
+  names: [Name],
+  events: [Event],
+  before: Register,
+  after: Register,
+) -> Bool {
+  after.has_counted_from(before)
     and (every name: Name {
-      if is_living(names, events, name) { name < next and (names.has(name) or first_new <= name) }
+      if is_living(names, events, name) {
+        after.has_given(name) and (names.has(name) or not before.has_given(name))
+      }
     })
     and (every name: Name { events.count(event => event.introduces(name)) <= 1 })
     and every event in events {
       every name: Name {
-        (if event.introduces(name) { first_new <= name < next })
-          and (if event.retires(name) { name < next and not is_living(names, events, name) })
+        (if event.introduces(name) { after.has_given_since(before, name) })
+          and (if event.retires(name) {
+            after.has_given(name) and not is_living(names, events, name)
+          })
       }
     }
 }

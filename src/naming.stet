@@ -7,6 +7,7 @@
 import ./events {
   Counted, Event, Name, all_fit, divisions, eventful, goes_on_as, is_living, reuses_no_name, unions,
 }
+import ./register { Register }
 import ./weights { is_nearly_at_least, reaches }
 
 // The weight that a previous group shares with one of the current regions.
@@ -58,8 +59,8 @@ pub fn Predecessor.renumbered(self, places: [Size?]) -> Predecessor {
   Predecessor { name: @name, shares, heir }
 }
 
-// `names` has each region's name, and `next_name` is the first that has never been used.
-pub data Naming { names: List<Name>, events: List<Event>, next_name: Name }
+// `names` has each region's name.
+pub data Naming { names: List<Name>, events: List<Event> }
 
 // A group's heir is the part that keeps its name.
 type Part { name: Name, share: Share, is_heir: Bool }
@@ -67,12 +68,12 @@ type Part { name: Name, share: Share, is_heir: Bool }
 // The events of one checkpoint so far. The last two fields are how things stood when it began.
 type Journal {
   events: List<Event>,
-  next_name: Name,
+  register: Register,
   old_names: ProofOnly<List<Name>>,
-  first_new_name: ProofOnly<Name>,
+  old_register: ProofOnly<Register>,
 }
   claim all_fit(@old_names, @events)
-  claim reuses_no_name(@old_names, @events, @first_new_name, @next_name)
+  claim reuses_no_name(@old_names, @events, @old_register, @register)
 
 // How many groups have this name, which is 0 or 1. The proofs balance it against the parts' names.
 spec fn Journal.holders(self, name: Name) -> Int { Int(is_living(@old_names, @events, name)) }
@@ -81,9 +82,9 @@ spec fn count_named(parts: [Part], name: Name) -> Int { parts.count(part => part
 
 // The part has one of the group's shares. If it's the heir, it has the group's name and the heir's
 // share, and otherwise it has a new name.
-spec fn Part.is_of(self, group: Predecessor, first_new_name: Name) -> Bool {
+spec fn Part.is_of(self, group: Predecessor, old_register: Register) -> Bool {
   (any share in group.shares { identical(@share, share) })
-    and if @is_heir { @is_heir_of(group) } else { @name >= first_new_name }
+    and if @is_heir { @is_heir_of(group) } else { not old_register.has_given(@name) }
 }
 
 spec fn Part.is_heir_of(self, group: Predecessor) -> Bool {
@@ -208,17 +209,24 @@ fn survivor_position(parts: [Part]) -> Int? {
 }
 
 // A tie goes to the predecessor that's listed first.
-pub fn name_regions(previous: [Predecessor], region_count: Size, next_name: Name) -> Naming {
+pub fn name_regions(
+  previous: [Predecessor],
+  region_count: Size,
+  edit register: Register,
+) -> Naming {
   spec old_names = previous.map(group => group.name)
 
-  proved require every name in old_names { name < next_name and old_names.count_of(name) == 1 }
+  proved require every name in old_names {
+    register.has_given(name) and old_names.count_of(name) == 1
+  }
+
   proved require every group in previous {
     every share in group.shares { share.region < region_count and share.weight > 0.0 }
   }
 
   claim result.names.size == region_count
   claim all_fit(old_names, result.events)
-  claim reuses_no_name(old_names, result.events, next_name, result.next_name)
+  claim reuses_no_name(old_names, result.events, old register, register)
   claim every name: Name {
     result.names.count_of(name) == Int(is_living(old_names, result.events, name))
   }
@@ -238,16 +246,17 @@ pub fn name_regions(previous: [Predecessor], region_count: Size, next_name: Name
 
   var journal = Journal {
     events: [],
-    next_name,
+    register,
     old_names: proof_only(old_names),
-    first_new_name: proof_only(next_name),
+    old_register: proof_only(old register),
   }
 
   parts = journal.divide_all(previous)
   regions = by_region(parts, region_count)
   names = journal.unite_all(regions)
   prove part_counts(regions, names) == source_counts(previous, names)
-  Naming { names, events: journal.events, next_name: journal.next_name }
+  register = journal.register
+  Naming { names, events: journal.events }
 }
 
 fn Journal.divide_all(edit self, previous: [Predecessor]) -> List<Part> {
@@ -256,10 +265,10 @@ fn Journal.divide_all(edit self, previous: [Predecessor]) -> List<Part> {
   }
 
   claim every name: Name { @holders(name) == count_named(result, name) }
-  claim @old_names == old @old_names and @first_new_name == old @first_new_name
+  claim @old_names == old @old_names and identical(@old_register, old @old_register)
   claim every group in previous { has_heir(result, group) }
   claim every part in result {
-    any group in previous { part.is_of(group, @first_new_name) }
+    any group in previous { part.is_of(group, @old_register) }
   }
 
   claim every region: Size {
@@ -292,9 +301,9 @@ fn Journal.divide(edit self, group: Predecessor) -> List<Part> {
     @holders(name) == (old self).holders(name) - Int(name == group.name) + count_named(result, name)
   }
 
-  claim @old_names == old @old_names and @first_new_name == old @first_new_name
+  claim @old_names == old @old_names and identical(@old_register, old @old_register)
   claim has_heir(result, group)
-  claim every part in result { part.is_of(group, @first_new_name) }
+  claim every part in result { part.is_of(group, @old_register) }
 
   claim identical(result.map(part => part.share), group.shares)
   claim divisions(@events) == divisions(old @events) + eventful(share_counts([group]))
@@ -310,7 +319,7 @@ fn Journal.divide(edit self, group: Predecessor) -> List<Part> {
     invariant offshoots.size == at - Int(heir < at)
     invariant if heir < at { has_heir(parts, group) }
     invariant every other in offshoots {
-      old @next_name <= other < @next_name and offshoots.count_of(other) == 1
+      @register.has_given_since(old @register, other) and offshoots.count_of(other) == 1
     }
 
     invariant every other: Name {
@@ -321,7 +330,7 @@ fn Journal.divide(edit self, group: Predecessor) -> List<Part> {
     if at == heir {
       parts.push(Part { name: group.name, share, is_heir: true })
     } else {
-      name = @new_name()
+      name = @register.give()
       parts.push(Part { name, share, is_heir: false })
       offshoots.push(name)
     }
@@ -369,13 +378,17 @@ fn Journal.unite_all(edit self, regions: [List<Part>]) -> List<Name> {
 
   claim result.size == regions.size
   claim every name: Name { @holders(name) == result.count_of(name) }
-  claim @old_names == old @old_names and @first_new_name == old @first_new_name
+  claim @old_names == old @old_names and identical(@old_register, old @old_register)
   claim every at, parts in regions {
     every part in parts { goes_on_as(@events, part.name, result[at]) }
   }
 
   claim every at, parts in regions {
-    if parts.is_empty() { result[at] >= @first_new_name } else { is_survivor(parts, result[at]) }
+    if parts.is_empty() {
+      not @old_register.has_given(result[at])
+    } else {
+      is_survivor(parts, result[at])
+    }
   }
 
   claim divisions(@events) == divisions(old @events)
@@ -403,16 +416,21 @@ fn Journal.unite(edit self, parts: [Part]) -> Name {
     @holders(other) == (old self).holders(other) - count_named(parts, other) + Int(other == result)
   }
 
-  claim @old_names == old @old_names and @first_new_name == old @first_new_name
+  claim @old_names == old @old_names and identical(@old_register, old @old_register)
   claim every part in parts { goes_on_as(@events, part.name, result) }
-  claim if parts.is_empty() { result >= @first_new_name } else { is_survivor(parts, result) }
+  claim if parts.is_empty() {
+    not @old_register.has_given(result)
+  } else {
+    is_survivor(parts, result)
+  }
+
   claim (old @events).is_prefix_of(@events)
   claim divisions(@events) == divisions(old @events)
   claim unions(@events)
     == unions(old @events) + eventful([Counted { name: result, count: parts.size }])
 
   survivor = survivor_position(parts) else {
-    name = @new_name()
+    name = @register.give()
     @events.push(:birth(name))
     return name
   }
@@ -431,9 +449,4 @@ fn Journal.unite(edit self, parts: [Part]) -> Name {
 
   if not absorbed.is_empty() { @events.push(:merger(name, absorbed)) }
   name
-}
-
-fn Journal.new_name(edit self) -> Name {
-  @next_name += 1
-  @next_name - 1
 }

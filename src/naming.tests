@@ -5,7 +5,9 @@ fn named(region_count: Size, groups: [List<(Size, F64)>]) -> (List<Name>, List<E
     Predecessor.new(at + 1, groups[at].map(((region, weight)) => Share { region, weight }))
   })
 
-  naming = name_regions(previous, region_count, 10)
+  var register = Register.new()
+  for _ in 1..10 { _ = register.give() }
+  naming = name_regions(previous, region_count, edit register)
   (naming.names, naming.events)
 }
 

@@ -87,5 +87,16 @@ pub spec fn Register.has_given(self, name: Name) -> Bool {
   any run in @runs { run.first <= name < run.end }
 }
 
+// Since `before`, it has given out just the free names that it has counted through.
+pub spec fn Register.has_counted_from(self, before: Register) -> Bool {
+  before.next <= @next and every name: Name {
+    @has_given(name) == (before.has_given(name) or before.next <= name < @next)
+  }
+}
+
+pub spec fn Register.has_given_since(self, before: Register, name: Name) -> Bool {
+  @has_given(name) and not before.has_given(name)
+}
+
 // Both have given out the same names, in the same order.
 pub spec fn Register.has_history_of(self, other: Register) -> Bool { identical(@runs, other.runs) }
