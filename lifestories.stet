@@ -183,8 +183,13 @@ pub fn Tracker.checkpoint(edit self, now: Moment) -> Report fails OutOfOrder {
   // current one is born exactly when it overlaps no previous one, and is a merger when it overlaps
   // several.
   claim if succeeds {
-    divisions(result.events) == eventful(part_counts(old @groups, result.groups))
+    is_permutation(divisions(result.events), eventful(part_counts(old @groups, result.groups)))
       and is_permutation(unions(result.events), eventful(source_counts(old @groups, result.groups)))
+  }
+
+  // Endings and splits are listed in the order that their groups were named.
+  claim if succeeds {
+    naming.is_oldest_first(divisions(result.events), old @register)
   }
 
   // Applying the events to the previous list of groups gives exactly the current list.
@@ -222,12 +227,13 @@ pub fn Tracker.checkpoint(edit self, now: Moment) -> Report fails OutOfOrder {
   proof partition_is_disjoint(patches, warm)
   Selection { regions: current, previous, leftover } =
     select_groups(@groups, patches, @grid.settings.naming_weight)
+  spec selected = previous
   named = naming.name_regions(previous, current.size, edit @register)
   @groups = grouped(named.names, current)
   prove every at, earlier in old @groups {
     names_its_heir(earlier, old @groups, @groups, @patches, named.events)
   } by {
-    heir_is_named(at, old @groups, previous, current, named, @groups, @patches)
+    heir_is_named(at, old @groups, selected, current, named, @groups, @patches)
   }
 
   prove every at, earlier in old @groups {
@@ -239,15 +245,15 @@ pub fn Tracker.checkpoint(edit self, now: Moment) -> Report fails OutOfOrder {
 
   proof light_groups_are_old(
     old @groups,
-    previous,
+    selected,
     current,
     named,
     @groups,
     @grid.settings.naming_weight,
   )
 
-  proof shares_are_parts(old @groups, previous, current, named.names, @groups)
-  proof shares_are_sources(old @groups, previous, current, named.names, @groups)
+  proof shares_are_parts(old @groups, selected, current, named.names, @groups)
+  proof shares_are_sources(old @groups, selected, current, named.names, @groups)
   proof events.apply_gives(names_of(old @groups), named.events, names_of(@groups))
   Report { groups: @groups, events: named.events, strays: @grid.dense_among(leftover) }
 }

@@ -167,6 +167,12 @@ spec fn part_counts(regions: [List<Part>], names: [Name]) -> [Counted] {
     .map(at => Counted { name: names[at], count: regions[at].size })
 }
 
+pub spec fn is_oldest_first(groups: [Counted], register: Register) -> Bool {
+  every j in 0..groups.size {
+    every i in 0..j { not register.gave_earlier(groups[j].name, groups[i].name) }
+  }
+}
+
 // The region of the group's heir has its name. Or it has the name of a group whose heir is there
 // too and is at most a billionth lighter, and a merger says so.
 pub spec fn Naming.continues(self, group: Predecessor, previous: [Predecessor]) -> Bool {
@@ -208,13 +214,13 @@ fn survivor_position(parts: [Part]) -> Int? {
   ) else largest
 }
 
-// A tie goes to the predecessor that's listed first.
+// The oldest predecessor's events come first, and it wins a tie.
 pub fn name_regions(
-  previous: [Predecessor],
+  take previous: List<Predecessor>,
   region_count: Size,
   edit register: Register,
 ) -> Naming {
-  spec old_names = previous.map(group => group.name)
+  spec old_names = (old previous).map(group => group.name)
 
   proved require every name in old_names {
     register.has_given(name) and old_names.count_of(name) == 1
@@ -231,19 +237,21 @@ pub fn name_regions(
     result.names.count_of(name) == Int(is_living(old_names, result.events, name))
   }
 
-  claim every group in previous { result.continues(group, previous) }
+  claim every group in old previous { result.continues(group, old previous) }
 
   // No other region has the group's name.
-  claim every group in previous {
+  claim every group in old previous {
     every region, name in result.names {
       if name == group.name { group.heir_share() is some(share) and share.region == region }
     }
   }
 
   // There's an event for each group and each region that doesn't have exactly one share.
-  claim divisions(result.events) == eventful(share_counts(previous))
-  claim unions(result.events) == eventful(source_counts(previous, result.names))
+  claim is_permutation(divisions(result.events), eventful(share_counts(old previous)))
+  claim is_oldest_first(divisions(result.events), old register)
+  claim unions(result.events) == eventful(source_counts(old previous, result.names))
 
+  previous.sort_by(group => register.seniority(group.name))
   var journal = Journal {
     events: [],
     register,

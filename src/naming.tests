@@ -56,3 +56,19 @@ test "parts that leave two groups can form a third" {
   expect named(3, [[(0, 9.0), (1, 1.0)], [(1, 2.0), (2, 9.0)]])
     == ([1, 11, 2], [:split(1, [10]), :split(2, [11]), :merger(11, [10])])
 }
+
+test "the group that was named first is the older, even if its name is higher" {
+  var register = Register.new()
+  for name in [7, 3] {
+    register.set_next(name)
+    _ = register.give()
+  }
+
+  previous: List<Predecessor> = [
+    Predecessor.new(3, [Share { region: 0, weight: 1.0 }, Share { region: 1, weight: 2.0 }]),
+    Predecessor.new(7, [Share { region: 1, weight: 2.0 }, Share { region: 2, weight: 1.0 }]),
+  ]
+
+  expect name_regions(previous, 3, edit register)
+    == Naming { names: [5, 7, 4], events: [:split(7, [4]), :split(3, [5]), :merger(7, [3])] }
+}

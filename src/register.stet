@@ -98,5 +98,14 @@ pub spec fn Register.has_given_since(self, before: Register, name: Name) -> Bool
   @has_given(name) and not before.has_given(name)
 }
 
+pub spec fn Register.gave_earlier(self, name: Name, other: Name) -> Bool {
+  any run in @runs {
+    run.first <= name < run.end and any later in @runs {
+      later.first <= other < later.end
+        and (run.turn < later.turn or (run.turn == later.turn and name < other))
+    }
+  }
+}
+
 // Both have given out the same names, in the same order.
 pub spec fn Register.has_history_of(self, other: Register) -> Bool { identical(@runs, other.runs) }
