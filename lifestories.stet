@@ -29,6 +29,7 @@ pub type Event = events.Event
 pub type BadSettings = grid.BadSettings
 pub type BadPoint = grid.BadPoint
 pub type OutOfOrder = grid.OutOfOrder
+pub type BadName = register.BadName
 pub type Mismatch = events.Mismatch
 
 // Warm cells that are connected, in order of their indexes.
@@ -37,7 +38,7 @@ pub data Group { name: Name, cells: List<Cell> }
 pub fn Group.weight(self) -> F64 { grid.total_weight(@cells) }
 
 pub data Report {
-  // The current groups, oldest name first.
+  // The current groups, lowest name first.
   groups: List<Group>,
   // What has happened since the previous checkpoint, in the order to apply it.
   events: List<Event>,
@@ -77,6 +78,23 @@ pub fn Tracker.add(edit self, point: Point) fails BadPoint {
   claim identical(@groups, old @groups) and identical(@register, old @register)
 
   @grid.add(point)
+}
+
+// The next new group gets this name, and later ones count up from it. No name is given out twice,
+// so one that this tracker has used is refused here, and is passed over if counting reaches it.
+pub fn Tracker.set_next_name(edit self, name: Name) fails BadName {
+  // A number is only refused if it's out of range, or is a current or a retired name.
+  claim succeeds
+    == (1 <= name <= 1_000_000_000_000_000
+      and not names_of(old @groups).has(name)
+      and not (old self).has_retired(name))
+  claim if fails { identical(self, old self) } else { @register.next == name }
+
+  // Nothing else changes.
+  claim identical(self, Tracker { ..old self, register: @register })
+  claim @register.has_history_of(old @register)
+
+  @register.set_next(name)
 }
 
 // Finds the groups as they are at `now`, and compares them with the previous checkpoint's.

@@ -1,0 +1,141 @@
+// Setting the number that names go on from.
+
+import lifestories { Name, Point, Report, Settings, Tracker }
+
+const plain = Settings { cell_widths: [1.0], half_life: 10m, dense_weight: 1.0 }
+const limit = 1_000_000_000_000_000
+
+fn put(edit tracker: Tracker, x: Int, count: Int = 1, time: Duration = 0s) {
+  for _ in 0..count {
+    tracker.add(Point { time: Moment.epoch() + time, position: [F64(x)] })
+  }
+}
+
+// A tracker with this many points in cell 0, cell 1 and so on.
+fn crowd(counts: [Int], settings: Settings = plain) -> Tracker {
+  var tracker = Tracker.new(settings)
+  for x, count in counts { put(edit tracker, x, count) }
+  tracker
+}
+
+fn look(edit tracker: Tracker, time: Duration = 0s) -> Report {
+  tracker.checkpoint(Moment.epoch() + time)
+}
+
+// The events, then each group's cells, and then the strays.
+fn told(report: Report) -> Text {
+  groups = report.groups.map(group => "#{group.name} has {group.cells.map(cell => cell.index[0])}")
+  strays = report.strays.map(cell => "stray {cell.index[0]}")
+  (report.events.map(event => "{event}") + groups + strays).join("; ")
+}
+
+fn names(report: Report) -> List<Name> { report.groups.map(group => group.name) }
+
+test "a new tracker counts up from the number" {
+  var tracker = Tracker.new(plain)
+  tracker.set_next_name(501)
+  for x in [0, 5] { put(edit tracker, x) }
+  expect told(look(edit tracker)) == "#501 appeared; #502 appeared; #501 has [0]; #502 has [5]"
+}
+
+test "the call causes no event, and groups keep their names" {
+  var tracker = crowd([4])
+  expect look(edit tracker).events == [:birth(1)]
+  tracker.set_next_name(2000)
+  expect told(look(edit tracker)) == "#1 has [0]"
+  put(edit tracker, 5)
+  expect told(look(edit tracker)) == "#2000 appeared; #1 has [0]; #2000 has [5]"
+}
+
+test "a part that splits off gets the number" {
+  var tracker = crowd([8, 1, 4])
+  expect look(edit tracker).events == [:birth(1)]
+  tracker.set_next_name(100)
+  report = look(edit tracker, 10m)
+  expect told(report) == "#100 split from #1; #1 has [0]; #100 has [2]"
+  expect report.groups.map(group => group.weight()) == [4.0, 2.0]
+}
+
+test "a part that merges away at once uses up the number" {
+  var tracker = crowd([8, 1, 2, 0, 8])
+  expect told(look(edit tracker)) == "#1 appeared; #2 appeared; #1 has [0, 1, 2]; #2 has [4]"
+  tracker.set_next_name(70)
+  for x in [3, 9] { put(edit tracker, x, time: 10m) }
+  report = look(edit tracker, 10m)
+  expect report.events == [:split(1, [70]), :merger(2, [70]), :birth(71)]
+  expect told(report).ends_with("#1 has [0]; #2 has [2, 3, 4]; #71 has [9]")
+  expect tracker.set_next_name(70) fails :already_used(70)
+}
+
+test "the older group wins a tie, whether its name is lower or higher" {
+  (older, newer) = each((1, 300), (300, 1))
+  var tracker = crowd([0, 0, 2])
+  if older != 1 { tracker.set_next_name(older) }
+  expect look(edit tracker).events == [:birth(older)]
+  tracker.set_next_name(newer)
+  put(edit tracker, 0, 2)
+  expect look(edit tracker).events == [:birth(newer)]
+  put(edit tracker, 1)
+  expect look(edit tracker).events == [:merger(older, [newer])]
+}
+
+test "the later call stands" {
+  var tracker = crowd([1])
+  expect look(edit tracker).events == [:birth(1)]
+  tracker.set_next_name(9000)
+  expect look(edit tracker).events.is_empty()
+  tracker.set_next_name(900)
+  put(edit tracker, 5)
+  expect look(edit tracker).events == [:birth(900)]
+}
+
+test "a stray uses up no number" {
+  var tracker = crowd([1, 0, 0, 0, 0, 3], Settings { ..plain, naming_weight: 3.0 })
+  tracker.set_next_name(40)
+  expect told(look(edit tracker)) == "#40 appeared; #40 has [5]; stray 0"
+  put(edit tracker, 0, 2)
+  expect look(edit tracker).events == [:birth(41)]
+}
+
+test "a number that's out of range is refused, and changes nothing" {
+  var tracker = crowd([1])
+  for name in [0, -1, Int.min_value()] { expect tracker.set_next_name(name) fails :too_low(_) }
+  for name in [limit + 1, Int.max_value()] { expect tracker.set_next_name(name) fails :too_high(_) }
+  expect look(edit tracker).events == [:birth(1)]
+}
+
+test "counting goes on past the highest number" {
+  var tracker = crowd([1, 0, 1])
+  tracker.set_next_name(limit)
+  expect look(edit tracker).events == [:birth(limit), :birth(limit + 1)]
+}
+
+test "a current or a retired name is refused, and the earlier call stands" {
+  var tracker = crowd([1, 0, 8])
+  _ = look(edit tracker)
+  expect look(edit tracker, 10m).events == [:ending(1)]
+  tracker.set_next_name(50)
+  expect tracker.set_next_name(each(1, 2)) fails :already_used(_)
+  put(edit tracker, 0, time: 10m)
+  expect look(edit tracker, 10m).events == [:birth(50)]
+}
+
+test "a number that was set and never used can be set again" {
+  var tracker = crowd([1])
+  for name in [7, 7, 9, 7] { tracker.set_next_name(name) }
+  expect look(edit tracker).events == [:birth(7)]
+}
+
+test "a lower number is accepted, and counting passes over current and retired names" {
+  var tracker = crowd([1, 0, 8])
+  tracker.set_next_name(10)
+  _ = look(edit tracker)
+  expect told(look(edit tracker, 10m)) == "#10 faded away; #11 has [2]"
+  tracker.set_next_name(9)
+  for x in [4, 6] { put(edit tracker, x, time: 10m) }
+  report = look(edit tracker, 10m)
+  expect report.events == [:birth(9), :birth(12)]
+  expect names(report) == [9, 11, 12]
+    and lifestories.apply_events([11], report.events) == names(report)
+  expect look(edit tracker, 2h).events == [:ending(11), :ending(9), :ending(12)]
+}
