@@ -211,20 +211,76 @@ fn check_order(report: Report) {
   expect every at in 1..places.size { places[at - 1] < places[at] }
 }
 
+fn new_names(events: [Event]) -> List<Name> {
+  events.flat_map(event => match event {
+    :birth(name) => [name]
+    :split(_, parts) => parts
+    :merger(_, _) | :ending(_) => List<Name>()
+  })
+}
+
 // Names count up from 1, so none is used twice.
 fn check_new_names(events: [Event], edit used: Set<Name>) {
-  for event in events {
-    new_names: List<Name> = match event {
-      :birth(name) => [name]
-      :split(_, parts) => parts
-      :merger(_, _) | :ending(_) => []
-    }
+  for name in new_names(events) {
+    expect name == used.size + 1
+    used.add(name)
+  }
+}
 
-    for name in new_names {
-      expect name == used.size + 1
-      used.add(name)
+// A second tracker, which gets the same points and has its next name set at random. `given` has its
+// names for the first tracker's #1, #2 and so on.
+type Twin {
+  tracker: Tracker,
+  rng: Rng,
+  next: Name = 1,
+  given: List<Name> = [],
+  refused: Int = 0,
+  passed_over: Int = 0,
+}
+
+// Each number is near a limit or a name, so it's often refused, or soon counts up to a used one.
+fn Twin.set_numbers(edit self) {
+  limit = 1_000_000_000_000_000
+  for _ in 0..@rng.below(3) {
+    name = pick(edit @rng, [1, 50, limit] + @given) + @rng.below(7) - 3
+    if 1 <= name <= limit and not @given.has(name) {
+      @tracker.set_next_name(name)
+      @next = name
+    } else {
+      expect @tracker.set_next_name(name) fails _
+      @refused += 1
     }
   }
+}
+
+// Its report is the first tracker's, apart from what the groups are called.
+fn Twin.check(edit self, time: Moment, original: Report) {
+  for _ in new_names(original.events) {
+    while @given.has(@next) {
+      @next += 1
+      @passed_over += 1
+    }
+
+    @given.push(@next)
+    @next += 1
+  }
+
+  previous = names(@tracker.groups)
+  report = @tracker.checkpoint(time)
+  expect report == renamed(original, @given)
+  expect lifestories.apply_events(previous, report.events) == names(report.groups)
+}
+
+fn renamed(report: Report, given: [Name]) -> Report {
+  groups = report.groups.map(group => Group { ..group, name: given[group.name - 1] })
+  events = report.events.map(event => match event {
+    :birth(name) => Event.birth(given[name - 1])
+    :split(name, parts) => Event.split(given[name - 1], parts.map(part => given[part - 1]))
+    :merger(name, parts) => Event.merger(given[name - 1], parts.map(part => given[part - 1]))
+    :ending(name) => Event.ending(given[name - 1])
+  })
+
+  Report { ..report, groups: groups.sorted_by(group => group.name), events }
 }
 
 fn pick<T: Copy>(edit rng: Rng, choices: [T]) -> T { choices[rng.below(choices.size)] }
@@ -289,7 +345,13 @@ fn random_position(edit rng: Rng, index: Index, widths: [F64]) -> List<F64> {
 }
 
 // What a stream came to, which shows whether it tried anything.
-type Coverage { events: List<Event> = [], forgotten: Int = 0, strays: Int = 0 }
+type Coverage {
+  events: List<Event> = [],
+  forgotten: Int = 0,
+  strays: Int = 0,
+  refused: Int = 0,
+  passed_over: Int = 0,
+}
 
 // Checks every report of a random stream.
 fn check_stream(seed: Int, axes: Axes, rhythm: Rhythm, options: Options) -> Coverage {
@@ -297,6 +359,7 @@ fn check_stream(seed: Int, axes: Axes, rhythm: Rhythm, options: Options) -> Cove
   settings = random_settings(edit rng, axes, rhythm, options)
   var tracker = Tracker.new(settings), samples = List<Sample>()
   var previous = List<Group>(), used = Set<Name>(), coverage = Coverage {}
+  var twin = Twin { tracker: Tracker.new(settings), rng: random.new(~seed) }
   var now = Moment.epoch() + 1us * pick(edit rng, [0, -123_456_789, 1_800_000_000_654_321])
   for step in 0..15 {
     now += match rhythm {
@@ -311,9 +374,11 @@ fn check_stream(seed: Int, axes: Axes, rhythm: Rhythm, options: Options) -> Cove
       sample = random_sample(edit rng, now, settings, rhythm)
       position = random_position(edit rng, sample.index, settings.cell_widths)
       tracker.add(Point { time: sample.time, position })
+      twin.tracker.add(Point { time: sample.time, position })
       samples.push(sample)
     }
 
+    twin.set_numbers()
     if rng.chance(0.2) { continue }
     is_off_beat = rhythm is :offbeat and rng.chance(0.5)
     time = if is_off_beat { now - 1us * rng.below(settings.half_life.micros()) } else { now }
@@ -329,6 +394,7 @@ fn check_stream(seed: Int, axes: Axes, rhythm: Rhythm, options: Options) -> Cove
     check_order(report)
     check_new_names(report.events, edit used)
     expect lifestories.apply_events(names(previous), report.events) == names(report.groups)
+    twin.check(time, report)
 
     // Looking again changes nothing. A copy looks, so that the stream doesn't depend on it.
     var again = copy tracker
@@ -343,7 +409,7 @@ fn check_stream(seed: Int, axes: Axes, rhythm: Rhythm, options: Options) -> Cove
     coverage.strays += report.strays.size
   }
 
-  coverage
+  Coverage { ..coverage, refused: twin.refused, passed_over: twin.passed_over }
 }
 
 test "a Tracker agrees with the model exactly, at whole half-lives" (seed: Int, axes: Axes) {
@@ -368,4 +434,9 @@ test "the random streams have every kind of event, and the ragged ones forget ce
   expect events.any(event => event is :split(_, _)) and events.any(event => event is :merger(_, _))
   expect streams.any(stream => stream.forgotten > 0) == (rhythm is :ragged)
   expect streams.any(stream => stream.strays > 0) == (options is :naming | :both)
+}
+
+test "the random streams have numbers that are refused, and names that are passed over" {
+  streams = [1, 2, 3, 4, 5, 6].map(seed => check_stream(seed, 1, :whole, :neither))
+  expect streams.any(stream => stream.refused > 0) and streams.any(stream => stream.passed_over > 0)
 }
