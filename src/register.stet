@@ -1,5 +1,7 @@
 // Gives out names, and remembers which it has given and in what order.
 
+import sorted { SortedMap }
+
 import ./events { Name }
 
 const highest_start = 1_000_000_000_000_000
@@ -24,17 +26,20 @@ type Run { first: Name, end: Name, turn: Size }
 
 // Counting goes on from `next`. There's only one run until that's set to something else, so the
 // register doesn't grow with the number of names.
-pub type Register { runs: List<Run>, pub readonly next: Name }
-  // The runs are in order of name, and don't overlap.
-  claim every run in @runs { run.first < run.end }
-  claim every j in 0..@runs.size {
-    every i in 0..j { @runs[i].end <= @runs[j].first }
+pub type Register { runs: SortedMap<Name, Run>, pub readonly next: Name }
+  // Each run is kept under its first name, and none overlap.
+  claim @runs.is_valid()
+  claim every entry in @runs.entries() { entry.key == entry.value.first < entry.value.end }
+  claim every lower in @runs.entries() {
+    every higher in @runs.entries() {
+      if lower.key < higher.key { lower.value.end <= higher.key }
+    }
   }
 
 pub fn Register.new() -> Register {
   claim result.next == 1 and every name: Name { not result.has_given(name) }
 
-  Register { runs: [], next: 1 }
+  Register { runs: SortedMap.new(), next: 1 }
 }
 
 pub fn Register.set_next(edit self, name: Name) fails BadName {
@@ -43,7 +48,7 @@ pub fn Register.set_next(edit self, name: Name) fails BadName {
 
   if name < 1 { fail :too_low(name) }
   if name > highest_start { fail :too_high(name) }
-  if @runs.get(@position(name)) is some(run) and run.first <= name { fail :already_used(name) }
+  if @run_with(name) is not none { fail :already_used(name) }
   @next = name
 }
 
@@ -55,19 +60,21 @@ pub fn Register.give(edit self) -> Name {
     @has_given(name) == ((old self).has_given(name) or name == result)
   }
 
-  var name = @next, at = @position(name)
-  while at < @runs.size and @runs[at].first <= name {
-    name = @runs[at].end
-    at += 1
+  var name = @next
+  while @run_with(name) is some(run) {
+    decreases Int.max_value() - name
+
+    name = run.end
   }
 
   @next = name + 1
-  if at > 0 and @runs[at - 1].end == name and @runs[at - 1].turn == @runs.size - 1 {
-    @runs[at - 1].end = @next
+  run = if @run_with(name - 1) is some(latest) and latest.turn == @runs.size - 1 {
+    Run { ..latest, end: @next }
   } else {
-    @runs.insert(at, Run { first: name, end: @next, turn: @runs.size })
+    Run { first: name, end: @next, turn: @runs.size }
   }
 
+  _ = @runs.put(run.first, run)
   name
 }
 
@@ -75,16 +82,23 @@ pub fn Register.give(edit self) -> Name {
 pub fn Register.seniority(self, name: Name) -> (Size, Name) {
   proved require @has_given(name)
 
-  (@runs[@position(name)].turn, name)
+  run = @run_with(name) else panic("the name has been given out")
+  (run.turn, name)
 }
 
-// The position of the run that has this name, or else of the first run above it.
-fn Register.position(self, name: Name) -> Int { @runs.partition_point(run => run.end <= name) }
+fn Register.run_with(self, name: Name) -> Run? {
+  claim (result is not none) == @has_given(name)
+
+  nearest = try @runs.iter().at_most(name).descending().first()
+  if name < nearest.value.end { nearest.value } else { none }
+}
 
 // Claims are written in terms of these definitions, which are never compiled.
 
+spec fn Run.has(self, name: Name) -> Bool { @first <= name < @end }
+
 pub spec fn Register.has_given(self, name: Name) -> Bool {
-  any run in @runs { run.first <= name < run.end }
+  any entry in @runs.entries() { entry.value.has(name) }
 }
 
 // Since `before`, it has given out just the free names that it has counted through.
@@ -99,10 +113,10 @@ pub spec fn Register.has_given_since(self, before: Register, name: Name) -> Bool
 }
 
 pub spec fn Register.gave_earlier(self, name: Name, other: Name) -> Bool {
-  any run in @runs {
-    run.first <= name < run.end and any later in @runs {
-      later.first <= other < later.end
-        and (run.turn < later.turn or (run.turn == later.turn and name < other))
+  any a in @runs.entries() {
+    a.value.has(name) and any b in @runs.entries() {
+      b.value.has(other)
+        and (a.value.turn < b.value.turn or (a.value.turn == b.value.turn and name < other))
     }
   }
 }

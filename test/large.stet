@@ -140,6 +140,23 @@ fn heavy_rivals() {
   }
 }
 
+// Each checkpoint's birth has a number of its own. Counting then starts below all of those, and has
+// to pass over them.
+fn restless_numbering() {
+  var tracker = plane()
+  for time in 0..1_000_000 {
+    tracker.set_next_name(2 * time + 2)
+    put(edit tracker, time, 2 * (time % 2), 0)
+    confirm(events_at(edit tracker, time).last() == :birth(2 * time + 2), "the number to be used")
+  }
+
+  tracker.set_next_name(1)
+  for at in 0..1_000_000 { put(edit tracker, 1_000_000, 2 * at, 2) }
+  _ = events_at(edit tracker, 1_000_000)
+  odd = List.filled_by(1_000_000, at => 2 * at + 1)
+  confirm(tracker.groups.map(group => group.name) == odd, "the names in between")
+}
+
 fn timed<E>(title: Str, work: fn() fails E) fails E {
   start = Clock.monotonic()
   work()
@@ -155,4 +172,5 @@ fn main() {
   timed("a tie after a million checkpoints", restless_watcher)
   timed("both optional weights after a million checkpoints", restless_thresholds)
   timed("two ties of a million points", heavy_rivals)
+  timed("a million numbers set, and then passed over", restless_numbering)
 }
