@@ -66,6 +66,10 @@ pub fn Tracker.new(take settings: Settings) -> Tracker fails BadSettings {
     result.grid.is_fresh(old settings) and result.groups.is_empty()
   }
 
+  claim if succeeds {
+    result.register.next == 1 and every name: Name { not result.has_retired(name) }
+  }
+
   Tracker { grid: Grid.new(settings), groups: [], register: Register.new() }
 }
 
@@ -233,9 +237,12 @@ pub fn Tracker.checkpoint(edit self, now: Moment) -> Report fails OutOfOrder {
   claim if succeeds {
     every name: Name {
       result.events.count(event => event.introduces(name))
-        <= Int(not (old @register).has_given(name))
+        == Int(@register.has_given_since(old @register, name))
     }
   }
+
+  // The new names go on from where counting had got to, and leave out only those that are used.
+  claim @register.has_counted_from(old @register)
 
   @grid.advance(now)
   warm = warm_cells(@grid, @groups)
@@ -246,7 +253,9 @@ pub fn Tracker.checkpoint(edit self, now: Moment) -> Report fails OutOfOrder {
   Selection { regions: current, previous, leftover } =
     select_groups(@groups, patches, @grid.settings.naming_weight)
   spec selected = previous
-  named = naming.name_regions(previous, current.size, edit @register)
+  by_age = naming.oldest_first(previous, @register)
+  named = naming.name_regions(by_age, current.size, edit @register)
+  proof naming.order_is_ignored(named, by_age, selected)
   @groups = grouped(named.names, current)
   prove every at, earlier in old @groups {
     names_its_heir(earlier, old @groups, @groups, @patches, named.events)
@@ -272,6 +281,11 @@ pub fn Tracker.checkpoint(edit self, now: Moment) -> Report fails OutOfOrder {
 
   proof shares_are_parts(old @groups, selected, current, named.names, @groups)
   proof shares_are_sources(old @groups, selected, current, named.names, @groups)
+  proof events.same_names_same_story(
+    names_of(old @groups),
+    by_age.map(group => group.name),
+    named.events,
+  )
   proof events.apply_gives(names_of(old @groups), named.events, names_of(@groups))
   Report { groups: @groups, events: named.events, strays: @grid.dense_among(leftover) }
 }

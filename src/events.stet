@@ -178,8 +178,8 @@ pub spec fn all_fit(names: [Name], events: [Event]) -> Bool {
   all_fit(names, earlier) and last.fits(names, earlier)
 }
 
-// The events only bring in names that were given out between `before` and `after`, once each, and
-// any name that they retire stays out.
+// The events bring in just the names that were given out between `before` and `after`, once each,
+// and any name that they retire stays out.
 pub spec fn reuses_no_name(
   names: [Name],
   events: [Event],
@@ -192,7 +192,9 @@ pub spec fn reuses_no_name(
         after.has_given(name) and (names.has(name) or not before.has_given(name))
       }
     })
-    and (every name: Name { events.count(event => event.introduces(name)) <= 1 })
+    and (every name: Name {
+      events.count(event => event.introduces(name)) == Int(after.has_given_since(before, name))
+    })
     and every event in events {
       every name: Name {
         (if event.introduces(name) { after.has_given_since(before, name) })
@@ -218,5 +220,27 @@ pub proof fn apply_gives(names: [Name], events: [Event], expected: [Name]) {
 
   claim apply(names, events) == expected
 
-  permutation_sorted(apply(names, events), expected, (a, b) => a < b)
+  ascending_lists_agree(apply(names, events), expected)
+}
+
+proof fn ascending_lists_agree(names: [Name], others: [Name]) {
+  require is_ascending(names), is_ascending(others)
+  require every name: Name { names.count_of(name) == others.count_of(name) }
+  claim names == others
+
+  permutation_sorted(names, others, (a, b) => a < b)
+}
+
+// The order of the names makes no difference to the events.
+pub proof fn same_names_same_story(names: [Name], others: [Name], events: [Event]) {
+  require is_permutation(names, others)
+  claim every name: Name {
+    is_living(names, events, name) == is_living(others, events, name)
+  }
+
+  claim all_fit(names, events) == all_fit(others, events)
+
+  if not events.is_empty() {
+    same_names_same_story(names, others, events[..events.size - 1])
+  }
 }

@@ -4,6 +4,8 @@
 // group first divides into a part for each region that it shares weight with. The parts in each
 // region then unite.
 
+part proofs/naming
+
 import ./events {
   Counted, Event, Name, all_fit, divisions, eventful, goes_on_as, is_living, reuses_no_name, unions,
 }
@@ -214,13 +216,26 @@ fn survivor_position(parts: [Part]) -> Int? {
   ) else largest
 }
 
-// The oldest predecessor's events come first, and it wins a tie.
+pub fn oldest_first(take previous: List<Predecessor>, register: Register) -> List<Predecessor> {
+  spec old_names = (old previous).map(group => group.name)
+
+  proved require every name in old_names { register.has_given(name) }
+  claim is_permutation(result, old previous)
+  claim is_permutation(result.map(group => group.name), old_names)
+  claim is_oldest_first(eventful(share_counts(result)), register)
+
+  previous.sort_by(group => register.seniority(group.name))
+  proof events_keep_order(previous, register)
+  previous
+}
+
+// A tie goes to the predecessor that's listed first.
 pub fn name_regions(
-  take previous: List<Predecessor>,
+  previous: [Predecessor],
   region_count: Size,
   edit register: Register,
 ) -> Naming {
-  spec old_names = (old previous).map(group => group.name)
+  spec old_names = previous.map(group => group.name)
 
   proved require every name in old_names {
     register.has_given(name) and old_names.count_of(name) == 1
@@ -237,21 +252,19 @@ pub fn name_regions(
     result.names.count_of(name) == Int(is_living(old_names, result.events, name))
   }
 
-  claim every group in old previous { result.continues(group, old previous) }
+  claim every group in previous { result.continues(group, previous) }
 
   // No other region has the group's name.
-  claim every group in old previous {
+  claim every group in previous {
     every region, name in result.names {
       if name == group.name { group.heir_share() is some(share) and share.region == region }
     }
   }
 
   // There's an event for each group and each region that doesn't have exactly one share.
-  claim is_permutation(divisions(result.events), eventful(share_counts(old previous)))
-  claim is_oldest_first(divisions(result.events), old register)
-  claim unions(result.events) == eventful(source_counts(old previous, result.names))
+  claim divisions(result.events) == eventful(share_counts(previous))
+  claim unions(result.events) == eventful(source_counts(previous, result.names))
 
-  previous.sort_by(group => register.seniority(group.name))
   var journal = Journal {
     events: [],
     register,
@@ -326,8 +339,9 @@ fn Journal.divide(edit self, group: Predecessor) -> List<Part> {
   for at, share in group.shares {
     invariant offshoots.size == at - Int(heir < at)
     invariant if heir < at { has_heir(parts, group) }
-    invariant every other in offshoots {
-      @register.has_given_since(old @register, other) and offshoots.count_of(other) == 1
+    invariant @register.has_counted_from(old @register)
+    invariant every other: Name {
+      offshoots.count_of(other) == Int(@register.has_given_since(old @register, other))
     }
 
     invariant every other: Name {

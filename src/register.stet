@@ -27,12 +27,17 @@ type Run { first: Name, end: Name, turn: Size }
 // Counting goes on from `next`. There's only one run until that's set to something else, so the
 // register doesn't grow with the number of names.
 pub type Register { runs: SortedMap<Name, Run>, pub readonly next: Name }
-  // Each run is kept under its first name, and none overlap.
+  claim @next >= 1
+
+  // Each run is kept under its first name, and shares no name or turn with another.
   claim @runs.is_valid()
   claim every entry in @runs.entries() { entry.key == entry.value.first < entry.value.end }
+  claim every entry in @runs.entries() { entry.value.turn < @runs.size }
   claim every lower in @runs.entries() {
     every higher in @runs.entries() {
-      if lower.key < higher.key { lower.value.end <= higher.key }
+      if lower.key < higher.key {
+        lower.value.end <= higher.key and lower.value.turn != higher.value.turn
+      }
     }
   }
 
@@ -60,14 +65,21 @@ pub fn Register.give(edit self) -> Name {
     @has_given(name) == ((old self).has_given(name) or name == result)
   }
 
-  var name = @next
-  while @run_with(name) is some(run) {
-    decreases Int.max_value() - name
-
-    name = run.end
+  // It's the youngest name, and the others stay in the same order.
+  claim every name: Name {
+    if (old self).has_given(name) {
+      @gave_earlier(name, result) and @turn_of(name) == (old self).turn_of(name)
+    }
   }
 
-  @next = name + 1
+  while @run_with(@next) is some(run) {
+    decreases Int.max_value() - @next
+
+    @next = run.end
+  }
+
+  name = @next
+  @next += 1
   run = if @run_with(name - 1) is some(latest) and latest.turn == @runs.size - 1 {
     Run { ..latest, end: @next }
   } else {
@@ -81,6 +93,7 @@ pub fn Register.give(edit self) -> Name {
 // A key that sorts names in the order that they were given out.
 pub fn Register.seniority(self, name: Name) -> (Size, Name) {
   proved require @has_given(name)
+  claim result.0 == @turn_of(name) and result.1 == name
 
   run = @run_with(name) else panic("the name has been given out")
   (run.turn, name)
@@ -88,6 +101,7 @@ pub fn Register.seniority(self, name: Name) -> (Size, Name) {
 
 fn Register.run_with(self, name: Name) -> Run? {
   claim (result is not none) == @has_given(name)
+  claim if result is some(run) { run.turn == @turn_of(name) }
 
   nearest = try @runs.iter().at_most(name).descending().first()
   if name < nearest.value.end { nearest.value } else { none }
@@ -98,6 +112,7 @@ fn Register.run_with(self, name: Name) -> Run? {
 spec fn Run.has(self, name: Name) -> Bool { @first <= name < @end }
 
 pub spec fn Register.has_given(self, name: Name) -> Bool {
+  opaque
   any entry in @runs.entries() { entry.value.has(name) }
 }
 
@@ -112,13 +127,14 @@ pub spec fn Register.has_given_since(self, before: Register, name: Name) -> Bool
   @has_given(name) and not before.has_given(name)
 }
 
+pub spec fn Register.turn_of(self, name: Name) -> Int {
+  opaque
+  entry = @runs.entries().first_where(each => each.value.has(name)) else return @runs.size
+  entry.value.turn
+}
+
 pub spec fn Register.gave_earlier(self, name: Name, other: Name) -> Bool {
-  any a in @runs.entries() {
-    a.value.has(name) and any b in @runs.entries() {
-      b.value.has(other)
-        and (a.value.turn < b.value.turn or (a.value.turn == b.value.turn and name < other))
-    }
-  }
+  @turn_of(name) < @turn_of(other) or (@turn_of(name) == @turn_of(other) and name < other)
 }
 
 // Both have given out the same names, in the same order.

@@ -1,0 +1,22 @@
+// Lemmas for naming.stet.
+
+part of naming
+
+proof fn events_keep_order(previous: [Predecessor], register: Register) {
+  require every j in 0..previous.size {
+    every i in 0..j {
+      not register.gave_earlier(previous[j].name, previous[i].name)
+    }
+  }
+
+  claim is_oldest_first(eventful(share_counts(previous)), register)
+}
+
+// What's true of the predecessors in order of age is true of them as they were passed in.
+pub proof fn order_is_ignored(named: Naming, by_age: [Predecessor], previous: [Predecessor]) {
+  require is_permutation(by_age, previous)
+  require every group in by_age { named.continues(group, by_age) }
+  claim every group in previous { named.continues(group, previous) }
+  claim is_permutation(eventful(share_counts(by_age)), eventful(share_counts(previous)))
+  claim source_counts(by_age, named.names) == source_counts(previous, named.names)
+}
