@@ -40,7 +40,8 @@ demo/main.stet follows an evening of taxi pickups, and draws a map at each event
 |-|-|-|
 | `Tracker.new(settings)` | Starts with no points and no groups. | `BadSettings`, unless there's an axis, each number is finite and above 0, and `keep_weight` is no more than `dense_weight` |
 | `tracker.add(point)` | Takes points in any order. A late one counts with the weight that it has left, and an early one waits for its time. | `BadPoint`, if it has the wrong number of coordinates, or one that isn't finite or is over 2^53 cells from 0 |
-| `tracker.checkpoint(now)` | Returns the current `groups`, oldest name first, the `events` since the previous checkpoint, and any `strays`. `tracker.groups` keeps the groups. | `OutOfOrder`, if `now` is before the previous checkpoint |
+| `tracker.checkpoint(now)` | Returns the current `groups`, lowest name first, the `events` since the previous checkpoint, and any `strays`. `tracker.groups` keeps the groups. | `OutOfOrder`, if `now` is before the previous checkpoint |
+| `tracker.set_next_name(name)` | Sets the next new name, which later ones count up from. | `BadName`, if it's below 1 or above 1,000,000,000,000,000, or this tracker has already given it out |
 | `apply_events(names, events)` | Turns the previous groups' names into the current ones. | `Mismatch`, if an event doesn't fit the list |
 
 | Event | Meaning |
@@ -96,13 +97,51 @@ cell [9] is a stray of 5
 
 **With either setting, how often you look can change which cells are in a group,** since each checkpoint depends on the previous one's groups. A cell that dips below `keep_weight` and partly recovers stays in its group unless a checkpoint sees the dip. A patch that's only briefly heavy enough gets a name only if a checkpoint sees that.
 
+## Setting the next name
+Names count up from 1, unless you call `tracker.set_next_name(2000)`, say, at the start of a shift. The next birth or part that splits off is then #2000, and the one after it #2001, even past the limit on what you can set. You can make the call before or between any checkpoints, and if you make it again before the number is used, the later call stands. It causes no event, and changes only what new groups are called.
+
+- **A tracker never gives out a name twice.** It refuses a number that it has already given out, whether or not that group still exists. It accepts any other, even a lower one, and if counting then reaches names that it has used, it passes over them.
+- **Once you've gone back to a lower number, a lower name isn't always an older one.** Groups are still listed by name. Ties and the order of events still go by age.
+
+To carry on after a restart, set one more than the highest name in your log. Look at the events and not just the groups, since a part can split off and merge away in one report.
+
+```stet
+import local/lifestories { Event, Name, Point, Settings, Tracker }
+
+fn new_names(event: Event) -> List<Name> {
+  match event {
+    :birth(name) => [name]
+    :split(_, offshoots) => offshoots
+    :merger(_, _) | :ending(_) => []
+  }
+}
+
+fn main() {
+  // This is what the program logged before it stopped.
+  log: List<Event> = [:birth(1), :birth(2), :split(1, [3]), :merger(2, [3])]
+
+  var tracker = Tracker.new(Settings { cell_widths: [100.0], half_life: 10m, dense_weight: 1.0 })
+  if log.flat_map(new_names).max() is some(highest) { tracker.set_next_name(highest + 1) }
+
+  now = Clock.now()
+  for x in [50.0, 950.0] { tracker.add(Point { time: now, position: [x] }) }
+  for event in tracker.checkpoint(now).events { Console.print("{event}") }
+}
+```
+```text
+#4 appeared
+#5 appeared
+```
+
+A new tracker knows nothing else of the old one. A crowd that's still there is born again under a new name, and its old name gets no ending. Nor can the tracker refuse a name from an earlier run, so keep any later numbers above those too.
+
 ## Choosing settings
 - A cell that steadily gets n points in each half-life settles at a weight of about 1.44 n. Put `dense_weight` well between the background's weight and a crowd's, since a cell that hovers around it makes groups come and go.
 - Half of `dense_weight` for `keep_weight`, and five times `dense_weight` for `naming_weight`, are a fair start. Lower `keep_weight` if groups still fray, and raise it if they linger or stay joined for too long. Put `naming_weight` above a speck's weight and below that of the smallest crowd that you care about. If the same cells are always strays, it may be too high.
 - Take checkpoints often enough that a moving group still covers some of its previous cells. Otherwise it ends, and another is born.
 - Only checkpoints are compared. If a crowd leaves and another gathers in the same cells before the next one, there's no event, and the new crowd has the old name.
 - With many axes, put those that spread the points over the most cells first.
-- A point takes memory until a checkpoint has counted it, and a cell does until it has faded to nearly nothing.
+- A point takes memory until a checkpoint has counted it, and a cell does until it has faded to nearly nothing. Each number that you set and then use takes a few dozen bytes for good.
 
 In two dimensions, ten million points in 900 cells with 1,000 checkpoints took about 4 s, and adding and grouping a million dense cells took 0.7 s (test/large.stet). Early points don't slow the checkpoints before their time, so you can load a whole history first.
 
@@ -121,17 +160,18 @@ Rounding itself stays under a billionth within these limits. Past them, calls st
 Forgetting isn't rounding. When a checkpoint forgets a faint cell, it drops up to a millionth of a point, which can be enough to decide a close case if that cell fills again.
 
 ## What's proved
-These are claims on `Tracker.new`, `add` and `checkpoint` in lifestories.stet, about the reports that you get. They hold for every call that returns, with any settings.
+These are claims on `Tracker.new`, `add`, `set_next_name` and `checkpoint` in lifestories.stet, about the reports that you get. They hold for every call that returns, with any settings.
 - Every warm cell is in exactly one patch, and no other cell is in any. No patch is empty, and two warm cells are in the same patch exactly when a chain of warm cells joins them, each touching the next.
 - Every group is a whole patch, and no cell is in two groups. Every patch that reaches `naming_weight` is a group, and a group whose name wasn't in the previous list always reaches it. A patch's weight is its cells' weights added up as floats.
 - Every cell that reaches `dense_weight` is either in exactly one group or is a stray, and never both. No other cell is a stray.
 - With no `naming_weight`, every warm cell is in exactly one group, and there are no strays.
 - If any of a group's cells is still warm, the patch that shares the most weight is a group and has its name, or one that's within a billionth of it does. It can only lose that in a reported merger, to a previous group that shares at most a billionth less with that part. The name never goes to a part that's lighter than another patch by more than a billionth, or to a group that shares nothing. Shared weight is what the previous group weighed in the cells that both have, added up as floats, and a billionth less is 0.999999999 times as much.
 - A group ends exactly when none of its cells reaches `keep_weight`, and splits exactly when they're in several groups. One is born exactly when it has no cell of a previous group, and is a merger exactly when it has cells of several. Splits and mergers list the right number of names.
-- No two groups have the same name, and a retired name never returns.
+- No two groups have the same name, and a retired name never returns, whatever numbers you set.
+- A report's new names go on from 1, from the number that you set, or from where the previous report left off, and leave out only names that the tracker has already given out. The call itself changes nothing but that number.
 - Applying a report's events to the previous groups' names succeeds, and gives exactly the current groups' names, in order.
 - A point waits, with its own time, until the first checkpoint that isn't before that time. Its cell is its position divided by the widths, as floats, and rounded down, or up if that's by less than a billionth.
-- Settings, points and checkpoints are refused exactly when the table above says. A refused point or checkpoint changes nothing.
+- Settings, points, numbers and checkpoints are refused exactly when the table above says. A refused point, number or checkpoint changes nothing.
 - A checkpoint never loops forever, and no index or size is ever out of range.
 
 The proofs stop at the cells' weights. They take a cell to reach a setting if the weight that the tracker holds for it is at least 0.999999999 times that setting, and don't say that it's the right weight. They also rely on the claims of Stet's own libraries.
@@ -146,7 +186,8 @@ Examples, and random streams that are compared with a slow model (tests/model.te
 - how much weight a point adds, how that fades, and when a cell is forgotten
 - that weights within a billionth do tie, who wins then, and which name survives a merger of parts that have all just split off
 - that the new names in a split lead to its smaller parts, directly or by a merger
-- the order of events, of a group's cells and of strays, and that names count up from 1
+- the order of events, of a group's cells and of strays, and which new group in a report gets which of the new names
+- that after you set a number, reports are just as they would have been apart from the names, which a second tracker tries on every stream
 
 The streams vary the half-life, the thresholds and the cells' widths, in one to three dimensions, with neither, either or both of the optional settings. They have early and late points, points beside an edge, equal weights that checkpoints have rounded, times at any microsecond, and lulls in which cells are forgotten. Weights have to match exactly at whole half-lives, and otherwise to 12 digits.
 
@@ -157,4 +198,4 @@ test/arrival.stet checks that passing points in early, in any order, changes no 
 Only examples check which failure a refused call gives, how failures and events are printed, and `Group.weight`.
 
 ## What's checked at run time
-The count of names panics if it overflows, which takes 2^63 names. That's the one guard that `stet add` mentions. Running out of memory panics too, as does a grid of 2^32 cells.
+The count of names panics if it overflows, which takes 2^63 names. That's the one guard that `stet add` mentions. The package's one call of `panic` is for a group whose name was never given out, which is proved not to happen. Running out of memory panics too, as does a grid of 2^32 cells.

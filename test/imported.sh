@@ -28,7 +28,7 @@ grep 'has 1 unproved guard that' added.txt || { cat added.txt; exit 1; }
 block stet 1 > src/main.stet
 stet prove --fresh
 
-for example in 1 2; do
+for example in 1 2 3; do
   block stet $example > src/main.stet
   stet run src/main.stet > printed.txt
   block text $example | diff - printed.txt
