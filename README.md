@@ -176,7 +176,7 @@ These are claims on `Tracker.new`, `add`, `set_next_name` and `checkpoint` in li
 
 The proofs stop at the cells' weights. They take a cell to reach a setting if the weight that the tracker holds for it is at least 0.999999999 times that setting, and don't say that it's the right weight. They also rely on the claims of Stet's own libraries.
 
-Your own `stet prove` or release proves some of these claims again, which takes about 15 s the first time.
+Your own `stet prove` or release proves some of these claims again, which takes about 30 s the first time.
 
 ## What's only tested
 Examples, and random streams that are compared with a slow model (tests/model.tests), check the rest:
@@ -198,4 +198,4 @@ test/arrival.stet checks that passing points in early, in any order, changes no 
 Only examples check which failure a refused call gives, how failures and events are printed, and `Group.weight`.
 
 ## What's checked at run time
-The count of names panics if it overflows, which takes 2^63 names. That's the one guard that `stet add` mentions. The package's one call of `panic` is for a group whose name was never given out, which is proved not to happen. Running out of memory panics too, as does a grid of 2^32 cells.
+The count of names panics if it overflows, which takes 2^63 names. That's the one guard that `stet add` mentions. It also counts two calls of `panic`, with the libraries'. The package's own is for a group whose name was never given out, which is proved not to happen. Running out of memory panics too, as does a grid of 2^32 cells.

@@ -253,10 +253,14 @@ pub fn Tracker.checkpoint(edit self, now: Moment) -> Report fails OutOfOrder {
   Selection { regions: current, previous, leftover } =
     select_groups(@groups, patches, @grid.settings.naming_weight)
   spec selected = previous
-  by_age = naming.oldest_first(previous, @register)
-  named = naming.name_regions(by_age, current.size, edit @register)
-  proof naming.order_is_ignored(named, by_age, selected)
+  named = naming.name_regions(previous, current.size, edit @register)
   @groups = grouped(named.names, current)
+
+  // Without this step, a program that imports this has to prove the lemmas below too, and can't.
+  prove every name: Name {
+    names_of(@groups).count_of(name) <= Int(@register.has_given(name))
+  }
+
   prove every at, earlier in old @groups {
     names_its_heir(earlier, old @groups, @groups, @patches, named.events)
   } by {
@@ -281,11 +285,6 @@ pub fn Tracker.checkpoint(edit self, now: Moment) -> Report fails OutOfOrder {
 
   proof shares_are_parts(old @groups, selected, current, named.names, @groups)
   proof shares_are_sources(old @groups, selected, current, named.names, @groups)
-  proof events.same_names_same_story(
-    names_of(old @groups),
-    by_age.map(group => group.name),
-    named.events,
-  )
   proof events.apply_gives(names_of(old @groups), named.events, names_of(@groups))
   Report { groups: @groups, events: named.events, strays: @grid.dense_among(leftover) }
 }

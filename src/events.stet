@@ -1,7 +1,5 @@
 // What can happen to a group, and what each event does to a list of names.
 
-import ./register { Register }
-
 // Counting can be set to go on from a lower number, so a lower name isn't always an older one.
 pub type Name = Int
 
@@ -178,33 +176,6 @@ pub spec fn all_fit(names: [Name], events: [Event]) -> Bool {
   all_fit(names, earlier) and last.fits(names, earlier)
 }
 
-// The events bring in just the names that were given out between `before` and `after`, once each,
-// and any name that they retire stays out.
-pub spec fn reuses_no_name(
-  names: [Name],
-  events: [Event],
-  before: Register,
-  after: Register,
-) -> Bool {
-  after.has_counted_from(before)
-    and (every name: Name {
-      if is_living(names, events, name) {
-        after.has_given(name) and (names.has(name) or not before.has_given(name))
-      }
-    })
-    and (every name: Name {
-      events.count(event => event.introduces(name)) == Int(after.has_given_since(before, name))
-    })
-    and every event in events {
-      every name: Name {
-        (if event.introduces(name) { after.has_given_since(before, name) })
-          and (if event.retires(name) {
-            after.has_given(name) and not is_living(names, events, name)
-          })
-      }
-    }
-}
-
 pub spec fn is_ascending(names: [Name]) -> Bool {
   every j in 0..names.size {
     every i in 0..j { names[i] <= names[j] }
@@ -233,7 +204,7 @@ proof fn ascending_lists_agree(names: [Name], others: [Name]) {
 
 // The order of the names makes no difference to the events.
 pub proof fn same_names_same_story(names: [Name], others: [Name], events: [Event]) {
-  require is_permutation(names, others)
+  require every name: Name { names.count_of(name) == others.count_of(name) }
   claim every name: Name {
     is_living(names, events, name) == is_living(others, events, name)
   }

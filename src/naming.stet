@@ -7,7 +7,7 @@
 part proofs/naming
 
 import ./events {
-  Counted, Event, Name, all_fit, divisions, eventful, goes_on_as, is_living, reuses_no_name, unions,
+  Counted, Event, Name, all_fit, divisions, eventful, goes_on_as, is_living, unions,
 }
 import ./register { Register }
 import ./weights { is_nearly_at_least, reaches }
@@ -76,6 +76,29 @@ type Journal {
 }
   claim all_fit(@old_names, @events)
   claim reuses_no_name(@old_names, @events, @old_register, @register)
+
+// The events bring in just the names that were given out between `before` and `after`, once each,
+// and any name that they retire stays out.
+spec fn reuses_no_name(names: [Name], events: [Event], before: Register, after: Register) -> Bool {
+  opaque
+  after.has_counted_from(before)
+    and (every name: Name {
+      if is_living(names, events, name) {
+        after.has_given(name) and (names.has(name) or not before.has_given(name))
+      }
+    })
+    and (every name: Name {
+      events.count(event => event.introduces(name)) == Int(after.has_given_since(before, name))
+    })
+    and every event in events {
+      every name: Name {
+        (if event.introduces(name) { after.has_given_since(before, name) })
+          and (if event.retires(name) {
+            after.has_given(name) and not is_living(names, events, name)
+          })
+      }
+    }
+}
 
 // How many groups have this name, which is 0 or 1. The proofs balance it against the parts' names.
 spec fn Journal.holders(self, name: Name) -> Int { Int(is_living(@old_names, @events, name)) }
@@ -216,12 +239,15 @@ fn survivor_position(parts: [Part]) -> Int? {
   ) else largest
 }
 
-pub fn oldest_first(take previous: List<Predecessor>, register: Register) -> List<Predecessor> {
+fn oldest_first(take previous: List<Predecessor>, register: Register) -> List<Predecessor> {
   spec old_names = (old previous).map(group => group.name)
 
   proved require every name in old_names { register.has_given(name) }
   claim is_permutation(result, old previous)
-  claim is_permutation(result.map(group => group.name), old_names)
+  claim every name: Name {
+    result.map(group => group.name).count_of(name) == old_names.count_of(name)
+  }
+
   claim is_oldest_first(eventful(share_counts(result)), register)
 
   previous.sort_by(group => register.seniority(group.name))
@@ -229,12 +255,53 @@ pub fn oldest_first(take previous: List<Predecessor>, register: Register) -> Lis
   previous
 }
 
-// A tie goes to the predecessor that's listed first.
+// The oldest predecessor's events come first, and it wins a tie.
 pub fn name_regions(
-  previous: [Predecessor],
+  take previous: List<Predecessor>,
   region_count: Size,
   edit register: Register,
 ) -> Naming {
+  spec old_names = (old previous).map(group => group.name)
+
+  proved require every name in old_names {
+    register.has_given(name) and old_names.count_of(name) == 1
+  }
+
+  proved require every group in previous {
+    every share in group.shares { share.region < region_count and share.weight > 0.0 }
+  }
+
+  claim result.names.size == region_count
+  claim all_fit(old_names, result.events)
+  claim reuses_no_name(old_names, result.events, old register, register)
+  claim every name: Name {
+    result.names.count_of(name) == Int(is_living(old_names, result.events, name))
+  }
+
+  claim every name: Name { result.names.count_of(name) <= Int(register.has_given(name)) }
+  claim every group in old previous { result.continues(group, old previous) }
+
+  // No other region has the group's name.
+  claim every group in old previous {
+    every region, name in result.names {
+      if name == group.name { group.heir_share() is some(share) and share.region == region }
+    }
+  }
+
+  // There's an event for each group and each region that doesn't have exactly one share.
+  claim is_permutation(divisions(result.events), eventful(share_counts(old previous)))
+  claim is_oldest_first(divisions(result.events), old register)
+  claim unions(result.events) == eventful(source_counts(old previous, result.names))
+
+  by_age = oldest_first(previous, register)
+  named = name_in_order(by_age, region_count, edit register)
+  proof order_is_ignored(named, by_age, old previous)
+  proof events.same_names_same_story(old_names, by_age.map(group => group.name), named.events)
+  named
+}
+
+// A tie goes to the predecessor that's listed first.
+fn name_in_order(previous: [Predecessor], region_count: Size, edit register: Register) -> Naming {
   spec old_names = previous.map(group => group.name)
 
   proved require every name in old_names {
@@ -252,6 +319,7 @@ pub fn name_regions(
     result.names.count_of(name) == Int(is_living(old_names, result.events, name))
   }
 
+  claim every name: Name { result.names.count_of(name) <= Int(register.has_given(name)) }
   claim every group in previous { result.continues(group, previous) }
 
   // No other region has the group's name.

@@ -69,6 +69,6 @@ test "the group that was named first is the older, even if its name is higher" {
     Predecessor.new(7, [Share { region: 1, weight: 2.0 }, Share { region: 2, weight: 1.0 }]),
   ]
 
-  expect name_regions(oldest_first(previous, register), 3, edit register)
+  expect name_regions(previous, 3, edit register)
     == Naming { names: [5, 7, 4], events: [:split(7, [4]), :split(3, [5]), :merger(7, [3])] }
 }

@@ -22,8 +22,9 @@ stet new . tool empty
 rm -f src/main.tests
 stet add "$package" local/lifestories > added.txt 2>&1 || { cat added.txt; exit 1; }
 
-# The only guard that's left is on the count of names, which overflows at 2^63.
-grep 'has 1 unproved guard that' added.txt || { cat added.txt; exit 1; }
+# The only guard that's left is on the count of names, which overflows at 2^63. The calls of
+# `panic` came with the register and its sorted map.
+grep 'has 2 calls of `panic`, 1 unproved guard that' added.txt || { cat added.txt; exit 1; }
 
 block stet 1 > src/main.stet
 stet prove --fresh

@@ -13,7 +13,7 @@ proof fn events_keep_order(previous: [Predecessor], register: Register) {
 }
 
 // What's true of the predecessors in order of age is true of them as they were passed in.
-pub proof fn order_is_ignored(named: Naming, by_age: [Predecessor], previous: [Predecessor]) {
+proof fn order_is_ignored(named: Naming, by_age: [Predecessor], previous: [Predecessor]) {
   require is_permutation(by_age, previous)
   require every group in by_age { named.continues(group, by_age) }
   claim every group in previous { named.continues(group, previous) }
