@@ -95,6 +95,8 @@ pub fn Register.seniority(self, name: Name) -> (Size, Name) {
   proved require @has_given(name)
   claim result.0 == @turn_of(name) and result.1 == name
 
+  // Every checkpoint asks this of every group, so the usual case skips the search.
+  if @runs.size == 1 { return (0, name) }
   run = @run_with(name) else panic("the name has been given out")
   (run.turn, name)
 }
