@@ -160,23 +160,41 @@ Rounding itself stays under a billionth within these limits. Past them, calls st
 Forgetting isn't rounding. When a checkpoint forgets a faint cell, it drops up to a millionth of a point, which can be enough to decide a close case if that cell fills again.
 
 ## What's proved
-These are claims on `Tracker.new`, `add`, `set_next_name` and `checkpoint` in lifestories.stet, about the reports that you get. They hold for every call that returns, with any settings.
-- Every warm cell is in exactly one patch, and no other cell is in any. No patch is empty, and two warm cells are in the same patch exactly when a chain of warm cells joins them, each touching the next.
-- Every group is a whole patch, and no cell is in two groups. Every patch that reaches `naming_weight` is a group, and a group whose name wasn't in the previous list always reaches it. A patch's weight is its cells' weights added up as floats.
+These rules are claims on `Tracker.new`, `add`, `set_next_name` and `checkpoint` in lifestories.stet. They hold with any settings, for every call that returns.
+
+**The proofs don't say that a cell's weight is right.** They start from the weight that the tracker holds for each cell. That a point adds to that weight, and how it fades, are only tested. The proofs also rely on the claims of Stet's own libraries.
+
+Below, a weight *reaches* a setting, or *ties* with a larger weight, if it's at least 0.999999999 times as much. A group's *parts* are the patches that have any of its cells at the next checkpoint. The weight that it *shares* with a part is what those cells weighed at the earlier checkpoint. Weights are added up as floats.
+
+**Cells and groups**
+- Every warm cell is in exactly one patch, and no other cell is in any. No patch is empty.
+- Two warm cells are in the same patch exactly when a chain of warm cells joins them, each touching the next.
+- Every group is a whole patch, and no cell is in two groups.
+- Every patch that reaches `naming_weight` is a group, and every group with a new name reaches it.
 - Every cell that reaches `dense_weight` is either in exactly one group or is a stray, and never both. No other cell is a stray.
 - With no `naming_weight`, every warm cell is in exactly one group, and there are no strays.
-- If any of a group's cells is still warm, the patch that shares the most weight is a group and has its name, or one that's within a billionth of it does. It can only lose that in a reported merger, to a previous group that shares at most a billionth less with that part. The name never goes to a part that's lighter than another patch by more than a billionth, or to a group that shares nothing. Shared weight is what the previous group weighed in the cells that both have, added up as floats, and a billionth less is 0.999999999 times as much.
-- A group ends exactly when none of its cells reaches `keep_weight`, and splits exactly when they're in several groups. One is born exactly when it has no cell of a previous group, and is a merger exactly when it has cells of several. Splits and mergers list the right number of names.
-- No two groups have the same name, and a retired name never returns, whatever numbers you set.
-- A report's new names go on from 1, from the number that you set, or from where the previous report left off, and leave out only names that the tracker has already given out. The call itself changes nothing but that number.
+
+**Events**
+- A group ends exactly when none of its cells reaches `keep_weight`, and splits exactly when its cells are now in several groups.
+- A group is born exactly when it has no cell of a previous group, and comes from a merger exactly when it has cells of several.
+- Splits and mergers list the right number of names.
 - Applying a report's events to the previous groups' names succeeds, and gives exactly the current groups' names, in order.
-- A point waits, with its own time, until the first checkpoint that isn't before that time. Its cell is its position divided by the widths, as floats, and rounded down, or up if that's by less than a billionth.
-- Settings, points, numbers and checkpoints are refused exactly when the table above says. A refused point, number or checkpoint changes nothing.
+
+**Names**
+- Unless a group ends, its name goes to the part that shares the most weight with it, or to one that ties. That part is a group, and no other patch gets the name.
+- That part only loses the name in a reported merger. The group whose name it takes shared more weight with it, or tied.
+- No two groups have the same name. A tracker never brings back a name that it has retired, whatever numbers you set.
+- New names go on from the number that you set, or else from where counting had got to, which is 1 at first. Counting only skips names that the tracker has already given out.
+- `set_next_name` changes nothing in the tracker but that number.
+
+**Calls**
+- A point waits, with its own time, until the first checkpoint that isn't before that time.
+- A point's cell is its position divided by the widths, as floats, and rounded down. Less than a billionth below a whole number, it's rounded up.
+- Settings, points, numbers and checkpoints are refused exactly when the table of calls says. The claim about points takes its limit from the code, so it's only tested that the limit is 2^53 cells.
+- A refused point, number or checkpoint changes nothing.
 - A checkpoint never loops forever, and no index or size is ever out of range.
 
-The proofs stop at the cells' weights. They take a cell to reach a setting if the weight that the tracker holds for it is at least 0.999999999 times that setting, and don't say that it's the right weight. They also rely on the claims of Stet's own libraries.
-
-Your own `stet prove` or release proves some of these claims again, which takes about 30 s the first time.
+Your own `stet prove` or release proves some of these claims again, which takes about 30 s the first time. It fails if a claim of yours relies on the rule about applying events, since that proof only passes inside the package.
 
 ## What's only tested
 Examples, and random streams that are compared with a slow model (tests/model.tests), check the rest:
