@@ -20,3 +20,39 @@ Unless they say otherwise, cases have one axis, a width of 1, a half-life of 10 
 5. **An importer can't rely on the claim about applying events.** Wrap `checkpoint` in a function that claims `apply_events(names_of(old tracker.groups), result.events) == names_of(result.groups)` if it succeeds. `stet prove` fails on three of the package's own proof steps ("a proof's list, whose items have no limit"), and it may be a gap in Stet. Three simpler claims about `checkpoint` passed.
 6. **Going back to a lower number again and again takes quadratic time.** Set 25,000, then 24,999 and so on down to 1, with two births after each, so that the second has to pass over every name so far. That took 21 s, and 10,000 took 3 s. I doubt that a user would do it. It bears on the open question in NOTES.md, since refusing lower numbers would rule it out.
 7. **README.md's way to restart stops working at the limit.** Once the log has #1000000000000000 or above, one more than its highest name is refused. The ticket asks for both that limit and counting past it.
+
+## 2027-01-09, at 281ff3c
+**I found one bug: memory grows without limit when a few points are dated far ahead.** I saw no wrong report.
+
+### What I tried
+I looked where the review above didn't, through a separate program that imports the package.
+- Peak memory over long runs, of up to 432 million points, with and without early points among the live ones.
+- Up to 500,000 checkpoints with points waiting: a history loaded newest first, points that all fall due at once, and leads of any length. Each took under 2 s.
+- Bell-shaped crowds on 4 to 500 axes, and a checkpoint after each point. The times fit README.md's warnings. The slowest was 51 s for 175,000 cells on 10 axes, so gap 1 above isn't only about yes/no axes.
+- Late points before a split, a checkpoint at a wrong time, a copied tracker, the longest half-life, and odd lists for `apply_events`. A build for JavaScript printed the same for these as a native one.
+- The demo, and writing events and a tracker to JSON or bytes.
+
+### Bug: points that have been counted still take memory, if their cell had an early point
+**Input.** There's one axis, a width of 1, a half-life of 10 minutes and a `dense_weight` of 1. A busy cell has one sensor whose clock is a year fast:
+```stet
+for minute in 0..43_200 {
+  now = Moment.epoch() + 1m * minute
+  for _ in 0..10_000 { tracker.add(Point { time: now, position: [0.0] }) }
+  tracker.add(Point { time: now + 24h * 365, position: [0.0] })
+  _ = tracker.checkpoint(now)
+}
+```
+**The right answer** is a few MB. README.md says that "a point takes memory until a checkpoint has counted it", and that an early one just waits for its time. No more than 53,200 points are ever uncounted here, and only one cell has weight.
+
+**What it did.** The peak was 171 MB after a day of this stream, 1,251 MB after a week and **5,405 MB after the 30 days**. That's 128 KB for each waiting point, and README.md says that running out of memory panics. With the early points at `[5.0]`, the groups are the same and the peak stays under 14 MB, which is the least that I could measure.
+
+It doesn't take a bad clock. With 60,000 points a minute over 100 cells, of which 1 in 100 is a booking for the next day, the peak is 1,145 MB after a day, for 864,000 waiting points. It then stays there. With no bookings it's under 14 MB.
+
+### More gaps for the owner to decide, worst first
+The settings are as in the bug, unless a case says otherwise.
+
+1. **Late points have no say in who keeps a name.** Cells 0 to 2 get 4, 1 and 102 points, all dated 0, and there are checkpoints at 0 and 10 minutes. #1 goes on as cell 2, which weighs 51. If 100 of cell 2's points are passed in just after the first checkpoint, the weights come out the same, but #1 goes on as cell 0, which weighs 2. That follows from NOTES.md's rule for shared weight, but its rule 6 and README.md's table read as if lateness made no difference.
+2. **Yes/no axes can't tell crowds apart at a width of 1.** On three axes, 100 points at (0, 0, 0) and 100 at (1, 1, 1) are one group, since all such cells touch. A width of 0.5 gives two. SPEC.md names customer habits, and README.md speaks of on/off axes, but gives no advice on their width.
+3. **One checkpoint at a wrong time spoils a tracker.** After a checkpoint that's a year ahead, every group has ended, and one at the true time is refused for that year. `OutOfOrder` is documented, but the only way on is a new tracker, or a copy made beforehand.
+4. **The package has no way to read logged events back.** README.md's restart example begins with the log as a `List<Event>`. But an importer's `json.encode` of events doesn't compile, it can't add `Event is Json`, and nothing parses the printed form. So each user has to write a format of their own. A `Tracker` can't be saved either, so waiting points are lost at a restart.
+5. **No axis wraps round.** Headings of 359.5 and 0.5 degrees are two groups, as a crowd on the date line or around midnight would be. README.md doesn't mention it.
