@@ -2,6 +2,7 @@
 // and not on how many points have been counted.
 
 import lifestories { Point, Settings, Tracker }
+import random { Rng }
 import unix { Process }
 
 const megabyte = 1_000_000
@@ -38,6 +39,50 @@ fn confirm_groups(case: Str, tracker: Tracker, expected: Str) {
   })
 
   if told.join("; ") != expected { fail Problem { case, problem: "the groups are {told}" } }
+}
+
+// Whether a rush of points is in one cell, in a few, or mostly in cells of their own. The peak
+// only shows what a tracker holds on to if many are kept, so `trackers` says how many to try.
+table Spread | cells: Int | trackers: Size {
+  single     | 1          | 300
+  few        | 30         | 300
+  scattered  | 30_000     | 60
+}
+
+// When a rush's points are passed in: once they're due, a minute before, at any time, or first.
+type Lead = punctual | short | varied | whole
+
+// A tracker that has counted a rush of points, and then forgotten their cells. A few of those still
+// have a point waiting.
+fn after_rush(edit rng: Rng, spread: Spread, lead: Lead) -> Tracker {
+  var tracker = street()
+  minutes = 1 + rng.below(5)
+  for _ in 0..1 + rng.below(50) { put(edit tracker, year, rng.below(spread.cells)) }
+  for now in 0..minutes {
+    count = if lead is not :whole { 60_000 / minutes } else if now == 0 { 60_000 } else { 0 }
+    for _ in 0..count {
+      time = match lead {
+        :punctual => now - rng.below(3)
+        :short => now + 1
+        :varied | :whole => now + rng.below(minutes + 1 - now)
+      }
+
+      put(edit tracker, time, rng.below(spread.cells))
+    }
+
+    _ = tracker.checkpoint(minute(now))
+  }
+
+  _ = tracker.checkpoint(minute(day))
+  tracker
+}
+
+// A tracker with so little left in it needs a few kilobytes, whatever it has been through.
+fn rushes(edit rng: Rng, spread: Spread, lead: Lead) {
+  case = "{spread.trackers} trackers after a rush, {spread.name} and {lead.name}"
+  trackers = List.filled_by(spread.trackers, _ => after_rush(edit rng, spread, lead))
+  confirm_peak(case, 25)
+  for tracker in trackers { confirm_groups(case, tracker, "") }
 }
 
 fn fast_clock() {
@@ -85,5 +130,11 @@ fn next_day_bookings() {
 fn main() {
   fast_clock()
   moving_crowd()
+
+  var rng = random.new(1)
+  for spread in Spread.all {
+    for lead in Lead.all { rushes(edit rng, spread, lead) }
+  }
+
   next_day_bookings()
 }
