@@ -17,6 +17,7 @@
 11. A group ends exactly when none of its cells reaches `keep_weight`, and a group whose name wasn't in the previous list always reaches `naming_weight`.
 12. A second checkpoint at the same time, with no points added, reports no events, and the same groups and strays.
 13. Setting the number for the next name changes only what new groups are called. Which cells are in a group, their weights, the strays and what happens to each group are just as they would have been.
+14. Memory depends on the points that are still waiting and the cells that still have weight, and not on how many points have been counted.
 
 ## Other rules
 - Every point weighs 1 at its own time. A weight reaches `dense_weight`, `keep_weight` or `naming_weight` if it falls short by no more than a billionth of that setting.

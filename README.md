@@ -141,7 +141,7 @@ A new tracker knows nothing else of the old one. A crowd that's still there is b
 - Take checkpoints often enough that a moving group still covers some of its previous cells. Otherwise it ends, and another is born.
 - Only checkpoints are compared. If a crowd leaves and another gathers in the same cells before the next one, there's no event, and the new crowd has the old name.
 - With many axes, put those that spread the points over the most cells first.
-- A point takes memory until a checkpoint has counted it, and a cell does until it has faded to nearly nothing. Each number that you set and then use takes a few dozen bytes for good.
+- A point takes memory until a checkpoint has counted it, whatever else is waiting in its cell, and a cell does until it has faded to nearly nothing. Each number that you set and then use takes a few dozen bytes for good.
 
 In two dimensions, ten million points in 900 cells with 1,000 checkpoints took about 4 s, and adding and grouping a million dense cells took 0.7 s (test/large.stet). Early points don't slow the checkpoints before their time, so you can load a whole history first.
 
@@ -211,7 +211,7 @@ The streams vary the half-life, the thresholds and the cells' widths, in one to 
 
 tests/flicker.tests follows a day of three steady crowds, which has over 200 events without the optional settings, and just three births with them.
 
-test/arrival.stet checks that passing points in early, in any order, changes no report and takes little more time.
+test/arrival.stet checks that passing points in early, in any order, changes no report and takes little more time. test/memory.stet checks that points which have been counted, and cells which have been forgotten, give their memory back.
 
 Only examples check which failure a refused call gives, how failures and events are printed, and `Group.weight`.
 

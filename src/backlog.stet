@@ -1,24 +1,26 @@
 // Holds the points that a checkpoint has found to be early, so that later checkpoints don't have to
 // look at them until they're due.
 
-import ./grid { Coordinate, is_earlier }
+import ./grid { Coordinate }
+import ./peak { Peak }
+import ./times { Times }
 
 // The times of some of one cell's points. A cell can have several batches.
-type Batch { index: List<Coordinate>, times: Heap<Moment>, due: Moment }
-  claim is_heap(@times.items(), is_earlier)
-  claim every time in @times.items() { @due <= time }
+type Batch { index: List<Coordinate>, times: Times, due: Moment }
+  claim every time: Moment {
+    if time < @due { @times.count_of(time) == 0 }
+  }
 
-pub type Backlog { batches: Heap<Batch> }
+pub type Backlog { batches: Heap<Batch>, peak: Peak }
   claim is_heap(@batches.items(), is_due_sooner)
 
 pub fn Backlog.new() -> Backlog {
   claim result.size() == 0
 
-  Backlog { batches: Heap() }
+  Backlog { batches: Heap(), peak: Peak.new() }
 }
 
-pub fn Backlog.put(edit self, index: List<Coordinate>, take times: Heap<Moment>) {
-  proved require is_heap(times.items(), is_earlier)
+pub fn Backlog.put(edit self, index: List<Coordinate>, take times: Times) {
   claim if (old self).has_axes(index.size) { @has_axes(index.size) }
   claim every other: List<Coordinate> {
     every time: Moment {
@@ -27,14 +29,13 @@ pub fn Backlog.put(edit self, index: List<Coordinate>, take times: Heap<Moment>)
     }
   }
 
-  if times.peek() is some(due) { @batches.push(Batch { index, times, due }, is_due_sooner) }
+  if times.earliest() is some(due) { @batches.push(Batch { index, times, due }, is_due_sooner) }
 }
 
 // Removes a batch whose first point is due by `now`, and returns its cell and all of its times.
-pub fn Backlog.take_due(edit self, now: Moment) -> (List<Coordinate>, Heap<Moment>)? {
+pub fn Backlog.take_due(edit self, now: Moment) -> (List<Coordinate>, Times)? {
   claim if result is some((index, times)) {
     @size() < (old self).size()
-      and is_heap(times.items(), is_earlier)
       and (every axes: Int {
         if (old self).has_axes(axes) { @has_axes(axes) and index.size == axes }
       })
@@ -50,6 +51,7 @@ pub fn Backlog.take_due(edit self, now: Moment) -> (List<Coordinate>, Heap<Momen
 
   if (try @batches.peek()).due > now { return none }
   Batch { index, times, .. } = try @batches.pop(is_due_sooner)
+  if @peak.should_shrink(@batches.size + 1, @batches.size) { @batches.shrink_to_fit() }
   (index, times)
 }
 
@@ -80,9 +82,9 @@ pub spec fn Backlog.is_after(self, now: Moment) -> Bool {
 
 pub spec fn count_in(
   cell: List<Coordinate>,
-  times: Heap<Moment>,
+  times: Times,
   index: List<Coordinate>,
   time: Moment,
 ) -> Int {
-  if cell == index { times.items().count_of(time) } else { 0 }
+  if cell == index { times.count_of(time) } else { 0 }
 }

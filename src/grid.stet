@@ -1,6 +1,8 @@
 // A sparse grid whose cells hold the fading weight of the points that fell in them.
 
 import ./backlog { Backlog }
+import ./peak { Peak }
+import ./times { Times }
 import ./weights { is_nearly_at_least, reaches }
 
 // Past 2^53, a float can't tell a cell from its neighbor.
@@ -87,8 +89,7 @@ pub OutOfOrder is Shown {
 
 // `weight` is as of the grid's time. The points in `waiting` aren't part of it yet, since the next
 // checkpoint may come before some of them.
-type Tally { weight: F64 = 0.0, waiting: Heap<Moment> = Heap() }
-  claim is_heap(@waiting.items(), is_earlier)
+type Tally { weight: F64 = 0.0, waiting: Times = Times.new() }
 
 // Each checkpoint goes through all of `tallies`, so early points are set aside in `backlog`, where
 // they cost nothing until they're due.
@@ -96,6 +97,7 @@ pub type Grid {
   pub readonly settings: Settings,
   pub readonly time: Moment?,
   tallies: Map<List<Coordinate>, Tally>,
+  tallies_peak: Peak,
   backlog: Backlog,
 }
   claim @settings.cell_widths.size > 0
@@ -116,7 +118,7 @@ pub fn Grid.new(take settings: Settings) -> Grid fails BadSettings {
   if not is_positive(settings.dense_weight) { fail :dense_weight }
   if not (0.0 < settings.weight_to_stay() <= settings.dense_weight) { fail :keep_weight }
   if settings.naming_weight is some(weight) and not is_positive(weight) { fail :naming_weight }
-  Grid { settings, time: none, tallies: Map(), backlog: Backlog.new() }
+  Grid { settings, time: none, tallies: Map(), tallies_peak: Peak.new(), backlog: Backlog.new() }
 }
 
 fn is_positive(number: F64) -> Bool { number.is_finite() and number > 0.0 }
@@ -127,7 +129,7 @@ pub fn Grid.add(edit self, point: Point) fails BadPoint {
   claim if fails { identical(self, old self) } else { @has_queued(point, old self) }
 
   index = cell_index(point.position, @settings.cell_widths)
-  @tallies.get_or_insert(index, Tally {}).waiting.push(point.time, is_earlier)
+  @tallies.get_or_insert(index, Tally {}).waiting.add(point.time)
 }
 
 fn cell_index(position: [F64], widths: [F64]) -> List<Coordinate> fails BadPoint {
@@ -186,16 +188,18 @@ pub fn Grid.advance(edit self, now: Moment) fails OutOfOrder {
     }
 
     tally.weight *= remaining
-    tally.count_due(now, half_life)
 
-    // Taking the whole heap also gives back the memory that a burst of points took.
-    @backlog.put(index, replace(edit tally.waiting, Heap()))
+    // Adding the oldest first makes the rounding the same whatever order the points came in.
+    tally.waiting.take_due(now, time => { tally.weight += weight_after(now - time, half_life) })
+    @backlog.put(index, replace(edit tally.waiting, Times.new()))
   }
 
   // This mustn't grow with the threshold, or frequent checkpoints would wipe a cell that's filling
   // slowly.
   least = negligible * min(1.0, @settings.weight_to_stay())
+  before = @tallies.size
   @tallies.retain((_, tally) => tally.weight > least)
+  if @tallies_peak.should_shrink(before, @tallies.size) { @tallies.shrink_to_fit() }
   @time = now
 }
 
@@ -213,48 +217,9 @@ fn Grid.recall_due(edit self, now: Moment) {
       every time: Moment { @waiting(other, time) == (old self).waiting(other, time) }
     }
 
-    @tallies.get_or_insert(index, Tally {}).take_back(times)
+    @tallies.get_or_insert(index, Tally {}).waiting.add_all(times)
   }
 }
-
-fn Tally.take_back(edit self, take times: Heap<Moment>) {
-  proved require is_heap(times.items(), is_earlier)
-  claim every time: Moment {
-    @waiting.items().count_of(time)
-      == (old @waiting).items().count_of(time) + (old times).items().count_of(time)
-  }
-
-  // A large batch can come back at every checkpoint, so it's the smaller heap that's gone through.
-  if times.size > @waiting.size { swap(edit times, edit @waiting) }
-  spec kept = @waiting.items()
-  for at, time in times.unordered() {
-    invariant is_permutation(@waiting.items(), kept + times.unordered()[..at])
-
-    @waiting.push(time, is_earlier)
-  }
-}
-
-fn Tally.count_due(edit self, now: Moment, half_life: Duration) {
-  claim every time: Moment {
-    @waiting.items().count_of(time)
-      == if time > now { (old @waiting).items().count_of(time) } else { 0 }
-  }
-
-  // Adding the oldest first makes the rounding the same whatever order the points came in.
-  while @waiting.peek() is some(time) and time <= now {
-    decreases @waiting.size
-    invariant every later: Moment {
-      if later > now {
-        @waiting.items().count_of(later) == (old @waiting).items().count_of(later)
-      }
-    }
-
-    @weight += weight_after(now - time, half_life)
-    _ = @waiting.pop(is_earlier)
-  }
-}
-
-pub fn is_earlier(a: Moment, b: Moment) -> Bool { a < b }
 
 fn weight_after(age: Duration, half_life: Duration) -> F64 {
   (-F64(age.micros()) / F64(half_life.micros())).exp2()
@@ -300,7 +265,7 @@ pub spec fn Grid.can_place(self, position: [F64]) -> Bool {
 
 // How many points with this time are waiting to be counted in a cell.
 spec fn Grid.waiting(self, index: List<Coordinate>, time: Moment) -> Int {
-  (if @tallies.get(index) is some(tally) { tally.waiting.items().count_of(time) } else { 0 })
+  (if @tallies.get(index) is some(tally) { tally.waiting.count_of(time) } else { 0 })
     + @backlog.count_of(index, time)
 }
 
