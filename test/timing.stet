@@ -1,6 +1,8 @@
 // Times the inputs that a tracker could be needlessly slow on.
 
+import graph
 import lifestories { Point, Report, Settings, Tracker }
+import random { Rng }
 
 data Problem { case: Text, problem: Text }
 
@@ -56,7 +58,56 @@ fn two_crowds_of_habits() {
   }
 }
 
+// How cells are spread along each axis. In `alike_at_first`, only the last few axes vary, and in
+// `apart_at_last`, they're all yes/no but for a wide one at the end.
+type Shape = yes_no | mostly_no | three_way | bell | alike_at_first | apart_at_last
+
+fn random_index(edit rng: Rng, shape: Shape, axes: Size) -> List<Int> {
+  List.filled_by(axes, axis => match shape {
+    :yes_no => rng.below(2)
+    :mostly_no => Int(rng.chance(0.1))
+    :three_way => rng.below(3)
+    :bell => rng.below(2) + rng.below(2) + Int(rng.chance(0.1))
+    :alike_at_first => if axis < axes - 8 { 0 } else { rng.below(4) }
+    :apart_at_last => rng.below(if axis < axes - 1 { 2 } else { 10_000 })
+  })
+}
+
+// Groups sorted cells by plainly comparing every pair.
+fn plain_groups(indexes: [List<Int>]) -> List<List<List<Int>>> {
+  var sets = graph.UnionFind.new()
+  for j, b in indexes {
+    for i, a in indexes[..j] {
+      if every axis in 0..a.size { -1 <= a[axis] - b[axis] <= 1 } { _ = sets.union(i, j) }
+    }
+  }
+
+  var groups = Map<Size, List<List<Int>>>()
+  for at, index in indexes { groups.get_or_insert(sets.find(at), []).push(index) }
+  groups.values()
+}
+
+// Whatever the shape, a checkpoint finds those groups, and doesn't take much longer.
+fn compare_with_pairs(edit rng: Rng, shape: Shape, axes: Size) {
+  case = "{axes} axes, {shape.name}"
+  indexes = Set.of(List.filled_by(5000, _ => random_index(edit rng, shape, axes))).keys().sorted()
+  plain_start = Clock.monotonic()
+  expected = plain_groups(indexes)
+  start = Clock.monotonic()
+  report = first_report(indexes)
+
+  // The machine may be busy.
+  confirm_time(case, start, (start - plain_start) * 2 + 250ms)
+  found = report.groups.map(group => group.cells.map(cell => cell.index.map(n => Int(n))))
+  confirm(found == expected, case, "the groups are wrong")
+}
+
 fn main() {
   one_crowd_of_habits()
   two_crowds_of_habits()
+
+  var rng = random.new(1)
+  for shape in Shape.all {
+    for axes in [10, 20, 60] { compare_with_pairs(edit rng, shape, axes) }
+  }
 }
