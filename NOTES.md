@@ -43,4 +43,3 @@
 - The events rebuild the list of names, in order, and not the groups' cells. A group that only drifts, grows or shrinks has no event.
 - A report lists splits and endings first, oldest group first, and then mergers and births, in order of each group's lowest cell.
 - A checkpoint may be at the same time as the previous one.
-- Axes are taken in the order given, so with many of them a checkpoint can be slow unless they follow README.md's advice.

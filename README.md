@@ -145,7 +145,7 @@ A new tracker knows nothing else of the old one. A crowd that's still there is b
 
 In two dimensions, ten million points in 900 cells with 1,000 checkpoints took about 4 s, and adding and grouping a million dense cells took 0.7 s (test/large.stet). Early points don't slow the checkpoints before their time, so you can load a whole history first.
 
-A checkpoint's time grows with the number of cells that still have weight. In many dimensions it can grow with the square of the number of dense cells, if they touch or are only told apart by the last axes. On 19 on/off axes and one wide one, 20,000 dense cells took 28 s with the wide axis last, and 8 ms with it first.
+A checkpoint's time grows with the number of cells that still have weight. In many dimensions it can grow with the square of the number of dense cells, if they touch or are only told apart by the last axes. At worst, that's about as slow as comparing every pair of them. 20,000 dense cells on 20 yes/no axes took about 1 s. If one of the axes is wide, they took 2.5 s with that one last, and 10 ms with it first.
 
 ## Rounding
 Floats round, so the package allows a billionth where that would change the story.
@@ -211,7 +211,7 @@ The streams vary the half-life, the thresholds and the cells' widths, in one to 
 
 tests/flicker.tests follows a day of three steady crowds, which has over 200 events without the optional settings, and just three births with them.
 
-test/arrival.stet checks that passing points in early, in any order, changes no report and takes little more time. test/memory.stet checks that points which have been counted, and cells which have been forgotten, give their memory back.
+test/arrival.stet checks that passing points in early, in any order, changes no report and takes little more time. test/memory.stet checks that points which have been counted, and cells which have been forgotten, give their memory back. test/timing.stet checks that a checkpoint on many axes isn't much slower than comparing every pair of cells.
 
 Only examples check which failure a refused call gives, how failures and events are printed, and `Group.weight`.
 

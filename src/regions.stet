@@ -86,15 +86,16 @@ fn label(cells: [Cell]) -> List<Size> {
   for at, cell in cells {
     invariant joins_all_neighbors(sets, cells[..at])
 
-    neighbors = touching(cells[..at], cell.index)
-    for done, other in neighbors {
-      invariant joins_only_chains(sets, cells)
-      invariant every each in neighbors[..done] {
-        sets.smallest_in_set(each) == sets.smallest_in_set(at)
+    spans = nearby(cells[..at], cell.index)
+    for done, span in spans {
+      invariant joins_only_chains(sets, cells) and joins_all_neighbors(sets, cells[..at])
+      invariant every other in 0..at {
+        if covers(spans[..done], other) and touches(cells[other].index, cell.index) {
+          sets.smallest_in_set(other) == sets.smallest_in_set(at)
+        }
       }
 
-      proof touching_joins_chains(cells, cells[other].index, cell.index)
-      _ = sets.union(at, other)
+      join_touching(edit sets, cells, at, span)
     }
   }
 
@@ -108,6 +109,44 @@ fn label(cells: [Cell]) -> List<Size> {
   }
 
   labels
+}
+
+// Joins the cell at `at` to those in the span that it touches.
+fn join_touching(edit sets: graph.UnionFind, cells: [Cell], at: Size, span: Span) {
+  require at < cells.size < 1 << 32
+  proved require is_in_order(cells), span.is_near(cells[..at], cells[at].index)
+  proved require joins_only_chains(sets, cells)
+  claim joins_only_chains(sets, cells) and keeps_joins(sets, old sets)
+  claim every other in span.start..span.end {
+    if touches(cells[other].index, cells[at].index) {
+      sets.smallest_in_set(other) == sets.smallest_in_set(at)
+    }
+  }
+
+  center = cells[at].index
+  for other in span.start..span.end {
+    invariant joins_only_chains(sets, cells) and keeps_joins(sets, old sets)
+    invariant every done in span.start..other {
+      if touches(cells[done].index, center) {
+        sets.smallest_in_set(done) == sets.smallest_in_set(at)
+      }
+    }
+
+    // In a crowd, most are joined already, and that's quicker to find out.
+    if sets.find(other) == sets.find(at) { continue }
+    if touches_after(cells[other].index, center, span.axes) {
+      proof touching_joins_chains(cells, cells[other].index, center)
+      _ = sets.union(at, other)
+    }
+  }
+}
+
+// Whether two cells touch, given that they do on their first few axes.
+fn touches_after(a: [Coordinate], b: [Coordinate], axes: Size) -> Bool {
+  proved require a.size == b.size, is_within(a, b, axes, 1)
+  claim result == touches(a, b)
+
+  every axis in axes..a.size { -1 <= a[axis] - b[axis] <= 1 }
 }
 
 // The region has just the cells that have one label.
@@ -145,14 +184,23 @@ fn gather(cells: [Cell], labels: [Size]) -> List<List<Cell>> {
   regions.values()
 }
 
-// A run of sorted cells whose indexes agree on the axes that have been searched so far.
-type Span { start: Size, end: Size }
+// A run of sorted cells whose indexes agree on the first few axes, which have been searched.
+type Span { start: Size, end: Size, axes: Size }
 
-// The span has some cells, which agree on their first few axes and are next to `center` on those.
-spec fn Span.is_near(self, cells: [Cell], center: [Coordinate], axes: Int) -> Bool {
+// The most cells that it's quicker to compare one by one than to search among. A search may divide
+// them in three on each axis that's left, so it costs more with more axes.
+table few_cells(axes_left: Int) -> Size {
+  1    => 3
+  2    => 9
+  3    => 27
+  else => 81
+}
+
+// The span has some cells, which agree on its axes and are next to `center` on those.
+spec fn Span.is_near(self, cells: [Cell], center: [Coordinate]) -> Bool {
   @start < @end <= cells.size and every at in @start..@end {
-    is_within(cells[at].index, center, axes, 1)
-      and is_within(cells[at].index, cells[@start].index, axes, 0)
+    is_within(cells[at].index, center, @axes, 1)
+      and is_within(cells[at].index, cells[@start].index, @axes, 0)
   }
 }
 
@@ -160,37 +208,51 @@ spec fn covers(spans: [Span], at: Int) -> Bool {
   any span in spans { span.start <= at < span.end }
 }
 
-// Returns the positions of the cells that touch `center`. There are 3^d places for those, so it
-// doesn't look each one up. It narrows the sorted list an axis at a time, and drops a run as soon
-// as it's empty.
-fn touching(cells: [Cell], center: [Coordinate]) -> List<Size> {
+// Returns spans that have every cell that touches `center`. There are 3^d places for those, so it
+// doesn't look each one up. It narrows the sorted list an axis at a time, drops a run as soon as
+// it's empty, and leaves one as it is once it's short.
+fn nearby(cells: [Cell], center: [Coordinate]) -> List<Span> {
   proved require is_in_order(cells), every cell in cells { cell.index.size == center.size }
-  claim every at in result { at < cells.size and touches(cells[at].index, center) }
+  claim every span in result { span.is_near(cells, center) }
   claim every at, cell in cells {
-    if touches(cell.index, center) { result.has(at) }
+    if touches(cell.index, center) { covers(result, at) }
   }
 
   if cells.is_empty() { return [] }
-  var spans: List<Span> = [Span { start: 0, end: cells.size }]
+  var spans: List<Span> = [Span { start: 0, end: cells.size, axes: 0 }], short = List<Span>()
   for axis in 0..center.size {
+    invariant every span in spans { span.axes == axis and span.is_near(cells, center) }
+    invariant every span in short { span.is_near(cells, center) }
     invariant every at, cell in cells {
-      if is_within(cell.index, center, axis, 1) { covers(spans, at) }
+      if touches(cell.index, center) { covers(spans, at) or covers(short, at) }
     }
 
+    move_short(edit spans, edit short, few_cells(center.size - axis))
     spans = narrowed(cells, spans, center, axis)
   }
 
-  // No two cells agree on every axis, so each run is now a single cell.
-  prove every span in spans { span.end == span.start + 1 }
-  spans.map(span => span.start)
+  spans.append(short)
+  spans
+}
+
+// Moves the spans that have no more than `few` cells to `short`.
+fn move_short(edit spans: List<Span>, edit short: List<Span>, few: Size) {
+  claim every span in spans { (old spans).has(span) }
+  claim every span in short { (old spans).has(span) or (old short).has(span) }
+  claim every at: Int {
+    if covers(old spans, at) or covers(old short, at) { covers(spans, at) or covers(short, at) }
+  }
+
+  short.append(spans.filter(span => span.end - span.start <= few))
+  spans.retain(span => span.end - span.start > few)
 }
 
 // Divides each span by the next axis, and keeps the runs that are next to `center` on that too.
 fn narrowed(cells: [Cell], spans: [Span], center: [Coordinate], axis: Size) -> List<Span> {
   require axis < center.size
   proved require is_in_order(cells), every cell in cells { cell.index.size == center.size }
-  proved require every span in spans { span.is_near(cells, center, axis) }
-  claim every span in result { span.is_near(cells, center, axis + 1) }
+  proved require every span in spans { span.axes == axis and span.is_near(cells, center) }
+  claim every span in result { span.axes == axis + 1 and span.is_near(cells, center) }
   claim every at, cell in cells {
     if covers(spans, at) and -1 <= cell.index[axis] - center[axis] <= 1 { covers(result, at) }
   }
@@ -207,7 +269,7 @@ fn narrowed(cells: [Cell], spans: [Span], center: [Coordinate], axis: Size) -> L
         (at < start) == (cells[at].index[axis] < coordinate)
       }
 
-      invariant every each in narrower { each.is_near(cells, center, axis + 1) }
+      invariant every each in narrower { each.axes == axis + 1 and each.is_near(cells, center) }
       invariant every at, cell in cells {
         if (covers(spans[..done], at) or span.start <= at < start)
             and -1 <= cell.index[axis] - middle <= 1 {
@@ -215,8 +277,8 @@ fn narrowed(cells: [Cell], spans: [Span], center: [Coordinate], axis: Size) -> L
         }
       }
 
-      end = first_reaching(cells, Span { start, end: span.end }, axis, coordinate + 1)
-      if end > start { narrower.push(Span { start, end }) }
+      end = first_reaching(cells, Span { ..span, start }, axis, coordinate + 1)
+      if end > start { narrower.push(Span { start, end, axes: axis + 1 }) }
       start = end
     }
   }

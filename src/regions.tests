@@ -1,3 +1,5 @@
+import random
+
 fn cells_at(indexes: [List<Coordinate>]) -> List<Cell> {
   Set.of(indexes).keys().sorted().map(index => Cell { index, weight: 1.0 })
 }
@@ -57,9 +59,31 @@ test "cells at the ends of the grid have neighbors too" {
 
 type Near = Int where -2 <= it <= 2
 
+// The positions of the cells that `label` would take to touch `center`.
+fn touching(cells: [Cell], center: [Coordinate]) -> List<Size> {
+  var found = List<Size>()
+  for span in nearby(cells, center) {
+    for at in span.start..span.end {
+      if touches_after(cells[at].index, center, span.axes) { found.push(at) }
+    }
+  }
+
+  found.sorted()
+}
+
 test "the search finds just the cells that touch" (indexes: List<[Near; 3]>, center: [Near; 3]) {
   cells = cells_at(indexes.map(index => index.map(n => Coordinate(n))))
   expected =
     cells.filter(cell => [0, 1, 2].all(axis => (cell.index[axis] - center[axis]).abs() <= 1))
   expect touching(cells, center.map(n => Coordinate(n))).map(at => cells[at]) == expected
+}
+
+test "it does so among enough cells that some runs are searched and some are short" (seed: Int) {
+  var rng = random.new(seed)
+  indexes =
+    List.filled_by(1 + rng.below(600), _ => List.filled_by(5, _ => Coordinate(rng.below(4))))
+  cells = cells_at(indexes)
+  center = indexes[0]
+  expected = cells.filter(cell => every axis, n in center { (cell.index[axis] - n).abs() <= 1 })
+  expect touching(cells, center).map(at => cells[at]) == expected
 }

@@ -22,6 +22,16 @@ spec fn joins_all_neighbors(sets: graph.UnionFind, cells: [Cell]) -> Bool {
   }
 }
 
+spec fn keeps_joins(sets: graph.UnionFind, before: graph.UnionFind) -> Bool {
+  every i: Size {
+    every j: Size {
+      if before.smallest_in_set(i) == before.smallest_in_set(j) {
+        sets.smallest_in_set(i) == sets.smallest_in_set(j)
+      }
+    }
+  }
+}
+
 proof fn chain_joins(cells: [Cell], chain: Chain, a: List<Coordinate>, b: List<Coordinate>) {
   require chain.leads(a, b), chain.stays_in(cells)
   claim are_joined(cells, a, b)
