@@ -194,7 +194,7 @@ Below, a weight *reaches* a setting, or *ties* with a larger weight, if it's at 
 - A refused point, number or checkpoint changes nothing.
 - A checkpoint never loops forever, and no index or size is ever out of range.
 
-Your own `stet prove` or release proves some of these claims again, which takes about 30 s the first time. It fails if a claim of yours relies on the rule about applying events, since that proof only passes inside the package.
+Your own `stet prove` or release proves some of these claims again, which takes under a minute the first time. Your claims can rely on them. For instance, a function of yours that returns `tracker.checkpoint(now)` can say `claim if succeeds { apply_events(names_of(old tracker.groups), result.events) == names_of(result.groups) }`, with no proof steps. test/relying.sh proves that one and others.
 
 ## What's only tested
 Examples, and random streams that are compared with a slow model (tests/model.tests), check the rest:

@@ -254,9 +254,12 @@ pub fn Tracker.checkpoint(edit self, now: Moment) -> Report fails OutOfOrder {
     select_groups(@groups, patches, @grid.settings.naming_weight)
   spec selected = previous
   named = naming.name_regions(previous, current.size, edit @register)
-  @groups = grouped(named.names, current)
+  in_region_order = grouped(named.names, current)
+  spec ordered = in_region_order
+  @groups = by_name(in_region_order)
+  prove are_named(@groups, named.names, current)
 
-  // Without this step, a program that imports this has to prove the lemmas below too, and can't.
+  // Without this step, every program that imports this would have to prove the lemmas below too.
   prove every name: Name {
     names_of(@groups).count_of(name) <= Int(@register.has_given(name))
   }
@@ -283,8 +286,8 @@ pub fn Tracker.checkpoint(edit self, now: Moment) -> Report fails OutOfOrder {
     @grid.settings.naming_weight,
   )
 
-  proof shares_are_parts(old @groups, selected, current, named.names, @groups)
-  proof shares_are_sources(old @groups, selected, current, named.names, @groups)
+  proof shares_are_parts(old @groups, selected, current, ordered, @groups)
+  proof shares_are_sources(old @groups, selected, current, named.names, ordered, @groups)
   proof events.apply_gives(names_of(old @groups), named.events, names_of(@groups))
   Report { groups: @groups, events: named.events, strays: @grid.dense_among(leftover) }
 }
@@ -388,16 +391,30 @@ fn predecessors(previous: [Group], current: [List<Cell>]) -> List<Predecessor> {
 
 fn grouped(names: [Name], current: [List<Cell>]) -> List<Group> {
   require names.size == current.size
-  claim events.is_ascending(names_of(result))
-  claim are_named(result, names, current)
-  claim is_permutation(result, in_region_order(names, current))
-  claim every name: Name { names_of(result).count_of(name) == names.count_of(name) }
+  claim result.size == names.size
+  claim every at, group in result {
+    group.name == names[at] and identical(group.cells, current[at])
+  }
+
+  claim names_of(result) == names
   claim every index: List<Coordinate> {
     result.sum(group => occurrences(group.cells, index))
       == current.sum(cells => occurrences(cells, index))
   }
 
-  var groups = List.filled_by(names.size, at => Group { name: names[at], cells: current[at] })
+  List.filled_by(names.size, at => Group { name: names[at], cells: current[at] })
+}
+
+fn by_name(take groups: List<Group>) -> List<Group> {
+  claim is_permutation(result, old groups) and events.is_ascending(names_of(result))
+  claim every name: Name {
+    names_of(result).count_of(name) == names_of(old groups).count_of(name)
+  }
+
+  claim every index: List<Coordinate> {
+    memberships(result, index) == memberships(old groups, index)
+  }
+
   groups.sort_by(group => group.name)
   groups
 }

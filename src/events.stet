@@ -182,8 +182,16 @@ pub spec fn is_ascending(names: [Name]) -> Bool {
   }
 }
 
+// A proof's numbers and lists have no limits, and code's do. Stet infers that a lemma needs those
+// when it proves the package, but not when it proves a program that imports it.
+spec fn are_within_limits(names: [Name]) -> Bool {
+  names.size <= Size.max_items()
+    and every name in names { Int.min_value() <= name <= Int.max_value() }
+}
+
 // There's only one ascending list of the living names, so `apply` returns that one.
 pub proof fn apply_gives(names: [Name], events: [Event], expected: [Name]) {
+  require are_within_limits(names), are_within_limits(expected), events.size <= Size.max_items()
   require all_fit(names, events), is_ascending(expected)
   require every name: Name {
     expected.count_of(name) == Int(is_living(names, events, name))
@@ -195,6 +203,7 @@ pub proof fn apply_gives(names: [Name], events: [Event], expected: [Name]) {
 }
 
 proof fn ascending_lists_agree(names: [Name], others: [Name]) {
+  require are_within_limits(names), are_within_limits(others)
   require is_ascending(names), is_ascending(others)
   require every name: Name { names.count_of(name) == others.count_of(name) }
   claim names == others

@@ -208,11 +208,6 @@ proof fn heir_is_named(
   claim names_its_heir(before[at], before, groups, patches, named.events)
 }
 
-spec fn in_region_order(names: [Name], current: [List<Cell>]) -> [Group] {
-  range_list(0, min(names.size, current.size))
-    .map(at => Group { name: names[at], cells: current[at] })
-}
-
 proof fn parts_are_regions(earlier: Group, ordered: [Group], current: [List<Cell>]) {
   require ordered.size == current.size
   require every at, group in ordered { identical(group.cells, current[at]) }
@@ -229,19 +224,18 @@ proof fn shares_are_parts(
   before: [Group],
   previous: [Predecessor],
   current: [List<Cell>],
-  names: [Name],
+  ordered: [Group],
   groups: [Group],
 ) {
   require previous.size == before.size,
-    names.size == current.size,
-    is_permutation(groups, in_region_order(names, current))
+    ordered.size == current.size,
+    is_permutation(groups, ordered)
+  require every at, group in ordered { identical(group.cells, current[at]) }
   require every k, group in before {
     previous[k].name == group.name and are_shares(previous[k].shares, group.cells, current)
   }
 
   claim naming.share_counts(previous) == part_counts(before, groups)
-
-  ordered = in_region_order(names, current)
 
   // Without this step the search only just passes, and can fail in a program that imports this.
   prove every k, earlier in before {
@@ -261,11 +255,16 @@ proof fn shares_are_sources(
   previous: [Predecessor],
   current: [List<Cell>],
   names: [Name],
+  ordered: [Group],
   groups: [Group],
 ) {
   require previous.size == before.size,
-    names.size == current.size,
-    is_permutation(groups, in_region_order(names, current))
+    names.size == current.size == ordered.size,
+    is_permutation(groups, ordered)
+  require every at, group in ordered {
+    group.name == names[at] and identical(group.cells, current[at])
+  }
+
   require every k, group in before { are_shares(previous[k].shares, group.cells, current) }
   claim is_permutation(
     eventful(naming.source_counts(previous, names)),
@@ -276,6 +275,5 @@ proof fn shares_are_sources(
     naming.source_count(previous, region) == before.count(earlier => overlaps(earlier.cells, cells))
   }
 
-  prove naming.source_counts(previous, names)
-    == source_counts(before, in_region_order(names, current))
+  prove naming.source_counts(previous, names) == source_counts(before, ordered)
 }
