@@ -136,6 +136,7 @@ fn main() {
 A new tracker knows nothing else of the old one. A crowd that's still there is born again under a new name, and its old name gets no ending. Nor can the tracker refuse a name from an earlier run, so keep any later numbers above those too.
 
 ## Choosing settings
+- **Past a million cells from 0, an even crowd of readings that are whole numbers of widths can fall apart.** Rounding puts many of them in the cell below, which leaves gaps. With a width of 0.00001, a point at each of the 1,000 longitudes from 151.20000 to 151.20999 gives 113 groups and 889 cells, and not one group of 1,000. To avoid that, add half a width to each reading, as in `longitude + 0.000005`. That puts it in the middle of its cell, and works up to 10^15 cells from 0. Subtracting a nearby origin, such as 151, doesn't help, since the reading has already been rounded.
 - A cell that steadily gets n points in each half-life settles at a weight of about 1.44 n. Put `dense_weight` well between the background's weight and a crowd's, since a cell that hovers around it makes groups come and go.
 - Half of `dense_weight` for `keep_weight`, and five times `dense_weight` for `naming_weight`, are a fair start. Lower `keep_weight` if groups still fray, and raise it if they linger or stay joined for too long. Put `naming_weight` above a speck's weight and below that of the smallest crowd that you care about. If the same cells are always strays, it may be too high.
 - Take checkpoints often enough that a moving group still covers some of its previous cells. Otherwise it ends, and another is born.
@@ -153,7 +154,7 @@ Floats round, so the package allows a billionth where that would change the stor
 - **Thresholds.** A weight reaches `dense_weight`, `keep_weight` or `naming_weight` if it falls short by no more than a billionth of that setting. Reported weights aren't adjusted, so one can be that little below it.
 - **Ties.** A shared weight ties with the largest if it falls short by no more than a billionth of the largest. Of those that tie, the part with the lowest of the previous group's cells keeps the name in a split, and the older group does in a merger. In a split, the largest part sets the mark even if it doesn't become a group.
 
-Rounding itself stays under a billionth within these limits. Past them, calls still work, but it can decide a close case.
+Rounding itself stays under a billionth within these limits. Past them, calls still work, but it can decide a close case. Every reading that's on an edge is such a case, so past the first limit a whole crowd can fall apart, unless you add half a width as under "Choosing settings".
 - A reading is at most a million cells from 0, and the cells' width is at least 1e-300. That's for a reading and a width that you write in decimal. If you calculate them, your own rounding counts too.
 - The points of the groups and patches involved, and the checkpoints since the first of them, come to at most a million, and `dense_weight`, `keep_weight` and `naming_weight` are each at least 1e-300. Rounding fades with the weight, so for a crowd that's steadily renewed, only count the last two half-lives.
 
@@ -198,7 +199,7 @@ Your own `stet prove` or release proves some of these claims again, which takes 
 
 ## What's only tested
 Examples, and random streams that are compared with a slow model (tests/model.tests), check the rest:
-- that a decimal reading which is a whole number of widths is in the cell of that number (tests/rounding.tests)
+- that a decimal reading which is a whole number of widths is in the cell of that number, up to a million cells from 0, or 10^15 with half a width added (tests/rounding.tests)
 - that a second checkpoint at the same time, with no points added, reports no events, and the same groups and strays
 - that rounding alone doesn't end a group, deny a patch a name or decide a tie, which test/large.stet tries with a million checkpoints and with a million points
 - how much weight a point adds, how that fades, and when a cell is forgotten

@@ -63,6 +63,32 @@ test "a whole number of widths is in that cell, up to a million" (widths: [Width
   }
 }
 
+// These are the 1,000 longitudes from 151.20000 to 151.20999, which are 15 million cells from 0.
+fn longitudes(added: F64) -> Report {
+  var tracker = Tracker.new(Settings { ..street, cell_widths: [0.00001] })
+  for steps in 15_120_000..15_121_000 { put(edit tracker, F64.from_decimal(steps, -5) + added) }
+  look(edit tracker, 0s)
+}
+
+test "past a million cells, an even crowd falls apart as README.md says" {
+  groups = longitudes(0.0).groups
+  expect groups.size == 113 and groups.sum(group => group.cells.size) == 889
+}
+
+test "with half a width added to each reading, it's one crowd" {
+  expect longitudes(0.00001 / 2.0) == even_crowd(15_120_000, 15_120_999, 1.0)
+}
+
+test "adding half a width keeps a reading in its cell, up to 10^15" (width: Width, seed: Int) {
+  var rng = random.new(seed)
+  half = F64.from_decimal(width.digits, width.exponent) / 2.0
+  for power in 6..=15 {
+    cell = [1, -1][rng.below(2)] * (10.pow(power) - rng.below(10.pow(power - 1)))
+    x = "{cell * i128(width.digits)}e{width.exponent}".to_float() else panic("it's a number")
+    if x.is_finite() { expect cell_of([x + half], [width]) == [cell] }
+  }
+}
+
 test "an edge reaches down by a billionth of a cell, and no more" (width: Width, edge: i16) {
   // These are in hundredths of a billionth of the width.
   for gap in [-100, 1, 95, 105, 1000] {
