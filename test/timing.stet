@@ -1,7 +1,7 @@
 // Times the inputs that a tracker could be needlessly slow on.
 
 import graph
-import lifestories { Point, Report, Settings, Tracker }
+import lifestories { Event, Point, Report, Settings, Tracker }
 import random { Rng }
 
 data Problem { case: Text, problem: Text }
@@ -102,9 +102,36 @@ fn compare_with_pairs(edit rng: Rng, shape: Shape, axes: Size) {
   confirm(found == expected, case, "the groups are wrong")
 }
 
+// The last round's groups have faded by this one, which has `births` new ones in other cells.
+fn round_of_births(edit tracker: Tracker, round: Int, births: Size) -> List<Event> {
+  time = Moment.epoch() + 1h * round
+  for at in 0..births {
+    tracker.add(Point { time, position: [F64(round % 2 * 10 + 2 * at)] })
+  }
+
+  tracker.checkpoint(time).events
+}
+
+// The second birth of each round has to pass over every name so far.
+fn falling_numbers() {
+  case = "25,000 numbers, each one lower than the last"
+  start = Clock.monotonic()
+  var tracker = tracker_for(1)
+  reports = List.filled_by(25_000, round => {
+    tracker.set_next_name(25_000 - round)
+    round_of_births(edit tracker, round, 2)
+  })
+
+  confirm_time(case, start, 2s)
+  confirm(reports[0] == [:birth(25_000), :birth(25_001)], case, "the first round is wrong")
+  last: List<Event> = [:ending(2), :ending(49_999), :birth(1), :birth(50_000)]
+  confirm(reports.last() == last, case, "the last round is wrong")
+}
+
 fn main() {
   one_crowd_of_habits()
   two_crowds_of_habits()
+  falling_numbers()
 
   var rng = random.new(1)
   for shape in Shape.all {
