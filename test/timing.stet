@@ -1,7 +1,7 @@
 // Times the inputs that a tracker could be needlessly slow on.
 
 import graph
-import lifestories { Event, Point, Report, Settings, Tracker }
+import lifestories { Event, Name, Point, Report, Settings, Tracker }
 import random { Rng }
 
 data Problem { case: Text, problem: Text }
@@ -128,6 +128,45 @@ fn falling_numbers() {
   confirm(reports.last() == last, case, "the last round is wrong")
 }
 
+// The order in which numbers are set. `roughly_falling` ones are shuffled with their neighbors,
+// `in_turns` goes down three ranges at once, and `between` goes up the even numbers and then down
+// the odd ones.
+type Order = rising | falling | roughly_falling | shuffled | in_turns | between
+
+fn numbers_in(edit rng: Rng, order: Order, count: Size) -> List<Name> {
+  List.filled_by(count, at => match order {
+    :rising => 2 * at + 1
+    :falling => count - at
+    :roughly_falling => count - at + rng.below(4)
+    :shuffled => 1 + rng.below(2 * count)
+    :in_turns => at % 3 * 10 * count + count - at / 3
+    :between => if at < count / 2 { 2 * at + 2 } else { 2 * (count - at) - 1 }
+  })
+}
+
+// Whatever numbers are set, giving out names doesn't take much longer than just counting up.
+fn compare_with_counting(edit rng: Rng, order: Order) {
+  case = "numbers set, {order.name}"
+  numbers = numbers_in(edit rng, order, 40_000)
+
+  // A round with one birth leaves a gap after it, or fills one without passing over anything.
+  births = List.filled_by(numbers.size, at => {
+    if order is :between and at < numbers.size / 2 { 1 } else { 1 + rng.below(3) }
+  })
+
+  plain_start = Clock.monotonic()
+  var plain = tracker_for(1), tracker = tracker_for(1)
+  for round, count in births { _ = round_of_births(edit plain, round, count) }
+
+  start = Clock.monotonic()
+  for round, count in births {
+    tracker.set_next_name(numbers[round]) catch :already_used(_) {}
+    _ = round_of_births(edit tracker, round, count)
+  }
+
+  confirm_time(case, start, (start - plain_start) * 5 + 500ms)
+}
+
 fn main() {
   one_crowd_of_habits()
   two_crowds_of_habits()
@@ -137,4 +176,6 @@ fn main() {
   for shape in Shape.all {
     for axes in [10, 20, 60] { compare_with_pairs(edit rng, shape, axes) }
   }
+
+  for order in Order.all { compare_with_counting(edit rng, order) }
 }
