@@ -212,7 +212,7 @@ The streams vary the half-life, the thresholds and the cells' widths, in one to 
 
 tests/flicker.tests follows a day of three steady crowds, which has over 200 events without the optional settings, and just three births with them.
 
-test/arrival.stet checks that passing points in early, in any order, changes no report and takes little more time. test/memory.stet checks that points which have been counted, and cells which have been forgotten, give their memory back. test/timing.stet checks that a checkpoint on many axes isn't much slower than comparing every pair of cells.
+test/arrival.stet checks that passing points in early, in any order, changes no report and takes little more time. test/memory.stet checks that points which have been counted, and cells which have been forgotten, give their memory back. test/timing.stet checks that a checkpoint on many axes isn't much slower than comparing every pair of cells, and that names take little longer to give out whatever numbers you set.
 
 Only examples check which failure a refused call gives, how failures and events are printed, and `Group.weight`.
 

@@ -26,8 +26,21 @@ type Run { first: Name, end: Name, turn: Size }
 
 // Counting goes on from `next`. There's only one run until that's set to something else, so the
 // register doesn't grow with the number of names.
-pub type Register { runs: SortedMap<Name, Run>, pub readonly next: Name }
+//
+// `shortcuts` says where counting has begun to pass over used names, and where it came out. It can
+// only come that way again from a lower name, so it meets the shortcut before the runs that it
+// covers, and doesn't go through any of those twice.
+pub type Register {
+  runs: SortedMap<Name, Run>,
+  shortcuts: Map<Name, Name>,
+  pub readonly next: Name,
+}
   claim @next >= 1
+
+  // A shortcut leads upward, and only past names that have been given out.
+  claim every start, end in @shortcuts {
+    start < end and every name in start..end { @has_given(name) }
+  }
 
   // Each run is kept under its first name, and shares no name or turn with another.
   claim @runs.is_valid()
@@ -44,7 +57,7 @@ pub type Register { runs: SortedMap<Name, Run>, pub readonly next: Name }
 pub fn Register.new() -> Register {
   claim result.next == 1 and every name: Name { not result.has_given(name) }
 
-  Register { runs: SortedMap.new(), next: 1 }
+  Register { runs: SortedMap.new(), shortcuts: Map(), next: 1 }
 }
 
 pub fn Register.set_next(edit self, name: Name) fails BadName {
@@ -72,12 +85,7 @@ pub fn Register.give(edit self) -> Name {
     }
   }
 
-  while @run_with(@next) is some(run) {
-    decreases Int.max_value() - @next
-
-    @next = run.end
-  }
-
+  @pass_over_used()
   name = @next
   @next += 1
   run = if @run_with(name - 1) is some(latest) and latest.turn == @runs.size - 1 {
@@ -88,6 +96,22 @@ pub fn Register.give(edit self) -> Name {
 
   _ = @runs.put(run.first, run)
   name
+}
+
+fn Register.pass_over_used(edit self) {
+  claim old @next <= @next and not @has_given(@next) and identical(@runs, old @runs)
+  claim every name in old @next..@next { @has_given(name) }
+
+  start = @next
+  while @run_with(@next) is some(run) {
+    decreases Int.max_value() - @next
+    invariant start <= @next and identical(@runs, old @runs)
+    invariant every name in start..@next { @has_given(name) }
+
+    @next = @shortcuts.swap_remove(@next) else run.end
+  }
+
+  if @next > start { @shortcuts[start] = @next }
 }
 
 // A key that sorts names in the order that they were given out.
@@ -113,9 +137,11 @@ fn Register.run_with(self, name: Name) -> Run? {
 
 spec fn Run.has(self, name: Name) -> Bool { @first <= name < @end }
 
-pub spec fn Register.has_given(self, name: Name) -> Bool {
+pub spec fn Register.has_given(self, name: Name) -> Bool { is_in_a_run(@runs, name) }
+
+spec fn is_in_a_run(runs: SortedMap<Name, Run>, name: Name) -> Bool {
   opaque
-  any entry in @runs.entries() { entry.value.has(name) }
+  any entry in runs.entries() { entry.value.has(name) }
 }
 
 // Since `before`, it has given out just the free names that it has counted through.
@@ -139,5 +165,7 @@ pub spec fn Register.gave_earlier(self, name: Name, other: Name) -> Bool {
   @turn_of(name) < @turn_of(other) or (@turn_of(name) == @turn_of(other) and name < other)
 }
 
-// Both have given out the same names, in the same order.
-pub spec fn Register.has_history_of(self, other: Register) -> Bool { identical(@runs, other.runs) }
+// Both have given out the same names, in the same order, and passed over the same ones.
+pub spec fn Register.has_history_of(self, other: Register) -> Bool {
+  identical(@runs, other.runs) and identical(@shortcuts, other.shortcuts)
+}
