@@ -1,7 +1,7 @@
 # Notes
 
 ## Open questions about the spec
-- **What should happen when the number that I set leads to a name that's been used?** The ticket says that the next name is that number and that later ones count up by one, but rule 4 says that no name comes back. Rule 4 wins, just where they clash: a number that this tracker has given out is refused, and counting passes over any such name that it reaches. An unused number is accepted even if it's below those in use. Would you rather have that refused too? Names would then always rise, but a slip that's too high couldn't be undone once it had been used.
+There are none.
 
 ## Rules that must always hold
 1. Every dense cell is in exactly one group, and no other cell is in any. The dense cells are those of the patches that are groups.
@@ -9,7 +9,7 @@
 3. After a split, the part that shares the most weight keeps the name, or one that ties with it does. A part that's lighter than another by more than a billionth never keeps the name in a split.
 4. No two groups have the same name, and a retired name never returns.
 5. Applying the reported events to the previous list of groups gives exactly the current list.
-6. A point counts from its own timestamp, however early or late I pass it in.
+6. A point counts toward its cell's weight from its own timestamp, however early or late I pass it in.
 7. A call that's refused changes nothing.
 8. A reading that I write in decimal as a whole number of cell widths is in the cell of that number, up to a million cells from 0.
 9. Rounding alone doesn't end a group, deny a patch a name or decide a tie, within the limit that README.md gives.
@@ -32,9 +32,10 @@
 - A checkpoint forgets a cell that's down to a millionth of one point's weight, or of `keep_weight` if that's less. Points that are waiting there for a later checkpoint are kept, and start from nothing.
 - Cells are neighbors if they touch, even at a corner.
 - Shared weight is the weight of the points that both groups hold: what the previous group had in the cells that the current one has. A burst of new points in a fragment doesn't win it the name.
+- A late point counts toward its cell's weight, but doesn't change what a previous group is held to have weighed. So it has no say in who keeps a name at the next checkpoint.
 - A crowd that's wholly replaced between two checkpoints keeps the name, if it has any of the same cells, however long the gap.
 - Names count up by one, from 1 or from the number that I last set with `set_next_name`, and pass over any that the tracker has already given out. Counting may go past 1,000,000,000,000,000.
-- A number that I set must be from 1 to 1,000,000,000,000,000, and not a name that the tracker has given out, even to a part that merged away at once. The range is checked first. A number that was set and never used is still free.
+- A number that I set must be from 1 to 1,000,000,000,000,000, and not a name that the tracker has given out, even to a part that merged away at once. The range is checked first. An unused number is accepted even if it's below those in use. A number that was set and never used is still free.
 - A group is older than another if it got its name first, whichever number is lower. Ties and the order of events go by age. Lists of groups, and the names that `apply_events` returns, go by number.
 - A merger has the name of the group that brings the most shared weight. A part that has only just split off never displaces an older name.
 - If a group splits and merges at one checkpoint, the split is reported first, and the largest part keeps the name there. A merger that follows may then retire it. A smaller part never inherits it.

@@ -39,7 +39,7 @@ demo/main.stet follows an evening of taxi pickups, and draws a map at each event
 | Call | What it does | Fails with |
 |-|-|-|
 | `Tracker.new(settings)` | Starts with no points and no groups. | `BadSettings`, unless there's an axis, each number is finite and above 0, and `keep_weight` is no more than `dense_weight` |
-| `tracker.add(point)` | Takes points in any order. A late one counts with the weight that it has left, and an early one waits for its time. | `BadPoint`, if it has the wrong number of coordinates, or one that isn't finite or is over 2^53 cells from 0 |
+| `tracker.add(point)` | Takes points in any order. A late one adds to its cell the weight that it has left, and an early one waits for its time. | `BadPoint`, if it has the wrong number of coordinates, or one that isn't finite or is over 2^53 cells from 0 |
 | `tracker.checkpoint(now)` | Returns the current `groups`, lowest name first, the `events` since the previous checkpoint, and any `strays`. `tracker.groups` keeps the groups. | `OutOfOrder`, if `now` is before the previous checkpoint |
 | `tracker.set_next_name(name)` | Sets the next new name, which later ones count up from. | `BadName`, if it's below 1 or above 1,000,000,000,000,000, or this tracker has already given it out |
 | `apply_events(names, events)` | Turns the previous groups' names into the current ones. | `Mismatch`, if an event doesn't fit the list |
@@ -52,6 +52,8 @@ demo/main.stet follows an evening of taxi pickups, and draws a map at each event
 | `:ending(name)` | None of the group's cells still reaches `keep_weight`, which is `dense_weight` if you leave it out, and its name is retired. |
 
 Apply the events in order. If part of #1 breaks off and joins #2 between two checkpoints, you get `:split(1, [3])` and then `:merger(2, [3])`, so #3 is never in a list of groups.
+
+The weight that a group shares with a part is what those cells weighed at the previous checkpoint. A late point counts toward its cell's weight, but doesn't change what a previous group is held to have weighed, so it has no say in who keeps a name at the next checkpoint.
 
 ## Crowds without the flicker
 Cells at a crowd's rim hover around `dense_weight`, so specks keep appearing, splitting off and merging back. These settings stop that, alone or together.

@@ -79,6 +79,15 @@ test "a burst of new points doesn't win the smaller part the name" {
   expect tracker.drawn() == "222.1.."
 }
 
+test "late points count toward their cell's weight, but have no say in who keeps the name" {
+  var tracker = street()
+  _ = tracker.step(0, "412")
+  for _ in 0..100 { tracker.add(Point { time: minute(0), position: [2.0] }) }
+  report = tracker.step(1, "")
+  expect tracker.drawn() == "1.2...."
+  expect report.groups.map(group => group.weight()) == [2.0, 51.0]
+}
+
 test "a cell that changes sides splits from one group and merges into the other" {
   var tracker = street()
   _ = tracker.step(0, "8140200")
