@@ -188,9 +188,7 @@ pub fn Grid.advance(edit self, now: Moment) fails OutOfOrder {
     }
 
     tally.weight *= remaining
-
-    // Adding the oldest first makes the rounding the same whatever order the points came in.
-    tally.waiting.take_due(now, time => { tally.weight += weight_after(now - time, half_life) })
+    tally.count_due(now, half_life)
     @backlog.put(index, replace(edit tally.waiting, Times.new()))
   }
 
@@ -218,6 +216,22 @@ fn Grid.recall_due(edit self, now: Moment) {
     }
 
     @tallies.get_or_insert(index, Tally {}).waiting.add_all(times)
+  }
+}
+
+fn Tally.count_due(edit self, now: Moment, half_life: Duration) {
+  claim every time: Moment {
+    @waiting.count_of(time) == if time > now { (old @waiting).count_of(time) } else { 0 }
+  }
+
+  // Adding the oldest first makes the rounding the same whatever order the points came in.
+  while @waiting.take_due(now) is some(time) {
+    decreases @waiting.size()
+    invariant every later: Moment {
+      if later > now { @waiting.count_of(later) == (old @waiting).count_of(later) }
+    }
+
+    @weight += weight_after(now - time, half_life)
   }
 }
 

@@ -43,28 +43,30 @@ pub fn Times.add_all(edit self, take others: Times) {
   }
 }
 
-// Removes the times that aren't after `now`, and passes each to `count`, earliest first.
-pub fn Times.take_due(edit self, now: Moment, count: fn(Moment)) {
+// Removes and returns the earliest time, if it isn't after `now`.
+pub fn Times.take_due(edit self, now: Moment) -> Moment? {
   claim every time: Moment {
-    @count_of(time) == if time > now { (old self).count_of(time) } else { 0 }
+    (old self).count_of(time) == @count_of(time) + Int(result == time)
   }
 
-  before = @heap.size
-  while @heap.peek() is some(time) and time <= now {
-    decreases @heap.size
-    invariant every later: Moment {
-      if later > now { @count_of(later) == (old self).count_of(later) }
+  claim if result is some(due) {
+    due <= now and @size() < (old self).size()
+  } else {
+    every time: Moment {
+      if time <= now { @count_of(time) == 0 }
     }
-
-    count(time)
-    _ = @heap.pop(is_earlier)
   }
 
-  if @peak.should_shrink(before, @heap.size) { @heap.shrink_to_fit() }
+  if (try @heap.peek()) > now { return none }
+  due = try @heap.pop(is_earlier)
+  if @peak.should_shrink(@heap.size + 1, @heap.size) { @heap.shrink_to_fit() }
+  due
 }
 
 fn is_earlier(a: Moment, b: Moment) -> Bool { a < b }
 
-// Claims are written in terms of this definition, which is never compiled.
+// Claims are written in terms of these definitions, which are never compiled.
+
+pub spec fn Times.size(self) -> Size { @heap.size }
 
 pub spec fn Times.count_of(self, time: Moment) -> Int { @heap.items().count_of(time) }
