@@ -88,7 +88,6 @@ fn label(cells: [Cell]) -> List<Size> {
 
     spans = nearby(cells[..at], cell.index)
     for done, span in spans {
-      invariant joins_only_chains(sets, cells) and joins_all_neighbors(sets, cells[..at])
       invariant every other in 0..at {
         if covers(spans[..done], other) and touches(cells[other].index, cell.index) {
           sets.smallest_in_set(other) == sets.smallest_in_set(at)
@@ -126,11 +125,6 @@ fn join_touching(edit sets: graph.UnionFind, cells: [Cell], at: Size, span: Span
   center = cells[at].index
   for other in span.start..span.end {
     invariant joins_only_chains(sets, cells) and keeps_joins(sets, old sets)
-    invariant every done in span.start..other {
-      if touches(cells[done].index, center) {
-        sets.smallest_in_set(done) == sets.smallest_in_set(at)
-      }
-    }
 
     // In a crowd, most are joined already, and that's quicker to find out.
     if sets.find(other) == sets.find(at) { continue }
@@ -222,7 +216,8 @@ fn nearby(cells: [Cell], center: [Coordinate]) -> List<Span> {
   var spans: List<Span> = [Span { start: 0, end: cells.size, axes: 0 }], short = List<Span>()
   for axis in 0..center.size {
     invariant every span in spans { span.axes == axis and span.is_near(cells, center) }
-    invariant every span in short { span.is_near(cells, center) }
+
+    // No cell that touches the center has been dropped.
     invariant every at, cell in cells {
       if touches(cell.index, center) { covers(spans, at) or covers(short, at) }
     }
