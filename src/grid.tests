@@ -1,6 +1,6 @@
-const line = Settings { cell_widths: [1.0], half_life: 1m, dense_weight: 1.0 }
+import ../tests/helpers { minute }
 
-fn minute(count: Int) -> Moment { Moment.epoch() + 1m * count }
+const line = Settings { cell_widths: [1.0], half_life: 1m, dense_weight: 1.0 }
 
 fn Grid.put(edit self, time: Int, position: [F64], count: Int = 1) {
   for _ in 0..count { @add(Point { time: minute(time), position }) }

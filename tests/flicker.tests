@@ -1,39 +1,14 @@
 // The optional settings that stop cells at a crowd's rim from causing events.
 
-import lifestories { Event, Point, Report, Settings, Tracker }
+import lifestories { Event, Point, Settings, Tracker }
 import random
 
-const plain = Settings { cell_widths: [1.0], half_life: 10m, dense_weight: 4.0 }
-const keeping = Settings { ..plain, keep_weight: 2.0 }
-const naming = Settings { ..plain, naming_weight: 12.0 }
+import ./helpers { crowd, look, minute, names, put, street, told }
+
+const neither = Settings { ..street, dense_weight: 4.0 }
+const keeping = Settings { ..neither, keep_weight: 2.0 }
+const naming = Settings { ..neither, naming_weight: 12.0 }
 const both = Settings { ..keeping, naming_weight: 12.0 }
-
-fn put(edit tracker: Tracker, x: Int, count: Int, time: Duration = 0s) {
-  for _ in 0..count {
-    tracker.add(Point { time: Moment.epoch() + time, position: [F64(x)] })
-  }
-}
-
-fn look(edit tracker: Tracker, time: Duration) -> Report {
-  tracker.checkpoint(Moment.epoch() + time)
-}
-
-// A tracker with this many points in cell 0, cell 1 and so on.
-fn crowd(counts: [Int], settings: Settings) -> Tracker {
-  var tracker = Tracker.new(settings)
-  for x, count in counts { put(edit tracker, x, count) }
-  tracker
-}
-
-// The events, then each group's cells and weight, and then the strays.
-fn told(report: Report) -> Text {
-  groups = report.groups.map(group => {
-    "#{group.name} has {group.cells.map(cell => cell.index[0])} and weighs {group.weight()}"
-  })
-
-  strays = report.strays.map(cell => "stray {cell.index[0]} weighs {cell.weight}")
-  (report.events.map(event => "{event}") + groups + strays).join("; ")
-}
 
 test "a cell stays down to keep_weight, and then needs dense_weight again" {
   var tracker = crowd([4, 3], keeping)
@@ -119,11 +94,11 @@ test "strays are in order of index, whichever patches they're in" {
 }
 
 test "a cell isn't forgotten while it reaches a tiny keep_weight" {
-  var tracker = crowd([1], Settings { ..plain, dense_weight: 1.0, keep_weight: 0.000_000_001 })
+  var tracker = crowd([1], Settings { ..street, keep_weight: 0.000_000_001 })
   expect look(edit tracker, 0s).events == [:birth(1)]
   for count in 1..=29 {
     report = look(edit tracker, 10m * count)
-    expect report.events.is_empty() and report.groups.map(group => group.name) == [1]
+    expect report.events.is_empty() and names(report.groups) == [1]
   }
 
   expect told(look(edit tracker, 300m)) == "#1 faded away"
@@ -131,8 +106,8 @@ test "a cell isn't forgotten while it reaches a tiny keep_weight" {
 
 test "keep_weight has to be above 0, and no more than dense_weight" {
   bad = each(0.0, -1.0, 4.5, 4.000_000_000_001, F64.infinity(), 0.0 / 0.0)
-  expect Tracker.new(Settings { ..plain, keep_weight: bad }) fails :keep_weight
-  expect Tracker.new(Settings { ..plain, keep_weight: 4.0 }) succeeds
+  expect Tracker.new(Settings { ..neither, keep_weight: bad }) fails :keep_weight
+  expect Tracker.new(Settings { ..neither, keep_weight: 4.0 }) succeeds
 }
 
 test "naming_weight has to be finite and above 0" {
@@ -142,7 +117,7 @@ test "naming_weight has to be finite and above 0" {
 }
 
 test "the other settings are checked first, then keep_weight, and then naming_weight" {
-  bad = Settings { ..plain, keep_weight: 5.0, naming_weight: 0.0 }
+  bad = Settings { ..neither, keep_weight: 5.0, naming_weight: 0.0 }
   expect Tracker.new(bad) fails :keep_weight
   expect Tracker.new(Settings { ..bad, cell_widths: [] }) fails :no_axes
   expect Tracker.new(Settings { ..bad, cell_widths: [0.0] }) fails :cell_width(0)
@@ -154,8 +129,8 @@ test "the other settings are checked first, then keep_weight, and then naming_we
 fn taxi_day(settings: Settings) -> List<Event> {
   var tracker = Tracker.new(Settings { ..settings, cell_widths: [1.0, 1.0] })
   var rng = random.new(1), events = List<Event>()
-  for minute in 0..24 * 60 {
-    time = Moment.epoch() + 1m * minute
+  for count in 0..24 * 60 {
+    time = minute(count)
     for at in 0..90 {
       offset = List.filled_by(2, _ => 4.0 * (rng.float() + rng.float() + rng.float()))
       tracker.add(Point { time, position: [F64(at % 3 * 30) + offset[0], offset[1]] })
@@ -168,6 +143,6 @@ fn taxi_day(settings: Settings) -> List<Event> {
 }
 
 test "a day of three steady crowds has three events, where it had hundreds" {
-  expect taxi_day(plain).size > 200
+  expect taxi_day(neither).size > 200
   expect taxi_day(Settings { ..keeping, naming_weight: 20.0 }) == [:birth(1), :birth(2), :birth(3)]
 }

@@ -4,6 +4,8 @@
 import lifestories { Cell, Event, Group, Name, Point, Report, Settings, Tracker }
 import random { Rng }
 
+import ./helpers { names }
+
 type Axes = Int where 1 <= it <= 3
 type Index = List<Int>
 type Patch = List<Index>
@@ -51,8 +53,6 @@ fn connected_to(start: Index, warm: Map<Index, F64>) -> Set<Index> {
 fn index_of(cell: Cell) -> Index { cell.index.map(n => Int(n)) }
 
 fn indexes(group: Group) -> List<Index> { group.cells.map(index_of) }
-
-fn names(groups: [Group]) -> List<Name> { groups.map(group => group.name) }
 
 // The model fades each point in one step, and a Tracker in many, so they round differently.
 fn is_same_weight(actual: F64, expected: F64, rhythm: Rhythm) -> Bool {

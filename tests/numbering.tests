@@ -1,69 +1,47 @@
 // Setting the number that names go on from.
 
-import lifestories { Name, Point, Report, Settings, Tracker }
+import lifestories { Settings, Tracker }
 
-const plain = Settings { cell_widths: [1.0], half_life: 10m, dense_weight: 1.0 }
+import ./helpers { crowd, look, names, put, street, told }
+
 const limit = 1_000_000_000_000_000
 
-fn put(edit tracker: Tracker, x: Int, count: Int = 1, time: Duration = 0s) {
-  for _ in 0..count {
-    tracker.add(Point { time: Moment.epoch() + time, position: [F64(x)] })
-  }
-}
-
-// A tracker with this many points in cell 0, cell 1 and so on.
-fn crowd(counts: [Int], settings: Settings = plain) -> Tracker {
-  var tracker = Tracker.new(settings)
-  for x, count in counts { put(edit tracker, x, count) }
-  tracker
-}
-
-fn look(edit tracker: Tracker, time: Duration = 0s) -> Report {
-  tracker.checkpoint(Moment.epoch() + time)
-}
-
-// The events, then each group's cells, and then the strays.
-fn told(report: Report) -> Text {
-  groups = report.groups.map(group => "#{group.name} has {group.cells.map(cell => cell.index[0])}")
-  strays = report.strays.map(cell => "stray {cell.index[0]}")
-  (report.events.map(event => "{event}") + groups + strays).join("; ")
-}
-
-fn names(report: Report) -> List<Name> { report.groups.map(group => group.name) }
-
 test "a new tracker counts up from the number" {
-  var tracker = Tracker.new(plain)
+  var tracker = Tracker.new(street)
   tracker.set_next_name(501)
   for x in [0, 5] { put(edit tracker, x) }
-  expect told(look(edit tracker)) == "#501 appeared; #502 appeared; #501 has [0]; #502 has [5]"
+  expect told(look(edit tracker))
+    == "#501 appeared; #502 appeared; #501 has [0] and weighs 1; #502 has [5] and weighs 1"
 }
 
 test "the call causes no event, and groups keep their names" {
   var tracker = crowd([4])
   expect look(edit tracker).events == [:birth(1)]
   tracker.set_next_name(2000)
-  expect told(look(edit tracker)) == "#1 has [0]"
+  expect told(look(edit tracker)) == "#1 has [0] and weighs 4"
   put(edit tracker, 5)
-  expect told(look(edit tracker)) == "#2000 appeared; #1 has [0]; #2000 has [5]"
+  expect told(look(edit tracker))
+    == "#2000 appeared; #1 has [0] and weighs 4; #2000 has [5] and weighs 1"
 }
 
 test "a part that splits off gets the number" {
   var tracker = crowd([8, 1, 4])
   expect look(edit tracker).events == [:birth(1)]
   tracker.set_next_name(100)
-  report = look(edit tracker, 10m)
-  expect told(report) == "#100 split from #1; #1 has [0]; #100 has [2]"
-  expect report.groups.map(group => group.weight()) == [4.0, 2.0]
+  expect told(look(edit tracker, 10m))
+    == "#100 split from #1; #1 has [0] and weighs 4; #100 has [2] and weighs 2"
 }
 
 test "a part that merges away at once uses up the number" {
   var tracker = crowd([8, 1, 2, 0, 8])
-  expect told(look(edit tracker)) == "#1 appeared; #2 appeared; #1 has [0, 1, 2]; #2 has [4]"
+  expect told(look(edit tracker))
+    == "#1 appeared; #2 appeared; #1 has [0, 1, 2] and weighs 11; #2 has [4] and weighs 8"
   tracker.set_next_name(70)
   for x in [3, 9] { put(edit tracker, x, time: 10m) }
   report = look(edit tracker, 10m)
   expect report.events == [:split(1, [70]), :merger(2, [70]), :birth(71)]
-  expect told(report).ends_with("#1 has [0]; #2 has [2, 3, 4]; #71 has [9]")
+  expect told(report)
+    .ends_with("#1 has [0] and weighs 4; #2 has [2, 3, 4] and weighs 6; #71 has [9] and weighs 1")
   expect tracker.set_next_name(70) fails :already_used(70)
 }
 
@@ -90,9 +68,9 @@ test "the later call stands" {
 }
 
 test "a stray uses up no number" {
-  var tracker = crowd([1, 0, 0, 0, 0, 3], Settings { ..plain, naming_weight: 3.0 })
+  var tracker = crowd([1, 0, 0, 0, 0, 3], Settings { ..street, naming_weight: 3.0 })
   tracker.set_next_name(40)
-  expect told(look(edit tracker)) == "#40 appeared; #40 has [5]; stray 0"
+  expect told(look(edit tracker)) == "#40 appeared; #40 has [5] and weighs 3; stray 0 weighs 1"
   put(edit tracker, 0, 2)
   expect look(edit tracker).events == [:birth(41)]
 }
@@ -130,12 +108,12 @@ test "a lower number is accepted, and counting passes over current and retired n
   var tracker = crowd([1, 0, 8])
   tracker.set_next_name(10)
   _ = look(edit tracker)
-  expect told(look(edit tracker, 10m)) == "#10 faded away; #11 has [2]"
+  expect told(look(edit tracker, 10m)) == "#10 faded away; #11 has [2] and weighs 4"
   tracker.set_next_name(9)
   for x in [4, 6] { put(edit tracker, x, time: 10m) }
   report = look(edit tracker, 10m)
   expect report.events == [:birth(9), :birth(12)]
-  expect names(report) == [9, 11, 12]
-    and lifestories.apply_events([11], report.events) == names(report)
+  expect names(report.groups) == [9, 11, 12]
+    and lifestories.apply_events([11], report.events) == names(report.groups)
   expect look(edit tracker, 2h).events == [:ending(11), :ending(9), :ending(12)]
 }

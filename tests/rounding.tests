@@ -3,17 +3,7 @@
 import lifestories { Cell, Group, Point, Report, Settings, Tracker }
 import random { Rng }
 
-const street = Settings { cell_widths: [1.0], half_life: 10m, dense_weight: 1.0 }
-
-fn put(edit tracker: Tracker, x: F64, count: Int = 1, time: Duration = 0s) {
-  for _ in 0..count {
-    tracker.add(Point { time: Moment.epoch() + time, position: [x] })
-  }
-}
-
-fn look(edit tracker: Tracker, time: Duration) -> Report {
-  tracker.checkpoint(Moment.epoch() + time)
-}
+import ./helpers { crowd, look, names, put, put_reading, street }
 
 // The report of #1's birth, with the cells from `first` to `last`.
 fn even_crowd(first: Int, last: Int, weight: F64) -> Report {
@@ -24,20 +14,26 @@ fn even_crowd(first: Int, last: Int, weight: F64) -> Report {
 test "readings in steps of the cells' width are one crowd" {
   (first, last) = each((0, 9), (-500, 499))
   var tracker = Tracker.new(Settings { ..street, cell_widths: [0.1] })
-  for tenths in first..=last { put(edit tracker, F64.from_decimal(tenths, -1)) }
+  for tenths in first..=last { put_reading(edit tracker, F64.from_decimal(tenths, -1)) }
   expect look(edit tracker, 0s) == even_crowd(first, last, 1.0)
 }
 
 test "readings in steps of half the cells' width put two in each cell" {
   var tracker = Tracker.new(Settings { ..street, cell_widths: [0.2], dense_weight: 2.0 })
-  for tenths in 150..=249 { put(edit tracker, F64.from_decimal(tenths, -1)) }
+  for tenths in 150..=249 { put_reading(edit tracker, F64.from_decimal(tenths, -1)) }
   expect look(edit tracker, 0s) == even_crowd(75, 124, 2.0)
+}
+
+test "rounded readings fill every cell if half a step is added to them" {
+  var tracker = Tracker.new(Settings { ..street, cell_widths: [0.1] })
+  for tenths in -500..500 { put_reading(edit tracker, F64(tenths) / 10.0 + 0.05) }
+  expect look(edit tracker, 0s) == even_crowd(-500, 499, 1.0)
 }
 
 test "a reading that's only just below an edge is in the cell above" {
   (x, cell) = each((0.29999999, 2), (0.29999999999, 3), (-0.00000001, -1), (-0.00000000001, 0))
   var tracker = Tracker.new(Settings { ..street, cell_widths: [0.1] })
-  put(edit tracker, x)
+  put_reading(edit tracker, x)
   expect look(edit tracker, 0s) == even_crowd(cell, cell, 1.0)
 }
 
@@ -66,7 +62,10 @@ test "a whole number of widths is in that cell, up to a million" (widths: [Width
 // These are the 1,000 longitudes from 151.20000 to 151.20999, which are 15 million cells from 0.
 fn longitudes(added: F64) -> Report {
   var tracker = Tracker.new(Settings { ..street, cell_widths: [0.00001] })
-  for steps in 15_120_000..15_121_000 { put(edit tracker, F64.from_decimal(steps, -5) + added) }
+  for steps in 15_120_000..15_121_000 {
+    put_reading(edit tracker, F64.from_decimal(steps, -5) + added)
+  }
+
   look(edit tracker, 0s)
 }
 
@@ -101,13 +100,13 @@ test "an edge reaches down by a billionth of a cell, and no more" (width: Width,
 test "a group that has faded to exactly dense_weight is still there, however often I look" {
   step = each(10m, 2m, 1s)
   var tracker = Tracker.new(street)
-  put(edit tracker, 0.0, count: 2)
+  put(edit tracker, 0, count: 2)
   expect look(edit tracker, 0s).events == [:birth(1)]
   for count in 1..=10m.micros() / step.micros() {
     expect look(edit tracker, step * count).events.is_empty()
   }
 
-  expect tracker.groups.map(group => group.name) == [1]
+  expect names(tracker.groups) == [1]
   expect look(edit tracker, 10m + 1ms).events == [:ending(1)]
 }
 
@@ -128,20 +127,13 @@ test "whenever I look, a group lasts until it's a billionth short" (count: Count
     )
   )
 
-  put(edit tracker, 0.0, count)
+  put(edit tracker, 0, count)
   _ = look(edit tracker, 0s)
 
   earlier = List.filled_by(rng.below(200), _ => 1us * rng.below(due.micros())).sorted()
   for time in earlier + [due, due + 3us] { expect look(edit tracker, time).events.is_empty() }
 
   expect look(edit tracker, due + 4us).events == [:ending(1)]
-}
-
-// A tracker with this many points in cell 0, cell 1 and so on.
-fn crowd(counts: [Int], settings: Settings = street) -> Tracker {
-  var tracker = Tracker.new(settings)
-  for x, count in counts { put(edit tracker, F64(x), count) }
-  tracker
 }
 
 // Each group's name and cells.
@@ -159,7 +151,7 @@ test "an even split gives the name to the lower part" {
 
 test "a part with one point that's a millisecond newer really is heavier" {
   var tracker = crowd([3, 4, 6, 2, 6, 4, 2])
-  put(edit tracker, 6.0, time: 1ms)
+  put(edit tracker, 6, time: 1ms)
   _ = look(edit tracker, 2s)
   report = look(edit tracker, 11m)
   expect report.events == [:split(1, [2])]
@@ -169,7 +161,7 @@ test "a part with one point that's a millisecond newer really is heavier" {
 test "the older of two equal groups keeps its name in a merger, whenever I first look" {
   for seconds in 1..=599 {
     var tracker = crowd([3, 4, 0, 7])
-    put(edit tracker, 2.0, time: 10m)
+    put(edit tracker, 2, time: 10m)
     first = look(edit tracker, 1s * seconds)
     expect first.events == [:birth(1), :birth(2)] and places(first) == [(1, [0, 1]), (2, [3])]
     expect look(edit tracker, 10m).events == [:merger(1, [2])]
@@ -186,8 +178,8 @@ fn rivals(edit rng: Rng, delays: Delays) -> Tracker {
   spare = rng.below(50)
   for at, delay in delays {
     left = rng.below(spare + 1)
-    put(edit tracker, F64(3 * at), 3 + left, 1us * delay)
-    put(edit tracker, F64(3 * at + 1), 3 + spare - left, 1us * delay)
+    put(edit tracker, 3 * at, 3 + left, 1us * delay)
+    put(edit tracker, 3 * at + 1, 3 + spare - left, 1us * delay)
   }
 
   tracker
@@ -207,7 +199,7 @@ fn winner(delays: Delays) -> Int {
 test "the lowest part within a billionth of the heaviest wins a split" (delays: Delays, seed: Int) {
   var rng = random.new(seed)
   var tracker = rivals(edit rng, delays)
-  for at in 1..delays.size { put(edit tracker, F64(3 * at - 1), count: 2) }
+  for at in 1..delays.size { put(edit tracker, 3 * at - 1, count: 2) }
   look_a_few_times(edit tracker, edit rng)
   after = places(look(edit tracker, 1h))
   expect after.size == delays.size
@@ -217,9 +209,9 @@ test "the lowest part within a billionth of the heaviest wins a split" (delays: 
 test "the oldest within a billionth of the heaviest names a merger" (delays: Delays, seed: Int) {
   var rng = random.new(seed)
   var tracker = rivals(edit rng, delays)
-  for at in 1..delays.size { put(edit tracker, F64(3 * at - 1), time: 1h) }
+  for at in 1..delays.size { put(edit tracker, 3 * at - 1, time: 1h) }
   look_a_few_times(edit tracker, edit rng)
-  expect look(edit tracker, 1h).groups.map(group => group.name) == [winner(delays) + 1]
+  expect names(look(edit tracker, 1h).groups) == [winner(delays) + 1]
 }
 
 test "whenever I look, a patch earns a name unless it's over a billionth short" (seed: Int) {
@@ -234,7 +226,7 @@ test "whenever I look, a patch earns a name unless it's over a billionth short" 
     naming_weight: F64(left + right) / 2.0 + 60.0,
   })
 
-  put(edit tracker, 1.0, 60, 40m)
+  put(edit tracker, 1, 60, 40m)
   for micros in List.filled_by(rng.below(200), _ => rng.below(40m.micros())).sorted() {
     expect look(edit tracker, 1us * micros).events.is_empty()
   }
@@ -245,11 +237,11 @@ test "whenever I look, a patch earns a name unless it's over a billionth short" 
 test "a tie is measured against the largest part, even if that's too light to be a group" {
   // Cell 2 ties with cell 4, the heaviest. Cell 0 only ties with cell 2.
   var tracker = crowd([0, 2, 0, 2], Settings { ..slow_street, naming_weight: 10.0 })
-  for at in 0..3 { put(edit tracker, F64(2 * at), 4, 3us * at) }
+  for at in 0..3 { put(edit tracker, 2 * at, 4, 3us * at) }
   expect places(look(edit tracker, 1s)) == [(1, [0, 1, 2, 3, 4])]
 
   // Cell 0 earns a name of its own, and cell 2 is only a group because it keeps the old one.
-  put(edit tracker, 0.0, 10, 1h)
+  put(edit tracker, 0, 10, 1h)
   report = look(edit tracker, 1h)
   expect report.events == [:split(1, [2])]
   expect places(report) == [(1, [2]), (2, [0])]
