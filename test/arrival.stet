@@ -4,6 +4,9 @@
 import lifestories { Point, Report, Settings, Tracker }
 import random { Rng }
 
+import ../tests/helpers { minute }
+import ./checks { confirm, confirm_time }
+
 const checkpoints = 20_000
 const points_per_checkpoint = 5
 
@@ -19,12 +22,8 @@ type Shape = steady | drifting | scattered | recurring
 type Lead = fixed | varied | whole
 type Order = oldest_first | newest_first | shuffled
 
-data Difference { case: Text, problem: Text }
-
 // `at` is the checkpoint that the point is passed in before.
 data Arrival { at: Int, point: Point }
-
-fn minute(count: Int) -> Moment { Moment.epoch() + 1m * count }
 
 fn position(edit rng: Rng, shape: Shape, at: Int) -> List<F64> {
   (left, width) = match shape {
@@ -90,12 +89,8 @@ fn compare(edit rng: Rng, shape: Shape) {
     for order in Order.all {
       case = "{shape.name} points, {lead.name} lead, {order.name}"
       (reports, taken) = follow(brought_forward(edit rng, punctual, lead, order))
-      if reports != expected { fail Difference { case, problem: "the reports changed" } }
-      if taken > usual * slowdown_allowed + 1s {
-        fail Difference { case, problem: "it took {taken}, up from {usual}" }
-      }
-
-      Console.print("{case}: {taken}, against {usual}")
+      confirm(reports == expected, "{case}: the same reports")
+      confirm_time(case, taken, usual * slowdown_allowed + 1s)
     }
   }
 }

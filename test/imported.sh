@@ -5,10 +5,7 @@
 # without proofs/found. A proof that only just passes here can fail there, and a warm cache hides it.
 set -eu
 
-package=$PWD
-program=$(mktemp -d)
-trap 'rm -rf "$program"' EXIT
-cd "$program"
+. test/importer.sh
 
 # Prints what's in the README's nth block of this kind.
 block() {
@@ -17,10 +14,6 @@ block() {
     is_inside
   ' "$package/README.md"
 }
-
-stet new . tool empty
-rm -f src/main.tests
-stet add "$package" local/lifestories > added.txt 2>&1 || { cat added.txt; exit 1; }
 
 # The only guard that's left is on the count of names, which overflows at 2^63. The calls of
 # `panic` came with the register and its sorted map.

@@ -4,27 +4,22 @@
 import lifestories { Event, Point, Settings, Tracker }
 import random
 
-data WrongAnswer { expected: Text }
+import ../tests/helpers { minute, names }
+import ./checks { confirm }
 
-fn confirm(is_true: Bool, expected: Str) {
-  if not is_true { fail WrongAnswer { expected } }
-}
+const two_axes = Settings { cell_widths: [1.0, 1.0], half_life: 1m, dense_weight: 1.0 }
 
-fn minute(count: Int) -> Moment { Moment.epoch() + 1m * count }
+fn plane() -> Tracker { Tracker.new(two_axes) }
 
-const plain = Settings { cell_widths: [1.0, 1.0], half_life: 1m, dense_weight: 1.0 }
-
-fn plane() -> Tracker { Tracker.new(plain) }
-
-fn put(edit tracker: Tracker, time: Int, x: Int, y: Int) {
+fn plot(edit tracker: Tracker, time: Int, x: Int, y: Int) {
   tracker.add(Point { time: minute(time), position: [F64(x), F64(y)] })
 }
 
 fn events_at(edit tracker: Tracker, time: Int) -> List<Event> {
-  before = tracker.groups.map(group => group.name)
+  before = names(tracker.groups)
   report = tracker.checkpoint(minute(time))
   replayed = lifestories.apply_events(before, report.events)
-  confirm(replayed == report.groups.map(group => group.name), "the events to give the groups")
+  confirm(replayed == names(report.groups), "the events to give the groups")
   report.events
 }
 
@@ -32,7 +27,7 @@ fn events_at(edit tracker: Tracker, time: Int) -> List<Event> {
 fn whole_history() {
   var tracker = plane(), rng = random.new(1), events = List<Event>()
   for _ in 0..10_000_000 {
-    put(edit tracker, rng.below(1000), rng.below(30), rng.below(30))
+    plot(edit tracker, rng.below(1000), rng.below(30), rng.below(30))
   }
 
   for time in 0..1000 { events.append(events_at(edit tracker, time)) }
@@ -45,8 +40,8 @@ fn drifting_history() {
   minutes = 30 * 24 * 60
   var tracker = plane(), events = List<Event>()
   for time in 0..minutes {
-    for x in time..time + 2 { put(edit tracker, time, x, 0) }
-    for stray in 1..=10 { put(edit tracker, time, time, 2 * stray) }
+    for x in time..time + 2 { plot(edit tracker, time, x, 0) }
+    for stray in 1..=10 { plot(edit tracker, time, time, 2 * stray) }
   }
 
   // This takes a second, or minutes if each checkpoint looks at every early point's cell.
@@ -62,7 +57,7 @@ fn drifting_history() {
 
 fn solid_square() {
   var tracker = plane()
-  for at in 0..1_000_000 { put(edit tracker, 0, at % 1000, at / 1000) }
+  for at in 0..1_000_000 { plot(edit tracker, 0, at % 1000, at / 1000) }
   confirm(events_at(edit tracker, 0) == [:birth(1)], "one group")
   confirm(tracker.groups[0].cells.size == 1_000_000, "every cell to be in it")
 }
@@ -71,9 +66,9 @@ fn solid_square() {
 fn shattered_line() {
   var tracker = plane()
   for x in 0..1_000_000 {
-    put(edit tracker, 0, x, 0)
-    if x % 2 == 0 { put(edit tracker, 1, x, 0) }
-    put(edit tracker, 2, x, 0)
+    plot(edit tracker, 0, x, 0)
+    if x % 2 == 0 { plot(edit tracker, 1, x, 0) }
+    plot(edit tracker, 2, x, 0)
   }
 
   others = List.filled_by(499_999, at => at + 2)
@@ -85,10 +80,10 @@ fn shattered_line() {
 
 // A long line breaks into a quarter of a million groups, with as many strays between them.
 fn groups_and_strays() {
-  var tracker = Tracker.new(Settings { ..plain, keep_weight: 0.5, naming_weight: 2.0 })
+  var tracker = Tracker.new(Settings { ..two_axes, keep_weight: 0.5, naming_weight: 2.0 })
   for x in 0..1_000_000 {
-    put(edit tracker, 0, x, 0)
-    for _ in 0..[2, 0, 1, 0][x % 4] { put(edit tracker, 2, x, 0) }
+    plot(edit tracker, 0, x, 0)
+    for _ in 0..[2, 0, 1, 0][x % 4] { plot(edit tracker, 2, x, 0) }
   }
 
   others = List.filled_by(249_999, at => at + 2)
@@ -102,10 +97,10 @@ fn groups_and_strays() {
 fn restless_watcher() {
   var tracker = plane()
   for x, count in [3, 4, 0, 7, 0, 2] {
-    for _ in 0..count { put(edit tracker, 0, x, 0) }
+    for _ in 0..count { plot(edit tracker, 0, x, 0) }
   }
 
-  put(edit tracker, 1, 2, 0)
+  plot(edit tracker, 1, 2, 0)
   for step in 0..999_980 { _ = tracker.checkpoint(minute(0) + 60us * step) }
   confirm(events_at(edit tracker, 1) == [:merger(1, [2])], "a tie, and no ending")
 }
@@ -113,12 +108,12 @@ fn restless_watcher() {
 // After a million checkpoints, #1 is at exactly keep_weight, and a patch at exactly naming_weight.
 fn restless_thresholds() {
   var tracker =
-    Tracker.new(Settings { ..plain, dense_weight: 4.0, keep_weight: 2.0, naming_weight: 19.0 })
+    Tracker.new(Settings { ..two_axes, dense_weight: 4.0, keep_weight: 2.0, naming_weight: 19.0 })
   for x, count in [4, 4, 4, 4, 4, 0, 14, 0, 16] {
-    for _ in 0..count { put(edit tracker, 0, x, 0) }
+    for _ in 0..count { plot(edit tracker, 0, x, 0) }
   }
 
-  for _ in 0..4 { put(edit tracker, 1, 7, 0) }
+  for _ in 0..4 { plot(edit tracker, 1, 7, 0) }
   for step in 0..999_940 { _ = tracker.checkpoint(minute(0) + 60us * step) }
   confirm(events_at(edit tracker, 1) == [:birth(2)], "a birth, and no ending")
 }
@@ -129,11 +124,11 @@ fn heavy_rivals() {
   for heap in [-2, 250_001] {
     var tracker = plane()
     for at in 0..500_000 {
-      put(edit tracker, 0, heap, 0)
-      put(edit tracker, 0, at / 2, 0)
+      plot(edit tracker, 0, heap, 0)
+      plot(edit tracker, 0, at / 2, 0)
     }
 
-    put(edit tracker, 1, if heap < 0 { heap + 1 } else { heap - 1 }, 0)
+    plot(edit tracker, 1, if heap < 0 { heap + 1 } else { heap - 1 }, 0)
     _ = tracker.checkpoint(minute(0) + 7s)
     confirm(events_at(edit tracker, 1) == [:merger(1, [2])], "a tie, whichever is older")
     confirm(tracker.groups[0].cells.size == 250_002, "every cell to be dense")
@@ -146,15 +141,15 @@ fn restless_numbering() {
   var tracker = plane()
   for time in 0..1_000_000 {
     tracker.set_next_name(2 * time + 2)
-    put(edit tracker, time, 2 * (time % 2), 0)
+    plot(edit tracker, time, 2 * (time % 2), 0)
     confirm(events_at(edit tracker, time).last() == :birth(2 * time + 2), "the number to be used")
   }
 
   tracker.set_next_name(1)
-  for at in 0..1_000_000 { put(edit tracker, 1_000_000, 2 * at, 2) }
+  for at in 0..1_000_000 { plot(edit tracker, 1_000_000, 2 * at, 2) }
   _ = events_at(edit tracker, 1_000_000)
   odd = List.filled_by(1_000_000, at => 2 * at + 1)
-  confirm(tracker.groups.map(group => group.name) == odd, "the names in between")
+  confirm(names(tracker.groups) == odd, "the names in between")
 }
 
 fn timed<E>(title: Str, work: fn() fails E) fails E {

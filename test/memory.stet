@@ -1,44 +1,31 @@
 // Memory has to depend on the points that are still waiting and the cells that still have weight,
 // and not on how many points have been counted.
 
-import lifestories { Point, Settings, Tracker }
+import lifestories { Tracker }
 import random { Rng }
 import unix { Process }
+
+import ../tests/helpers { minute, put, street }
+import ./checks { confirm }
 
 const megabyte = 1_000_000
 const day = 24 * 60
 const year = 365 * day
 
-data Problem { case: Text, problem: Text }
-
-fn minute(count: Int) -> Moment { Moment.epoch() + 1m * count }
-
-fn street() -> Tracker {
-  Tracker.new(Settings { cell_widths: [1.0], half_life: 10m, dense_weight: 1.0 })
-}
-
-fn put(edit tracker: Tracker, time: Int, x: Int, count: Int = 1) {
-  point = Point { time: minute(time), position: [F64(x)] }
-  for _ in 0..count { tracker.add(point) }
-}
-
 // This is the peak of the whole program so far, so cases with lower limits have to come first.
 fn confirm_peak(case: Str, limit: Int) {
   :ok(_, _, peak) = Process.resource_usage() else panic("a process can ask for its own peak")
-  if peak >= limit * megabyte {
-    fail Problem { case, problem: "it took {peak / megabyte} MB, and {limit} is the limit" }
-  }
-
+  confirm(peak < limit * megabyte, "{case}: under {limit} MB, and not {peak / megabyte}")
   Console.print("{case}: {peak / megabyte} MB")
 }
 
 fn confirm_groups(case: Str, tracker: Tracker, expected: Str) {
-  told = tracker.groups.map(group => {
+  found = tracker.groups.map(group => {
     cells = group.cells.map(cell => cell.index[0])
     "#{group.name}: {cells.size} cells from {cells[0]}, weighing {group.weight().to_fixed(2)}"
   })
 
-  if told.join("; ") != expected { fail Problem { case, problem: "the groups are {told}" } }
+  confirm(found.join("; ") == expected, "{case}: [{expected}], and not {found}")
 }
 
 // Whether a rush of points is in one cell, in a few, or mostly in cells of their own. The peak
@@ -55,9 +42,9 @@ type Lead = punctual | short | varied | whole
 // A tracker that has counted a rush of points, and then forgotten their cells. A few of those still
 // have a point waiting.
 fn after_rush(edit rng: Rng, spread: Spread, lead: Lead) -> Tracker {
-  var tracker = street()
+  var tracker = Tracker.new(street)
   minutes = 1 + rng.below(5)
-  for _ in 0..1 + rng.below(50) { put(edit tracker, year, rng.below(spread.cells)) }
+  for _ in 0..1 + rng.below(50) { put(edit tracker, rng.below(spread.cells), time: 1m * year) }
   for now in 0..minutes {
     count = if lead is not :whole { 60_000 / minutes } else if now == 0 { 60_000 } else { 0 }
     for _ in 0..count {
@@ -67,7 +54,7 @@ fn after_rush(edit rng: Rng, spread: Spread, lead: Lead) -> Tracker {
         :varied | :whole => now + rng.below(minutes + 1 - now)
       }
 
-      put(edit tracker, time, rng.below(spread.cells))
+      put(edit tracker, rng.below(spread.cells), time: 1m * time)
     }
 
     _ = tracker.checkpoint(minute(now))
@@ -87,10 +74,10 @@ fn rushes(edit rng: Rng, spread: Spread, lead: Lead) {
 
 fn fast_clock() {
   case = "a busy cell, and a sensor whose clock is a year fast"
-  var tracker = street()
+  var tracker = Tracker.new(street)
   for time in 0..day {
-    put(edit tracker, time, 0, count: 10_000)
-    put(edit tracker, time + year, 0)
+    put(edit tracker, 0, count: 10_000, time: 1m * time)
+    put(edit tracker, 0, time: 1m * (time + year))
     _ = tracker.checkpoint(minute(time))
   }
 
@@ -100,10 +87,10 @@ fn fast_clock() {
 
 fn moving_crowd() {
   case = "a crowd that's five minutes early, and leaves a point waiting in each cell"
-  var tracker = street()
+  var tracker = Tracker.new(street)
   for time in 0..1000 {
-    put(edit tracker, time + 5, time, count: 10_000)
-    put(edit tracker, time + year, time)
+    put(edit tracker, time, count: 10_000, time: 1m * (time + 5))
+    put(edit tracker, time, time: 1m * (time + year))
     _ = tracker.checkpoint(minute(time))
   }
 
@@ -113,11 +100,11 @@ fn moving_crowd() {
 
 fn next_day_bookings() {
   case = "one point in a hundred is for the next day"
-  var tracker = street()
+  var tracker = Tracker.new(street)
   for time in 0..360 {
     for x in 0..100 {
-      put(edit tracker, time, x, count: 594)
-      put(edit tracker, time + day, x, count: 6)
+      put(edit tracker, x, count: 594, time: 1m * time)
+      put(edit tracker, x, count: 6, time: 1m * (time + day))
     }
 
     _ = tracker.checkpoint(minute(time))

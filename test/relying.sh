@@ -4,14 +4,7 @@
 # That proves the package's claims again from the outside, where Stet infers less about its lemmas.
 set -eu
 
-package=$PWD
-program=$(mktemp -d)
-trap 'rm -rf "$program"' EXIT
-cd "$program"
-
-stet new . tool empty
-rm -f src/main.tests
-stet add "$package" local/lifestories > added.txt 2>&1 || { cat added.txt; exit 1; }
+. test/importer.sh
 
 cat > src/main.stet << 'END'
 import local/lifestories { Report, Settings, Tracker, apply_events, names_of }

@@ -4,24 +4,13 @@ import graph
 import lifestories { Event, Name, Point, Report, Settings, Tracker }
 import random { Rng }
 
-data Problem { case: Text, problem: Text }
+import ../tests/helpers { look, put, street }
+import ./checks { confirm, confirm_time }
 
-fn confirm(is_true: Bool, case: Str, problem: Str) {
-  if not is_true { fail Problem { case, problem } }
-}
-
-fn confirm_time(case: Str, start: MonotonicTime, limit: Duration) {
-  taken = Clock.monotonic() - start
-  confirm(taken < limit, case, "it took {taken}, and {limit} is the limit")
-  Console.print("{case}: {taken}, of {limit}")
-}
-
-fn tracker_for(axes: Size) -> Tracker {
-  Tracker.new(Settings { cell_widths: List.filled(axes, 1.0), half_life: 10m, dense_weight: 1.0 })
-}
+fn since(start: MonotonicTime) -> Duration { Clock.monotonic() - start }
 
 fn first_report(indexes: [List<Int>]) -> Report {
-  var tracker = tracker_for(indexes[0].size)
+  var tracker = Tracker.new(Settings { ..street, cell_widths: List.filled(indexes[0].size, 1.0) })
   for index in indexes {
     tracker.add(Point { time: Moment.epoch(), position: index.map(n => F64(n)) })
   }
@@ -41,20 +30,23 @@ fn one_crowd_of_habits() {
   case = "20 yes/no axes"
   start = Clock.monotonic()
   report = first_report(habits(1))
-  confirm_time(case, start, 10s)
-  confirm(report.events == [:birth(1)], case, "it isn't one birth")
-  confirm(report.groups[0].cells.size == 20_000, case, "cells are missing")
+  confirm_time(case, since(start), 10s)
+  confirm(report.events == [:birth(1)], "{case}: one birth")
+  confirm(report.groups[0].cells.size == 20_000, "{case}: every cell")
 }
 
 fn two_crowds_of_habits() {
   case = "20 yes/no axes, of which only the last tells two crowds apart"
   start = Clock.monotonic()
   report = first_report(habits(2))
-  confirm_time(case, start, 10s)
-  confirm(report.events == [:birth(1), :birth(2)], case, "it isn't two births")
+  confirm_time(case, since(start), 10s)
+  confirm(report.events == [:birth(1), :birth(2)], "{case}: two births")
   for at, group in report.groups {
-    confirm(group.cells.size == 10_000, case, "cells are missing")
-    confirm(group.cells.all(cell => cell.index[19] == 2 * at), case, "the crowds are mixed up")
+    confirm(group.cells.size == 10_000, "{case}: every cell")
+    confirm(
+      group.cells.all(cell => cell.index[19] == 2 * at),
+      "{case}: each crowd in its own group",
+    )
   }
 }
 
@@ -97,35 +89,31 @@ fn compare_with_pairs(edit rng: Rng, shape: Shape, axes: Size) {
   report = first_report(indexes)
 
   // The machine may be busy.
-  confirm_time(case, start, (start - plain_start) * 2 + 250ms)
+  confirm_time(case, since(start), (start - plain_start) * 2 + 250ms)
   found = report.groups.map(group => group.cells.map(cell => cell.index.map(n => Int(n))))
-  confirm(found == expected, case, "the groups are wrong")
+  confirm(found == expected, "{case}: the same groups")
 }
 
 // The last round's groups have faded by this one, which has `births` new ones in other cells.
 fn round_of_births(edit tracker: Tracker, round: Int, births: Size) -> List<Event> {
-  time = Moment.epoch() + 1h * round
-  for at in 0..births {
-    tracker.add(Point { time, position: [F64(round % 2 * 10 + 2 * at)] })
-  }
-
-  tracker.checkpoint(time).events
+  for at in 0..births { put(edit tracker, round % 2 * 10 + 2 * at, time: 1h * round) }
+  look(edit tracker, 1h * round).events
 }
 
 // The second birth of each round has to pass over every name so far.
 fn falling_numbers() {
   case = "25,000 numbers, each one lower than the last"
   start = Clock.monotonic()
-  var tracker = tracker_for(1)
+  var tracker = Tracker.new(street)
   reports = List.filled_by(25_000, round => {
     tracker.set_next_name(25_000 - round)
     round_of_births(edit tracker, round, 2)
   })
 
-  confirm_time(case, start, 2s)
-  confirm(reports[0] == [:birth(25_000), :birth(25_001)], case, "the first round is wrong")
+  confirm_time(case, since(start), 2s)
+  confirm(reports[0] == [:birth(25_000), :birth(25_001)], "{case}: the first round's names")
   last: List<Event> = [:ending(2), :ending(49_999), :birth(1), :birth(50_000)]
-  confirm(reports.last() == last, case, "the last round is wrong")
+  confirm(reports.last() == last, "{case}: the last round's names")
 }
 
 // The order in which numbers are set. `roughly_falling` ones are shuffled with their neighbors,
@@ -155,7 +143,7 @@ fn compare_with_counting(edit rng: Rng, order: Order) {
   })
 
   plain_start = Clock.monotonic()
-  var plain = tracker_for(1), tracker = tracker_for(1)
+  var plain = Tracker.new(street), tracker = Tracker.new(street)
   for round, count in births { _ = round_of_births(edit plain, round, count) }
 
   start = Clock.monotonic()
@@ -164,7 +152,7 @@ fn compare_with_counting(edit rng: Rng, order: Order) {
     _ = round_of_births(edit tracker, round, count)
   }
 
-  confirm_time(case, start, (start - plain_start) * 5 + 500ms)
+  confirm_time(case, since(start), (start - plain_start) * 5 + 500ms)
 }
 
 fn main() {
