@@ -84,6 +84,13 @@ test "light parts of two groups that meet each other cause no event" {
     == "#1 has [0] and weighs 8; #2 has [6] and weighs 8; stray 3 weighs 4"
 }
 
+test "a stray needs dense_weight to join a group, since it was never in one" {
+  var tracker = crowd([4], both)
+  expect told(look(edit tracker, 0s)) == "stray 0 weighs 4"
+  put(edit tracker, 1, 12, 10m)
+  expect told(look(edit tracker, 10m)) == "#1 appeared; #1 has [1] and weighs 12"
+}
+
 test "strays are in order of index, whichever patches they're in" {
   var tracker = Tracker.new(Settings { ..both, cell_widths: [1.0, 1.0] })
   for position in [[1.0, 5.0], [1.0, 0.0], [0.0, 5.0], [0.0, 0.0]] {

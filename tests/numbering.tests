@@ -117,3 +117,25 @@ test "a lower number is accepted, and counting passes over current and retired n
     and lifestories.apply_events([11], report.events) == names(report.groups)
   expect look(edit tracker, 2h).events == [:ending(11), :ending(9), :ending(12)]
 }
+
+test "a split's new names pass over the name of the group that splits" {
+  var tracker = crowd([8, 1, 4, 1, 2])
+  tracker.set_next_name(5)
+  expect look(edit tracker).events == [:birth(5)]
+  tracker.set_next_name(4)
+  expect told(look(edit tracker, 10m))
+    == "#4, #6 split from #5; #4 has [2] and weighs 2; #5 has [0] and weighs 4; #6 has [4] and weighs 1"
+}
+
+test "a merger lists the groups that it takes in by age, and not by number" {
+  var tracker = Tracker.new(street)
+  for (name, x, count) in [(30, 4, 1), (20, 0, 1), (10, 2, 5)] {
+    tracker.set_next_name(name)
+    put(edit tracker, x, count)
+    expect look(edit tracker).events == [:birth(name)]
+  }
+
+  for x in [1, 3] { put(edit tracker, x) }
+  expect told(look(edit tracker))
+    == "#30, #20 merged into #10; #10 has [0, 1, 2, 3, 4] and weighs 9"
+}
