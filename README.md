@@ -200,7 +200,7 @@ Below, a weight *reaches* a setting, or *ties* with a larger weight, if it's at 
 Your own `stet prove` or release proves some of these claims again, which takes under a minute the first time. Your claims can rely on them. For instance, a function of yours that returns `tracker.checkpoint(now)` can say `claim if succeeds { apply_events(names_of(old tracker.groups), result.events) == names_of(result.groups) }`, with no proof steps. test/relying.sh proves that one and others.
 
 ## What's only tested
-Examples, and random streams that are compared with a slow model (tests/model.tests), check the rest:
+Examples, and random streams that are compared with a slow model (tests/comparison.tests), check the rest:
 - that a decimal reading which is a whole number of widths is in the cell of that number, up to a million cells from 0, or 10^15 with half a width added (tests/rounding.tests)
 - that a second checkpoint at the same time, with no points added, reports no events, and the same groups and strays
 - that rounding alone doesn't end a group, deny a patch a name or decide a tie, which test/large.stet tries with a million checkpoints and with a million points
