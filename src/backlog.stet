@@ -51,7 +51,7 @@ pub fn Backlog.take_due(edit self, now: Moment) -> (List<Coordinate>, Times)? {
 
   if (try @batches.peek()).due > now { return none }
   Batch { index, times, .. } = try @batches.pop(is_due_sooner)
-  if @peak.should_shrink(@batches.size + 1, @batches.size) { @batches.shrink_to_fit() }
+  if @peak.reset_if_oversized(@batches.size + 1, @batches.size) { @batches.shrink_to_fit() }
   (index, times)
 }
 

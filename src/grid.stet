@@ -197,7 +197,7 @@ pub fn Grid.advance(edit self, now: Moment) fails OutOfOrder {
   least = negligible * min(1.0, @settings.weight_to_stay())
   before = @tallies.size
   @tallies.retain((_, tally) => tally.weight > least)
-  if @tallies_peak.should_shrink(before, @tallies.size) { @tallies.shrink_to_fit() }
+  if @tallies_peak.reset_if_oversized(before, @tallies.size) { @tallies.shrink_to_fit() }
   @time = now
 }
 

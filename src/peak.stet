@@ -9,10 +9,13 @@ pub type Peak { size: Size }
 
 pub fn Peak.new() -> Peak { Peak { size: 0 } }
 
-// Notes that the collection has gone from `before` items down to `after`, and returns true if it
-// should now be shrunk. By then it has lost more items than it has left to copy, so shrinking adds
-// only a constant to the cost of each removal.
-pub fn Peak.should_shrink(edit self, before: Size, after: Size) -> Bool {
+// Call this when the collection has gone from `before` items down to `after`. If it now has far
+// more room than items, this resets the peak to `after` and returns true. The caller then has to
+// shrink the collection, since the peak has forgotten that room and won't ask for it again.
+//
+// By then the collection has lost more items than it has left to copy, so shrinking adds only a
+// constant to the cost of each removal.
+pub fn Peak.reset_if_oversized(edit self, before: Size, after: Size) -> Bool {
   @size = max(@size, before)
   if @size <= 2 * after + slack { return false }
   @size = after

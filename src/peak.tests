@@ -6,7 +6,7 @@ test "a collection never has much more room than items, and copies fewer than it
     room = max(room, next)
     if next < size {
       removed += size - next
-      if peak.should_shrink(size, next) {
+      if peak.reset_if_oversized(size, next) {
         room = next
         copied += next
       }

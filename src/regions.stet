@@ -183,6 +183,11 @@ type Span { start: Size, end: Size, axes: Size }
 
 // The most cells that it's quicker to compare one by one than to search among. A search may divide
 // them in three on each axis that's left, so it costs more with more axes.
+//
+// It stops at 81, which is four axes' worth, because a search drops a run as soon as it's empty,
+// and seldom goes through all the axes that are left. If it kept tripling, a grid with many axes
+// would hardly be searched at all. The exact number is a compromise: in test/timing.stet, 27 is
+// slower on yes/no axes, and 729 is slower on most others.
 table few_cells(axes_left: Int) -> Size {
   1    => 3
   2    => 9

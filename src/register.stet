@@ -88,6 +88,9 @@ pub fn Register.give(edit self) -> Name {
   @pass_over_used()
   name = @next
   @next += 1
+
+  // Only the latest run may grow, because a group's age is the turn of its name's run. If this name
+  // joined an earlier run that ends just below it, it would seem older than every later run's.
   run = if @run_with(name - 1) is some(latest) and latest.turn == @runs.size - 1 {
     Run { ..latest, end: @next }
   } else {

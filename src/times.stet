@@ -59,7 +59,7 @@ pub fn Times.take_due(edit self, now: Moment) -> Moment? {
 
   if (try @heap.peek()) > now { return none }
   due = try @heap.pop(is_earlier)
-  if @peak.should_shrink(@heap.size + 1, @heap.size) { @heap.shrink_to_fit() }
+  if @peak.reset_if_oversized(@heap.size + 1, @heap.size) { @heap.shrink_to_fit() }
   due
 }
 
