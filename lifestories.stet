@@ -13,7 +13,7 @@ part src/proofs/lifestories
 import ./src/events { Counted, divisions, eventful, unions }
 import ./src/grid { Grid, has_cell, occurrences }
 import ./src/naming { Predecessor }
-import ./src/regions { Chain }
+import ./src/patches { Chain, are_joined, connect, is_partition }
 import ./src/register { Register }
 import ./src/selection { Selection, earns_name, has_patch }
 import ./src/sharing { Atlas, are_disjoint, are_shares, overlaps, shared_weight }
@@ -247,14 +247,14 @@ pub fn Tracker.checkpoint(edit self, now: Moment) -> Report fails OutOfOrder {
   @grid.advance(now)
   warm = warm_cells(@grid, @groups)
   proof chains_are_warm(@grid, @groups, warm)
-  patches = regions.connect(warm)
+  patches = connect(warm)
   @patches = proof_only(patches)
   proof partition_is_disjoint(patches, warm)
   Selection { regions: current, previous, leftover } =
     select_groups(@groups, patches, @grid.settings.naming_weight)
   spec selected = previous
   named = naming.name_regions(previous, current.size, edit @register)
-  in_region_order = grouped(named.names, current)
+  in_region_order = named_groups(named.names, current)
   spec ordered = in_region_order
   @groups = by_name(in_region_order)
   prove are_named(@groups, named.names, current)
@@ -389,7 +389,7 @@ fn predecessors(previous: [Group], current: [List<Cell>]) -> List<Predecessor> {
   previous.map(group => Predecessor.new(group.name, atlas.shares(group.cells)))
 }
 
-fn grouped(names: [Name], current: [List<Cell>]) -> List<Group> {
+fn named_groups(names: [Name], current: [List<Cell>]) -> List<Group> {
   require names.size == current.size
   claim result.size == names.size
   claim every at, group in result {

@@ -77,7 +77,7 @@ test "time can't go back" {
   expect grid.time == minute(-5)
 }
 
-test "a stray point is forgotten after 20 half-lives" {
+test "a lone point is forgotten after 20 half-lives" {
   var grid = Grid.new(line)
   grid.put(0, [0.5])
   grid.advance(minute(19))
@@ -86,7 +86,7 @@ test "a stray point is forgotten after 20 half-lives" {
   expect grid.tallies.is_empty()
 }
 
-test "a stray point is forgotten whether or not a later one is already waiting in its cell" {
+test "a lone point is forgotten whether or not a later one is already waiting in its cell" {
   var grid = Grid.new(line)
   is_early = each(false, true)
   grid.put(0, [0.5])

@@ -187,7 +187,8 @@ pub spec fn source_counts(previous: [Predecessor], names: [Name]) -> [Counted] {
     .map(at => Counted { name: names[at], count: source_count(previous, at) })
 }
 
-spec fn part_counts(regions: [List<Part>], names: [Name]) -> [Counted] {
+// How many parts have been gathered in each region.
+spec fn gathered_counts(regions: [List<Part>], names: [Name]) -> [Counted] {
   range_list(0, min(regions.size, names.size))
     .map(at => Counted { name: names[at], count: regions[at].size })
 }
@@ -343,7 +344,7 @@ fn name_in_order(previous: [Predecessor], region_count: Size, edit register: Reg
   parts = journal.divide_all(previous)
   regions = by_region(parts, region_count)
   names = journal.unite_all(regions)
-  prove part_counts(regions, names) == source_counts(previous, names)
+  prove gathered_counts(regions, names) == source_counts(previous, names)
   register = journal.register
   Naming { names, events: journal.events }
 }
@@ -482,7 +483,7 @@ fn Journal.unite_all(edit self, regions: [List<Part>]) -> List<Name> {
   }
 
   claim divisions(@events) == divisions(old @events)
-  claim unions(@events) == unions(old @events) + eventful(part_counts(regions, result))
+  claim unions(@events) == unions(old @events) + eventful(gathered_counts(regions, result))
 
   var names = List<Name>()
   for at, parts in regions {
@@ -490,9 +491,10 @@ fn Journal.unite_all(edit self, regions: [List<Part>]) -> List<Name> {
       @holders(name) == names.count_of(name) + regions[at..].sum(each => count_named(each, name))
     }
 
-    spec before = part_counts(regions, names)
+    spec before = gathered_counts(regions, names)
     names.push(@unite(parts))
-    prove part_counts(regions, names) == before + [Counted { name: names[at], count: parts.size }]
+    prove gathered_counts(regions, names)
+      == before + [Counted { name: names[at], count: parts.size }]
   }
 
   names

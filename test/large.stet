@@ -34,14 +34,14 @@ fn whole_history() {
   confirm(events == [:birth(1)], "one steady group")
 }
 
-// A month of a drifting crowd and of stray points comes before the first checkpoint, so most cells
+// A month of a drifting crowd and of lone points comes before the first checkpoint, so most cells
 // have nothing but early points.
 fn drifting_history() {
   minutes = 30 * 24 * 60
   var tracker = plane(), events = List<Event>()
   for time in 0..minutes {
     for x in time..time + 2 { plot(edit tracker, time, x, 0) }
-    for stray in 1..=10 { plot(edit tracker, time, time, 2 * stray) }
+    for row in 1..=10 { plot(edit tracker, time, time, 2 * row) }
   }
 
   // This takes a second, or minutes if each checkpoint looks at every early point's cell.
@@ -51,7 +51,10 @@ fn drifting_history() {
     confirm(Clock.monotonic() < deadline, "the month to take under 30 s")
   }
 
-  confirm(events.count(event => event is :ending(_)) == 10 * (minutes - 1), "each stray to end")
+  confirm(
+    events.count(event => event is :ending(_)) == 10 * (minutes - 1),
+    "each lone point's group to end",
+  )
   confirm(tracker.groups[0].name == 1, "the crowd to keep its name")
 }
 

@@ -5,14 +5,12 @@ part of lifestories
 proof fn chains_are_warm(space: Grid, before: [Group], warm: [Cell]) {
   require every index: List<Coordinate> { has_cell(warm, index) == is_warm(space, before, index) }
   claim every a: List<Coordinate> {
-    every b: List<Coordinate> {
-      regions.are_joined(warm, a, b) == is_chained(space, before, a, b)
-    }
+    every b: List<Coordinate> { are_joined(warm, a, b) == is_chained(space, before, a, b) }
   }
 }
 
 proof fn partition_is_disjoint(current: [List<Cell>], warm: [Cell]) {
-  require regions.is_partition(current, warm)
+  require is_partition(current, warm)
   require every index: List<Coordinate> { occurrences(warm, index) <= 1 }
   claim are_disjoint(current)
 

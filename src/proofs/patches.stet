@@ -1,6 +1,6 @@
-// Lemmas for src/regions.stet.
+// Lemmas for src/patches.stet.
 
-part of regions
+part of patches
 
 spec fn joins_only_chains(sets: graph.UnionFind, cells: [Cell]) -> Bool {
   every i in 0..cells.size {

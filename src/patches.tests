@@ -4,7 +4,7 @@ fn cells_at(indexes: [List<Coordinate>]) -> List<Cell> {
   Set.of(indexes).keys().sorted().map(index => Cell { index, weight: 1.0 })
 }
 
-// Redraws a picture with each `#` replaced by a letter for its region.
+// Redraws a picture with each `#` replaced by a letter for its patch.
 fn lettered(picture: Str) -> Text {
   var rows = picture.lines().map(line => copy line.bytes), indexes = List<List<Coordinate>>()
   for y, row in rows {
@@ -13,8 +13,8 @@ fn lettered(picture: Str) -> Text {
     }
   }
 
-  for at, region in connect(cells_at(indexes)) {
-    for cell in region { rows[cell.index[0]][cell.index[1]] = 'a' + u8(at) }
+  for at, patch in connect(cells_at(indexes)) {
+    for cell in patch { rows[cell.index[0]][cell.index[1]] = 'a' + u8(at) }
   }
 
   rows.map(row => row.utf8_lossy()).join("\n")
@@ -28,7 +28,7 @@ test lettered {
   "..#\n#.."            => "..a\nb.."
 }
 
-test "a ring and the island inside it are two regions" {
+test "a ring and the island inside it are two patches" {
   picture = """
     .###.
     #...#
@@ -48,13 +48,13 @@ test "a ring and the island inside it are two regions" {
 
 test "cells touch at a corner in 100 dimensions" {
   diagonal = [-1, 0, 2].map(step => List.filled(100, Coordinate(step)))
-  expect connect(cells_at(diagonal)).map(region => region.size) == [2, 1]
+  expect connect(cells_at(diagonal)).map(patch => patch.size) == [2, 1]
 }
 
 test "cells at the ends of the grid have neighbors too" {
   end = 1 << 53
   cells = cells_at([[-end], [1 - end], [end - 1], [end]])
-  expect connect(cells).map(region => region.size) == [2, 2]
+  expect connect(cells).map(patch => patch.size) == [2, 2]
 }
 
 type Near = Int where -2 <= it <= 2

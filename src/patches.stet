@@ -1,14 +1,14 @@
-// Connects cells that touch into regions. A region is a group that hasn't been named yet.
+// Connects cells that touch into patches. selection.stet decides which of those are groups.
 
-part proofs/regions
+part proofs/patches
 
 import graph
 import ./grid { Cell, Coordinate, has_cell, is_in_order, occurrences }
 
 // No cell is lost, repeated or made up.
-pub spec fn is_partition(regions: [List<Cell>], cells: [Cell]) -> Bool {
+pub spec fn is_partition(patches: [List<Cell>], cells: [Cell]) -> Bool {
   every index: List<Coordinate> {
-    regions.sum(region => occurrences(region, index)) == occurrences(cells, index)
+    patches.sum(patch => occurrences(patch, index)) == occurrences(cells, index)
   }
 }
 
@@ -43,23 +43,23 @@ pub spec fn are_joined(cells: [Cell], a: List<Coordinate>, b: List<Coordinate>) 
   any chain: Chain { chain.leads(a, b) and chain.stays_in(cells) }
 }
 
-// The region isn't empty, and has just those cells that a chain joins to any one of its own.
-pub spec fn is_component(region: [Cell], cells: [Cell]) -> Bool {
-  region.size > 0 and every cell in region {
+// The patch isn't empty, and has just those cells that a chain joins to any one of its own.
+pub spec fn is_component(patch: [Cell], cells: [Cell]) -> Bool {
+  patch.size > 0 and every cell in patch {
     every index: List<Coordinate> {
-      has_cell(region, index) == are_joined(cells, cell.index, index)
+      has_cell(patch, index) == are_joined(cells, cell.index, index)
     }
   }
 }
 
-// Each region is in order of index, and the regions are in order of their first cells.
+// Each patch is in order of index, and the patches are in order of their first cells.
 pub fn connect(cells: [Cell]) -> List<List<Cell>> {
   require cells.size < 1 << 32
   proved require is_in_order(cells)
   claim is_partition(result, cells)
-  claim every region in result { is_component(region, cells) }
-  claim every region in result {
-    every cell in region {
+  claim every patch in result { is_component(patch, cells) }
+  claim every patch in result {
+    every cell in patch {
       any same in cells { identical(cell, same) }
     }
   }
@@ -143,15 +143,15 @@ fn touches_after(a: [Coordinate], b: [Coordinate], axes: Size) -> Bool {
   every axis in axes..a.size { -1 <= a[axis] - b[axis] <= 1 }
 }
 
-// The region has just the cells that have one label.
-spec fn is_class(region: [Cell], cells: [Cell], labels: [Size], wanted: Size) -> Bool {
+// The patch has just the cells that have one label.
+spec fn is_class(patch: [Cell], cells: [Cell], labels: [Size], wanted: Size) -> Bool {
   labels.size == cells.size
-    and region.size > 0
-    and (every cell in region {
+    and patch.size > 0
+    and (every cell in patch {
       any at in 0..cells.size { labels[at] == wanted and identical(cell, cells[at]) }
     })
     and every at in 0..cells.size {
-      if labels[at] == wanted { has_cell(region, cells[at].index) }
+      if labels[at] == wanted { has_cell(patch, cells[at].index) }
     }
 }
 
@@ -159,23 +159,21 @@ spec fn is_class(region: [Cell], cells: [Cell], labels: [Size], wanted: Size) ->
 fn gather(cells: [Cell], labels: [Size]) -> List<List<Cell>> {
   require labels.size == cells.size
   claim is_partition(result, cells)
-  claim every region in result {
-    any wanted: Size { is_class(region, cells, labels, wanted) }
+  claim every patch in result {
+    any wanted: Size { is_class(patch, cells, labels, wanted) }
   }
 
-  var regions = Map<Size, List<Cell>>()
+  var patches = Map<Size, List<Cell>>()
   for at, cell in cells {
-    invariant every wanted, region in regions {
-      is_class(region, cells[..at], labels[..at], wanted)
-    }
+    invariant every wanted, patch in patches { is_class(patch, cells[..at], labels[..at], wanted) }
 
-    invariant every done in labels[..at] { regions.has(done) }
-    invariant is_partition(regions.values(), cells[..at])
+    invariant every done in labels[..at] { patches.has(done) }
+    invariant is_partition(patches.values(), cells[..at])
 
-    regions.get_or_insert(labels[at], []).push(cell)
+    patches.get_or_insert(labels[at], []).push(cell)
   }
 
-  regions.values()
+  patches.values()
 }
 
 // A run of sorted cells whose indexes agree on the first few axes, which have been searched.
