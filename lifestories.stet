@@ -15,7 +15,7 @@ import ./src/grid { Grid, has_cell, occurrences }
 import ./src/naming { Predecessor }
 import ./src/patches { Chain, are_joined, connect, is_partition }
 import ./src/register { Register }
-import ./src/selection { Selection, earns_name, has_patch }
+import ./src/selection { earns_name }
 import ./src/sharing { Atlas, are_disjoint, are_shares, overlaps, shared_weight }
 import ./src/weights { is_nearly_at_least }
 
@@ -250,14 +250,14 @@ pub fn Tracker.checkpoint(edit self, now: Moment) -> Report fails OutOfOrder {
   patches = connect(warm)
   @patches = proof_only(patches)
   proof partition_is_disjoint(patches, warm)
-  Selection { regions: current, previous, leftover } =
-    select_groups(@groups, patches, @grid.settings.naming_weight)
+  previous = predecessors(@groups, patches)
+  is_group = selection.choose(patches, previous, @grid.settings.naming_weight)
   spec selected = previous
-  named = naming.name_regions(previous, current.size, edit @register)
-  in_region_order = named_groups(named.names, current)
-  spec ordered = in_region_order
-  @groups = by_name(in_region_order)
-  prove are_named(@groups, named.names, current)
+  named = naming.name_groups(previous, is_group, edit @register)
+  (groups, leftover) = named_groups(patches, named.names)
+  spec ordered = groups
+  @groups = by_name(groups)
+  prove are_named(@groups, named.names, @patches)
 
   // Without this step, every program that imports this would have to prove the lemmas below too.
   prove every name: Name {
@@ -267,7 +267,8 @@ pub fn Tracker.checkpoint(edit self, now: Moment) -> Report fails OutOfOrder {
   prove every at, earlier in old @groups {
     names_its_heir(earlier, old @groups, @groups, @patches, named.events)
   } by {
-    heir_is_named(at, old @groups, selected, current, named, @groups, @patches)
+    heir_is_largest_part(earlier, selected[at], @patches)
+    heir_is_named(at, old @groups, selected, named, @groups, @patches)
   }
 
   prove every at, earlier in old @groups {
@@ -280,14 +281,14 @@ pub fn Tracker.checkpoint(edit self, now: Moment) -> Report fails OutOfOrder {
   proof light_groups_are_old(
     old @groups,
     selected,
-    current,
+    @patches,
+    is_group,
     named,
     @groups,
     @grid.settings.naming_weight,
   )
-
-  proof shares_are_parts(old @groups, selected, current, ordered, @groups)
-  proof shares_are_sources(old @groups, selected, current, named.names, ordered, @groups)
+  proof shares_are_parts(old @groups, selected, @patches, is_group, named.names, ordered, @groups)
+  proof shares_are_sources(old @groups, selected, @patches, named.names, ordered, @groups)
   proof events.apply_gives(names_of(old @groups), named.events, names_of(@groups))
   Report { groups: @groups, events: named.events, strays: @grid.dense_among(leftover) }
 }
@@ -334,75 +335,61 @@ fn warm_cells(space: Grid, previous: [Group]) -> List<Cell> {
   space.warm_cells(members)
 }
 
-// Finds the patches that are groups, and what each previous group shares with those.
-fn select_groups(
-  previous: [Group],
-  take patches: List<List<Cell>>,
-  naming_weight: F64?,
-) -> Selection {
-  proved require are_disjoint(patches)
-  proved require every group in previous { all_weigh_something(group.cells) }
-  claim result.is_from(old patches, naming_weight)
-  claim result.previous.map(group => group.name) == names_of(previous)
-  claim result.previous.size == previous.size
-  claim every at, group in previous {
-    follows(group, result.previous[at], result.regions, old patches)
-  }
-
-  candidates = predecessors(previous, patches)
-  spec all = candidates
-  selected = selection.select(patches, candidates, naming_weight)
-  prove every at, group in previous {
-    follows(group, selected.previous[at], selected.regions, old patches)
-  } by {
-    selection_follows(group, all[at], old patches, selected.previous[at], selected.regions)
-  }
-
-  selected
-}
-
-// Works out the weight that each previous group shares with each current region. That's the weight
+// Works out the weight that each previous group shares with each current patch. That's the weight
 // of the points that both hold, so it's measured by the cells' previous weights. Those have all
 // faded by the same factor since, which doesn't change how they compare.
-fn predecessors(previous: [Group], current: [List<Cell>]) -> List<Predecessor> {
-  proved require are_disjoint(current)
+fn predecessors(previous: [Group], patches: [List<Cell>]) -> List<Predecessor> {
+  proved require are_disjoint(patches)
   proved require every group in previous { all_weigh_something(group.cells) }
   claim result.map(group => group.name) == names_of(previous)
   claim result.size == previous.size
   claim every group in result {
-    every share in group.shares { share.region < current.size and share.weight > 0.0 }
+    every share in group.shares { share.patch < patches.size and share.weight > 0.0 }
   }
 
   claim every group in result { group.has_largest_heir() }
 
-  claim every at, group in previous { are_shares(result[at].shares, group.cells, current) }
+  claim every at, group in previous { are_shares(result[at].shares, group.cells, patches) }
 
   prove every group in previous {
-    every later in current {
+    every later in patches {
       if overlaps(group.cells, later) { shared_weight(group.cells, later) > 0.0 }
     }
   } by {
     overlap_has_weight(group.cells, later)
   }
 
-  atlas = Atlas.of(current)
+  atlas = Atlas.of(patches)
   previous.map(group => Predecessor.new(group.name, atlas.shares(group.cells)))
 }
 
-fn named_groups(names: [Name], current: [List<Cell>]) -> List<Group> {
-  require names.size == current.size
-  claim result.size == names.size
-  claim every at, group in result {
-    group.name == names[at] and identical(group.cells, current[at])
+// Makes a group of each patch that has a name. It returns those, and the other patches' cells.
+fn named_groups(take patches: List<List<Cell>>, names: [Name?]) -> (List<Group>, List<Cell>) {
+  require names.size == patches.size
+  claim are_in_patch_order(result.0, names, old patches)
+  claim are_named(result.0, names, old patches)
+  claim every name: Name { names_of(result.0).count_of(name) == names.count_of(name) }
+  claim is_divided(old patches, result.0, result.1)
+  claim if names.all(name => name is not none) { result.1.is_empty() }
+
+  var groups = List<Group>(), leftover = List<Cell>()
+  for at, cells in take patches {
+    invariant are_in_patch_order(groups, names[..at], (old patches)[..at])
+    invariant are_named(groups, names[..at], (old patches)[..at])
+    invariant every name: Name {
+      names_of(groups).count_of(name) == names[..at].count_of(name)
+    }
+
+    invariant is_divided((old patches)[..at], groups, leftover)
+
+    if names[at] is some(name) {
+      groups.push(Group { name, cells })
+    } else {
+      leftover.append(cells)
+    }
   }
 
-  claim names_of(result) == names
-  claim every index: List<Coordinate> {
-    result.sum(group => occurrences(group.cells, index))
-      == current.sum(cells => occurrences(cells, index))
-  }
-
-  List.filled_by(names.size, at => Group { name: names[at], cells: current[at] })
+  (groups, leftover)
 }
 
 fn by_name(take groups: List<Group>) -> List<Group> {
@@ -435,6 +422,10 @@ spec fn all_weigh_something(cells: [Cell]) -> Bool {
 // How many times a cell is listed in the groups.
 spec fn memberships(groups: [Group], index: List<Coordinate>) -> Int {
   groups.sum(group => occurrences(group.cells, index))
+}
+
+spec fn has_patch(patches: [List<Cell>], cells: [Cell]) -> Bool {
+  any patch in patches { identical(patch, cells) }
 }
 
 // There are some cells, which have the weights that the grid has worked out. Each is there with

@@ -1,8 +1,8 @@
-// Decides which regions inherit the previous groups' names, and which events say so.
+// Decides which patches inherit the previous groups' names, and which events say so.
 //
 // Groups can split and merge at the same checkpoint, so that's told in two stages. Each previous
-// group first divides into a part for each region that it shares weight with. The parts in each
-// region then unite.
+// group first divides into a part for each current group that it shares weight with. The parts in
+// each of those then unite.
 
 part proofs/naming
 
@@ -12,10 +12,10 @@ import ./events {
 import ./register { Register }
 import ./weights { is_nearly_at_least, reaches }
 
-// The weight that a previous group shares with one of the current regions.
-pub data Share { region: Size, weight: F64 }
+// The weight that a previous group shares with one of the current patches.
+pub data Share { patch: Size, weight: F64 }
 
-// A previous group, with a share for each region that has any of its cells. `heir` is the position
+// A previous group, with a share for each patch that has any of its cells. `heir` is the position
 // of the share that keeps its name.
 pub type Predecessor {
   pub readonly name: Name,
@@ -24,7 +24,10 @@ pub type Predecessor {
 }
   claim if @heir is some(at) { at < @shares.size } else { @shares.is_empty() }
 
-// A tie goes to the share that's listed first.
+// The heir is chosen once, among all of the patches, and a tie goes to the share that's listed
+// first. If it were chosen again among just the groups, the largest share might be gone. Another
+// could then tie with what's left and take the name, and the heir would need a new one, however
+// light it is.
 pub fn Predecessor.new(name: Name, take shares: List<Share>) -> Predecessor {
   claim result.name == name and identical(result.shares, old shares)
   claim if result.shares.all(share => share.weight > 0.0) { result.has_largest_heir() }
@@ -33,36 +36,8 @@ pub fn Predecessor.new(name: Name, take shares: List<Share>) -> Predecessor {
   Predecessor { name, shares, heir }
 }
 
-// Moves each share to its region's new place, and drops those whose regions have none.
-//
-// The heir isn't chosen again. If the largest share were dropped, another might tie with what's
-// left and take the name, and the heir would then need a new one, however light it is.
-pub fn Predecessor.renumbered(self, places: [Size?]) -> Predecessor {
-  proved require @can_move(places)
-  claim result.is_moved(self, places)
-
-  var shares = List<Share>(), heir: Size? = none
-  for at, share in @shares {
-    // The shares so far have moved, and so has the heir if it's one of them.
-    invariant are_moved(shares, @shares[..at], places)
-    invariant if @heir is some(was) and was < at {
-      heir is some(now) and now < shares.size and shares[now].is_moved(@shares[was], places)
-    } else {
-      heir is none
-    }
-
-    region = places[share.region] else continue
-    if @heir == at { heir = shares.size }
-    shares.push(Share { ..share, region })
-  }
-
-  // Without this step the search only just passes, and can fail in a program that imports this.
-  prove if heir is none { @heir is none and @shares.size == 0 and shares.size == 0 }
-  Predecessor { name: @name, shares, heir }
-}
-
-// `names` has each region's name.
-pub data Naming { names: List<Name>, events: List<Event> }
+// `names` has a name for each patch that's a group, and none for each other one.
+pub data Naming { names: List<Name?>, events: List<Event> }
 
 // A group's heir is the part that keeps its name.
 type Part { name: Name, share: Share, is_heir: Bool }
@@ -141,56 +116,46 @@ pub spec fn Predecessor.has_largest_heir(self) -> Bool {
   every other in @shares { is_nearly_at_least(kept.weight, other.weight) }
 }
 
-// Each share's region is in the list of places, and the heir's has a place there.
-pub spec fn Predecessor.can_move(self, places: [Size?]) -> Bool {
-  (every share in @shares { share.region < places.size })
-    and if @heir_share() is some(share) { places[share.region] is not none }
+pub spec fn Share.is_in_group(self, is_group: [Bool]) -> Bool {
+  @patch < is_group.size and is_group[@patch]
 }
 
-pub spec fn Predecessor.is_moved(self, before: Predecessor, places: [Size?]) -> Bool {
-  @name == before.name
-    and are_moved(@shares, before.shares, places)
-    and if before.heir_share() is some(was) {
-      @heir_share() is some(share) and share.is_moved(was, places)
-    } else {
-      @heir_share() is none
-    }
+// Each share has some weight in one of the patches, and the heir's patch is a group.
+pub spec fn Predecessor.fits(self, is_group: [Bool]) -> Bool {
+  (every share in @shares { share.patch < is_group.size and share.weight > 0.0 })
+    and if @heir_share() is some(share) { share.is_in_group(is_group) }
 }
 
-pub spec fn Share.is_moved(self, before: Share, places: [Size?]) -> Bool {
-  before.region < places.size
-    and places[before.region] == @region
-    and identical(@weight, before.weight)
-}
-
-// There's one share for each of those in `before` whose region has a place.
-pub spec fn are_moved(shares: [Share], before: [Share], places: [Size?]) -> Bool {
-  (every share in shares {
-    any was in before { share.is_moved(was, places) }
+// How many of the current groups each previous one has a share in.
+pub spec fn share_counts(previous: [Predecessor], is_group: [Bool]) -> [Counted] {
+  previous.map(group => Counted {
+    name: group.name,
+    count: group.shares.count(share => share.is_in_group(is_group)),
   })
-    and every region: Size {
-      shares.count(share => share.region == region)
-        == before.count(was => was.region < places.size and places[was.region] == region)
+}
+
+pub spec fn source_count(previous: [Predecessor], patch: Int) -> Int {
+  previous.sum(group => group.shares.count(share => share.patch == patch))
+}
+
+// How many of the previous groups have a share in each current one.
+pub spec fn source_counts(previous: [Predecessor], names: [Name?]) -> [Counted] {
+  last = names.last() else return []
+  at = names.size - 1
+  source_counts(previous, names[..at])
+    + if last is some(name) { [Counted { name, count: source_count(previous, at) }] } else { [] }
+}
+
+// Each name with the count in its place, leaving out the patches that have none.
+pub spec fn with_names(counts: [Int], names: [Name?]) -> [Counted] {
+  last = names.last() else return []
+  at = names.size - 1
+  with_names(counts, names[..at])
+    + if last is some(name) and at < counts.size {
+      [Counted { name, count: counts[at] }]
+    } else {
+      []
     }
-}
-
-pub spec fn share_counts(previous: [Predecessor]) -> [Counted] {
-  previous.map(group => Counted { name: group.name, count: group.shares.size })
-}
-
-pub spec fn source_count(previous: [Predecessor], region: Int) -> Int {
-  previous.sum(group => group.shares.count(share => share.region == region))
-}
-
-pub spec fn source_counts(previous: [Predecessor], names: [Name]) -> [Counted] {
-  range_list(0, names.size)
-    .map(at => Counted { name: names[at], count: source_count(previous, at) })
-}
-
-// How many parts have been gathered in each region.
-spec fn gathered_counts(regions: [List<Part>], names: [Name]) -> [Counted] {
-  range_list(0, min(regions.size, names.size))
-    .map(at => Counted { name: names[at], count: regions[at].size })
 }
 
 pub spec fn is_oldest_first(groups: [Counted], register: Register) -> Bool {
@@ -199,15 +164,16 @@ pub spec fn is_oldest_first(groups: [Counted], register: Register) -> Bool {
   }
 }
 
-// The region of the group's heir has its name. Or it has the name of a group whose heir is there
+// The patch of the group's heir has its name. Or it has the name of a group whose heir is there
 // too and is at most a billionth lighter, and a merger says so.
 pub spec fn Naming.continues(self, group: Predecessor, previous: [Predecessor]) -> Bool {
   share = group.heir_share() else return true
   any keeper in previous {
     keeper.heir_share() is some(kept)
-      and kept.region == share.region
+      and kept.patch == share.patch
       and is_nearly_at_least(kept.weight, share.weight)
-      and @names.get(share.region) == keeper.name
+      and share.patch < @names.size
+      and @names[share.patch] == keeper.name
       and goes_on_as(@events, group.name, keeper.name)
   }
 }
@@ -249,17 +215,18 @@ fn oldest_first(take previous: List<Predecessor>, register: Register) -> List<Pr
     result.map(group => group.name).count_of(name) == old_names.count_of(name)
   }
 
-  claim is_oldest_first(eventful(share_counts(result)), register)
+  claim every j in 0..result.size {
+    every i in 0..j { not register.gave_earlier(result[j].name, result[i].name) }
+  }
 
   previous.sort_by(group => register.seniority(group.name))
-  proof events_keep_order(previous, register)
   previous
 }
 
 // The oldest predecessor's events come first, and it wins a tie.
-pub fn name_regions(
+pub fn name_groups(
   take previous: List<Predecessor>,
-  region_count: Size,
+  is_group: [Bool],
   edit register: Register,
 ) -> Naming {
   spec old_names = (old previous).map(group => group.name)
@@ -268,11 +235,9 @@ pub fn name_regions(
     register.has_given(name) and old_names.count_of(name) == 1
   }
 
-  proved require every group in previous {
-    every share in group.shares { share.region < region_count and share.weight > 0.0 }
-  }
-
-  claim result.names.size == region_count
+  proved require every group in previous { group.fits(is_group) }
+  claim result.names.size == is_group.size
+  claim every patch, name in result.names { (name is not none) == is_group[patch] }
   claim all_fit(old_names, result.events)
   claim reuses_no_name(old_names, result.events, old register, register)
   claim every name: Name {
@@ -282,38 +247,37 @@ pub fn name_regions(
   claim every name: Name { result.names.count_of(name) <= Int(register.has_given(name)) }
   claim every group in old previous { result.continues(group, old previous) }
 
-  // No other region has the group's name.
+  // No other patch has the group's name.
   claim every group in old previous {
-    every region, name in result.names {
-      if name == group.name { group.heir_share() is some(share) and share.region == region }
+    every patch, name in result.names {
+      if name == group.name { group.heir_share() is some(share) and share.patch == patch }
     }
   }
 
-  // There's an event for each group and each region that doesn't have exactly one share.
-  claim is_permutation(divisions(result.events), eventful(share_counts(old previous)))
+  // There's an event for each previous and each current group that doesn't have exactly one part.
+  claim is_permutation(divisions(result.events), eventful(share_counts(old previous, is_group)))
   claim is_oldest_first(divisions(result.events), old register)
   claim unions(result.events) == eventful(source_counts(old previous, result.names))
 
   by_age = oldest_first(previous, register)
-  named = name_in_order(by_age, region_count, edit register)
-  proof order_is_ignored(named, by_age, old previous)
+  named = name_in_order(by_age, is_group, edit register)
+  proof events_keep_order(by_age, is_group, old register)
+  proof order_is_ignored(named, by_age, old previous, is_group)
   proof events.same_names_same_story(old_names, by_age.map(group => group.name), named.events)
   named
 }
 
 // A tie goes to the predecessor that's listed first.
-fn name_in_order(previous: [Predecessor], region_count: Size, edit register: Register) -> Naming {
+fn name_in_order(previous: [Predecessor], is_group: [Bool], edit register: Register) -> Naming {
   spec old_names = previous.map(group => group.name)
 
   proved require every name in old_names {
     register.has_given(name) and old_names.count_of(name) == 1
   }
 
-  proved require every group in previous {
-    every share in group.shares { share.region < region_count and share.weight > 0.0 }
-  }
-
-  claim result.names.size == region_count
+  proved require every group in previous { group.fits(is_group) }
+  claim result.names.size == is_group.size
+  claim every patch, name in result.names { (name is not none) == is_group[patch] }
   claim all_fit(old_names, result.events)
   claim reuses_no_name(old_names, result.events, old register, register)
   claim every name: Name {
@@ -323,15 +287,15 @@ fn name_in_order(previous: [Predecessor], region_count: Size, edit register: Reg
   claim every name: Name { result.names.count_of(name) <= Int(register.has_given(name)) }
   claim every group in previous { result.continues(group, previous) }
 
-  // No other region has the group's name.
+  // No other patch has the group's name.
   claim every group in previous {
-    every region, name in result.names {
-      if name == group.name { group.heir_share() is some(share) and share.region == region }
+    every patch, name in result.names {
+      if name == group.name { group.heir_share() is some(share) and share.patch == patch }
     }
   }
 
-  // There's an event for each group and each region that doesn't have exactly one share.
-  claim divisions(result.events) == eventful(share_counts(previous))
+  // There's an event for each previous and each current group that doesn't have exactly one part.
+  claim divisions(result.events) == eventful(share_counts(previous, is_group))
   claim unions(result.events) == eventful(source_counts(previous, result.names))
 
   var journal = Journal {
@@ -341,15 +305,16 @@ fn name_in_order(previous: [Predecessor], region_count: Size, edit register: Reg
     old_register: proof_only(old register),
   }
 
-  parts = journal.divide_all(previous)
-  regions = by_region(parts, region_count)
-  names = journal.unite_all(regions)
-  prove gathered_counts(regions, names) == source_counts(previous, names)
+  parts = journal.divide_all(previous, is_group)
+  gathered = by_patch(parts, is_group.size)
+  names = journal.unite_all(gathered, is_group)
+  proof counts_agree(previous, gathered.map(each => each.size), names)
   register = journal.register
   Naming { names, events: journal.events }
 }
 
-fn Journal.divide_all(edit self, previous: [Predecessor]) -> List<Part> {
+fn Journal.divide_all(edit self, previous: [Predecessor], is_group: [Bool]) -> List<Part> {
+  proved require every group in previous { group.fits(is_group) }
   proved require every name: Name {
     @holders(name) == previous.count(group => group.name == name)
   }
@@ -361,32 +326,39 @@ fn Journal.divide_all(edit self, previous: [Predecessor]) -> List<Part> {
     any group in previous { part.is_of(group, @old_register) }
   }
 
-  claim every region: Size {
-    result.count(part => part.share.region == region) == source_count(previous, region)
+  claim every part in result { part.share.is_in_group(is_group) }
+  claim every patch in 0..is_group.size {
+    if is_group[patch] {
+      result.count(part => part.share.patch == patch) == source_count(previous, patch)
+    }
   }
 
-  claim divisions(@events) == divisions(old @events) + eventful(share_counts(previous))
+  claim divisions(@events) == divisions(old @events) + eventful(share_counts(previous, is_group))
   claim unions(@events) == unions(old @events)
 
   var parts = List<Part>()
   for at, group in previous {
-    invariant divisions(@events) == divisions(old @events) + eventful(share_counts(previous[..at]))
-    invariant every region: Size {
-      parts.count(part => part.share.region == region) == source_count(previous[..at], region)
+    invariant divisions(@events)
+      == divisions(old @events) + eventful(share_counts(previous[..at], is_group))
+    invariant every patch in 0..is_group.size {
+      if is_group[patch] {
+        parts.count(part => part.share.patch == patch) == source_count(previous[..at], patch)
+      }
     }
 
     invariant every name: Name {
       @holders(name) == count_named(parts, name) + previous[at..].count(each => each.name == name)
     }
 
-    parts.append(@divide(group))
+    parts.append(@divide(group, is_group))
   }
 
   parts
 }
 
-fn Journal.divide(edit self, group: Predecessor) -> List<Part> {
-  proved require @holders(group.name) == 1
+// A share in a patch that isn't a group makes no part, and so causes no event.
+fn Journal.divide(edit self, group: Predecessor, is_group: [Bool]) -> List<Part> {
+  proved require @holders(group.name) == 1, group.fits(is_group)
   claim every name: Name {
     @holders(name) == (old self).holders(name) - Int(name == group.name) + count_named(result, name)
   }
@@ -395,8 +367,11 @@ fn Journal.divide(edit self, group: Predecessor) -> List<Part> {
   claim has_heir(result, group)
   claim every part in result { part.is_of(group, @old_register) }
 
-  claim identical(result.map(part => part.share), group.shares)
-  claim divisions(@events) == divisions(old @events) + eventful(share_counts([group]))
+  claim identical(
+    result.map(part => part.share),
+    group.shares.filter(share => share.is_in_group(is_group)),
+  )
+  claim divisions(@events) == divisions(old @events) + eventful(share_counts([group], is_group))
   claim unions(@events) == unions(old @events)
 
   heir = group.heir else {
@@ -406,7 +381,11 @@ fn Journal.divide(edit self, group: Predecessor) -> List<Part> {
 
   var parts = List<Part>(), offshoots = List<Name>()
   for at, share in group.shares {
-    invariant offshoots.size == at - Int(heir < at)
+    invariant identical(
+      parts.map(part => part.share),
+      group.shares[..at].filter(each => each.is_in_group(is_group)),
+    )
+    invariant offshoots.size == parts.size - Int(heir < at)
     invariant if heir < at { has_heir(parts, group) }
     invariant @register.has_counted_from(old @register)
     invariant every other: Name {
@@ -420,7 +399,7 @@ fn Journal.divide(edit self, group: Predecessor) -> List<Part> {
 
     if at == heir {
       parts.push(Part { name: group.name, share, is_heir: true })
-    } else {
+    } else if is_group[share.patch] {
       name = @register.give()
       parts.push(Part { name, share, is_heir: false })
       offshoots.push(name)
@@ -431,76 +410,76 @@ fn Journal.divide(edit self, group: Predecessor) -> List<Part> {
   parts
 }
 
-fn by_region(parts: [Part], region_count: Size) -> List<List<Part>> {
-  proved require every part in parts { part.share.region < region_count }
-  claim result.size == region_count
+fn by_patch(parts: [Part], patch_count: Size) -> List<List<Part>> {
+  proved require every part in parts { part.share.patch < patch_count }
+  claim result.size == patch_count
   claim every name: Name {
     result.sum(each => count_named(each, name)) == count_named(parts, name)
   }
 
   claim every part in parts {
-    part.share.region < region_count
-      and any same in result[part.share.region] { identical(same, part) }
+    part.share.patch < patch_count
+      and any same in result[part.share.patch] { identical(same, part) }
   }
 
-  claim every region, each in result {
+  claim every patch, each in result {
     every part in each {
-      part.share.region == region and any same in parts { identical(same, part) }
+      part.share.patch == patch and any same in parts { identical(same, part) }
     }
   }
 
-  claim every region, each in result {
-    each.size == parts.count(part => part.share.region == region)
-  }
+  claim every patch, each in result { each.size == parts.count(part => part.share.patch == patch) }
 
-  var regions = List.filled(region_count, List<Part>())
-  for part in parts { regions[part.share.region].push(part) }
-  regions
+  var patches = List.filled(patch_count, List<Part>())
+  for part in parts { patches[part.share.patch].push(part) }
+  patches
 }
 
-fn Journal.unite_all(edit self, regions: [List<Part>]) -> List<Name> {
+// `gathered` has the parts in each patch.
+fn Journal.unite_all(edit self, gathered: [List<Part>], is_group: [Bool]) -> List<Name?> {
+  proved require gathered.size == is_group.size
   proved require every name: Name {
-    @holders(name) == regions.sum(each => count_named(each, name))
+    @holders(name) == gathered.sum(each => count_named(each, name))
   }
 
-  proved require every parts in regions {
-    every part in parts { part.share.weight > 0.0 }
+  proved require every at, parts in gathered {
+    (is_group[at] or parts.is_empty()) and every part in parts { part.share.weight > 0.0 }
   }
 
-  claim result.size == regions.size
+  claim result.size == gathered.size
+  claim every at, name in result { (name is not none) == is_group[at] }
   claim every name: Name { @holders(name) == result.count_of(name) }
   claim @old_names == old @old_names and identical(@old_register, old @old_register)
-  claim every at, parts in regions {
-    every part in parts { goes_on_as(@events, part.name, result[at]) }
+  claim every at, parts in gathered {
+    if result[at] is some(name) {
+      every part in parts { goes_on_as(@events, part.name, name) }
+    }
   }
 
-  claim every at, parts in regions {
-    if parts.is_empty() {
-      not @old_register.has_given(result[at])
-    } else {
-      is_survivor(parts, result[at])
+  claim every at, parts in gathered {
+    if result[at] is some(name) {
+      if parts.is_empty() { not @old_register.has_given(name) } else { is_survivor(parts, name) }
     }
   }
 
   claim divisions(@events) == divisions(old @events)
-  claim unions(@events) == unions(old @events) + eventful(gathered_counts(regions, result))
+  claim unions(@events)
+    == unions(old @events) + eventful(with_names(gathered.map(each => each.size), result))
 
-  var names = List<Name>()
-  for at, parts in regions {
+  var names = List<Name?>()
+  for at, parts in gathered {
+    invariant names.size == at
     invariant every name: Name {
-      @holders(name) == names.count_of(name) + regions[at..].sum(each => count_named(each, name))
+      @holders(name) == names.count_of(name) + gathered[at..].sum(each => count_named(each, name))
     }
 
-    spec before = gathered_counts(regions, names)
-    names.push(@unite(parts))
-    prove gathered_counts(regions, names)
-      == before + [Counted { name: names[at], count: parts.size }]
+    names.push(if is_group[at] { @unite(parts) } else { none })
   }
 
   names
 }
 
-// Returns the name of the region that these parts are in.
+// Returns the name of the patch that these parts are in.
 fn Journal.unite(edit self, parts: [Part]) -> Name {
   proved require every other: Name { count_named(parts, other) <= @holders(other) }
   proved require every part in parts { part.share.weight > 0.0 }

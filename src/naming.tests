@@ -1,13 +1,13 @@
-// The previous groups are #1, #2 and so on, each with its (region, weight) pairs. New names start
-// at 10.
-fn named(region_count: Size, groups: [List<(Size, F64)>]) -> (List<Name>, List<Event>) {
+// The previous groups are #1, #2 and so on, each with its (patch, weight) pairs. Every patch is a
+// group, and new names start at 10.
+fn named(patch_count: Size, groups: [List<(Size, F64)>]) -> (List<Name?>, List<Event>) {
   previous = List.filled_by(groups.size, at => {
-    Predecessor.new(at + 1, groups[at].map(((region, weight)) => Share { region, weight }))
+    Predecessor.new(at + 1, groups[at].map(((patch, weight)) => Share { patch, weight }))
   })
 
   var register = Register.new()
   for _ in 1..10 { _ = register.give() }
-  naming = name_regions(previous, region_count, edit register)
+  naming = name_groups(previous, List.filled(patch_count, true), edit register)
   (naming.names, naming.events)
 }
 
@@ -15,7 +15,7 @@ test "a group that goes on keeps its name, with no event" {
   expect named(2, [[(1, 5.0)], [(0, 5.0)]]) == ([2, 1], [])
 }
 
-test "a region that shares nothing is born, and a group that shares nothing ends" {
+test "a patch that shares nothing is born, and a group that shares nothing ends" {
   expect named(2, [[]]) == ([10, 11], [:ending(1), :birth(10), :birth(11)])
 }
 
@@ -65,10 +65,18 @@ test "the group that was named first is the older, even if its name is higher" {
   }
 
   previous: List<Predecessor> = [
-    Predecessor.new(3, [Share { region: 0, weight: 1.0 }, Share { region: 1, weight: 2.0 }]),
-    Predecessor.new(7, [Share { region: 1, weight: 2.0 }, Share { region: 2, weight: 1.0 }]),
+    Predecessor.new(3, [Share { patch: 0, weight: 1.0 }, Share { patch: 1, weight: 2.0 }]),
+    Predecessor.new(7, [Share { patch: 1, weight: 2.0 }, Share { patch: 2, weight: 1.0 }]),
   ]
 
-  expect name_regions(previous, 3, edit register)
+  expect name_groups(previous, [true; 3], edit register)
     == Naming { names: [5, 7, 4], events: [:split(7, [4]), :split(3, [5]), :merger(7, [3])] }
+}
+
+test "a patch that isn't a group gets no name, and a share in it causes no event" {
+  var register = Register.new()
+  shares = List.filled_by(3, patch => Share { patch, weight: [1.0, 3.0, 2.0][patch] })
+  previous: List<Predecessor> = [Predecessor.new(register.give(), shares)]
+  expect name_groups(previous, [false, true, true, false], edit register)
+    == Naming { names: [none, 1, 2, none], events: [:split(1, [2])] }
 }

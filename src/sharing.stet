@@ -1,4 +1,4 @@
-// Works out how much weight a previous group shares with each of the current regions.
+// Works out how much weight a previous group shares with each of the current patches.
 
 import ./grid { Cell, Coordinate, has_cell }
 import ./naming { Share }
@@ -12,92 +12,90 @@ pub spec fn shared_weight(earlier: [Cell], later: [Cell]) -> F64 {
   earlier.filter(cell => has_cell(later, cell.index)).sum(cell => cell.weight)
 }
 
-pub spec fn are_disjoint(current: [List<Cell>]) -> Bool {
-  every j in 0..current.size {
-    every i in 0..j { not overlaps(current[i], current[j]) }
+pub spec fn are_disjoint(patches: [List<Cell>]) -> Bool {
+  every j in 0..patches.size {
+    every i in 0..j { not overlaps(patches[i], patches[j]) }
   }
 }
 
-// There's one share for each region that has any of the cells, with their weight in it.
-pub spec fn are_shares(list: [Share], cells: [Cell], current: [List<Cell>]) -> Bool {
-  list.size == current.count(later => overlaps(cells, later))
-    and list.all_distinct(share => share.region)
+// There's one share for each patch that has any of the cells, with their weight in it.
+pub spec fn are_shares(list: [Share], cells: [Cell], patches: [List<Cell>]) -> Bool {
+  list.size == patches.count(later => overlaps(cells, later))
+    and list.all_distinct(share => share.patch)
     and (every share in list {
-      share.region < current.size
-        and overlaps(cells, current[share.region])
-        and identical(share.weight, shared_weight(cells, current[share.region]))
+      share.patch < patches.size
+        and overlaps(cells, patches[share.patch])
+        and identical(share.weight, shared_weight(cells, patches[share.patch]))
     })
-    and every region, later in current {
+    and every patch, later in patches {
       if overlaps(cells, later) {
-        any share in list { share.region == region }
+        any share in list { share.patch == patch }
       }
     }
 }
 
-// The map gives the region of each cell that's in one, and has no other cells.
-spec fn locates(region_of: Map<List<Coordinate>, Size>, current: [List<Cell>]) -> Bool {
+// The map gives the patch of each cell that's in one, and has no other cells.
+spec fn locates(patch_of: Map<List<Coordinate>, Size>, patches: [List<Cell>]) -> Bool {
   every index: List<Coordinate> {
-    (if region_of.get(index) is some(region) { region < current.size })
-      and every region, cells in current {
-        has_cell(cells, index) == (region_of.get(index) == region)
-      }
+    (if patch_of.get(index) is some(patch) { patch < patches.size })
+      and every patch, cells in patches { has_cell(cells, index) == (patch_of.get(index) == patch) }
   }
 }
 
-// Finds the region that a cell is in.
+// Finds the patch that a cell is in.
 pub type Atlas {
-  region_of: Map<List<Coordinate>, Size>,
-  pub readonly regions: ProofOnly<List<List<Cell>>>,
+  patch_of: Map<List<Coordinate>, Size>,
+  pub readonly patches: ProofOnly<List<List<Cell>>>,
 }
-  claim locates(@region_of, @regions)
+  claim locates(@patch_of, @patches)
 
-pub fn Atlas.of(regions: [List<Cell>]) -> Atlas {
-  proved require are_disjoint(regions)
-  claim identical(result.regions, regions)
+pub fn Atlas.of(patches: [List<Cell>]) -> Atlas {
+  proved require are_disjoint(patches)
+  claim identical(result.patches, patches)
 
-  var region_of = Map<List<Coordinate>, Size>()
-  for region, cells in regions {
-    spec before = region_of
+  var patch_of = Map<List<Coordinate>, Size>()
+  for patch, cells in patches {
+    spec before = patch_of
     for at, cell in cells {
       invariant every index: List<Coordinate> {
         if has_cell(cells[..at], index) {
-          region_of.get(index) == region
+          patch_of.get(index) == patch
         } else {
-          region_of.get(index) == before.get(index)
+          patch_of.get(index) == before.get(index)
         }
       }
 
-      region_of[cell.index] = region
+      patch_of[cell.index] = patch
     }
   }
 
-  Atlas { region_of, regions: proof_only(regions) }
+  Atlas { patch_of, patches: proof_only(patches) }
 }
 
 // The shares are in order of the first of `cells` that each has.
 pub fn Atlas.shares(self, cells: [Cell]) -> List<Share> {
-  claim are_shares(result, cells, @regions)
+  claim are_shares(result, cells, @patches)
 
   var weights = Map<Size, F64>()
   for at, cell in cells {
-    invariant weights.size == @regions.count(later => overlaps(cells[..at], later))
-    invariant every region, _ in weights { region < @regions.size }
-    invariant every region, later in @regions {
-      weights.has(region) == overlaps(cells[..at], later)
-        and identical(weights.get(region) else 0.0, shared_weight(cells[..at], later))
+    invariant weights.size == @patches.count(later => overlaps(cells[..at], later))
+    invariant every patch, _ in weights { patch < @patches.size }
+    invariant every patch, later in @patches {
+      weights.has(patch) == overlaps(cells[..at], later)
+        and identical(weights.get(patch) else 0.0, shared_weight(cells[..at], later))
     }
 
-    if @region_of.get(cell.index) is some(region) {
-      // Only this region can be newly overlapped.
+    if @patch_of.get(cell.index) is some(patch) {
+      // Only this patch can be newly overlapped.
       proof count_differs_at(
-        @regions,
-        region,
+        @patches,
+        patch,
         later => overlaps(cells[..at + 1], later),
         later => overlaps(cells[..at], later),
       )
-      weights.get_or_insert(region, 0.0) += cell.weight
+      weights.get_or_insert(patch, 0.0) += cell.weight
     }
   }
 
-  weights.map((region, weight) => Share { region, weight })
+  weights.map((patch, weight) => Share { patch, weight })
 }

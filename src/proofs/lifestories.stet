@@ -9,14 +9,14 @@ proof fn chains_are_warm(space: Grid, before: [Group], warm: [Cell]) {
   }
 }
 
-proof fn partition_is_disjoint(current: [List<Cell>], warm: [Cell]) {
-  require is_partition(current, warm)
+proof fn partition_is_disjoint(patches: [List<Cell>], warm: [Cell]) {
+  require is_partition(patches, warm)
   require every index: List<Coordinate> { occurrences(warm, index) <= 1 }
-  claim are_disjoint(current)
+  claim are_disjoint(patches)
 
-  prove every j in 0..current.size {
+  prove every j in 0..patches.size {
     every i in 0..j {
-      every cell in current[i] { not has_cell(current[j], cell.index) }
+      every cell in patches[i] { not has_cell(patches[j], cell.index) }
     }
   }
 }
@@ -45,18 +45,43 @@ proof fn overlap_has_weight(earlier: [Cell], later: [Cell]) {
   }
 }
 
-// The groups are the regions with their names, in some order.
-spec fn are_named(groups: [Group], names: [Name], current: [List<Cell>]) -> Bool {
-  names.size == current.size
+// The groups are the patches that have names, in some order.
+spec fn are_named(groups: [Group], names: [Name?], patches: [List<Cell>]) -> Bool {
+  names.size == patches.size
     and (every group in groups {
       any at in 0..names.size {
-        group.name == names[at] and identical(group.cells, current[at])
+        names[at] == group.name and identical(group.cells, patches[at])
       }
     })
     and every at in 0..names.size {
-      any group in groups {
-        group.name == names[at] and identical(group.cells, current[at])
+      if names[at] is some(name) {
+        any group in groups { group.name == name and identical(group.cells, patches[at]) }
       }
+    }
+}
+
+// The groups are the patches that have names, in the same order.
+spec fn are_in_patch_order(groups: [Group], names: [Name?], patches: [List<Cell>]) -> Bool {
+  if names.size != patches.size { return false }
+  last = names.last() else return groups.is_empty()
+  at = names.size - 1
+  name = last else return are_in_patch_order(groups, names[..at], patches[..at])
+  groups.last() is some(group)
+    and group.name == name
+    and identical(group.cells, patches[at])
+    and are_in_patch_order(groups[..groups.size - 1], names[..at], patches[..at])
+}
+
+// Each of the patches' cells is in a group, or else is left over.
+spec fn is_divided(patches: [List<Cell>], groups: [Group], leftover: [Cell]) -> Bool {
+  (every cell in leftover {
+    any patch in patches {
+      any same in patch { identical(cell, same) }
+    }
+  })
+    and every index: List<Coordinate> {
+      memberships(groups, index) + occurrences(leftover, index)
+        == patches.sum(patch => occurrences(patch, index))
     }
 }
 
@@ -77,15 +102,10 @@ spec fn names_its_heir(
     }
 }
 
-// The region of the group's heir is its largest part among all of the patches.
-spec fn leads_to_largest(
-  earlier: Group,
-  group: Predecessor,
-  current: [List<Cell>],
-  patches: [List<Cell>],
-) -> Bool {
+// The patch of the group's heir is its largest part among all of the patches.
+spec fn leads_to_largest(earlier: Group, group: Predecessor, patches: [List<Cell>]) -> Bool {
   if group.heir_share() is some(share) {
-    share.region < current.size and is_largest_part(current[share.region], earlier, patches)
+    share.patch < patches.size and is_largest_part(patches[share.patch], earlier, patches)
   }
 }
 
@@ -93,49 +113,11 @@ proof fn heir_is_largest_part(earlier: Group, group: Predecessor, patches: [List
   require all_weigh_something(earlier.cells),
     are_shares(group.shares, earlier.cells, patches),
     group.has_largest_heir()
-  claim leads_to_largest(earlier, group, patches, patches)
+  claim leads_to_largest(earlier, group, patches)
 
   prove every later in patches {
     shared_weight(earlier.cells, later) >= 0.0
       and (overlaps(earlier.cells, later) or shared_weight(earlier.cells, later) == 0.0)
-  } by {
-    overlap_has_weight(earlier.cells, later)
-  }
-}
-
-// The predecessor has the earlier group's shares in the regions, and has an heir if any patch has a
-// part of it.
-spec fn follows(
-  earlier: Group,
-  group: Predecessor,
-  current: [List<Cell>],
-  patches: [List<Cell>],
-) -> Bool {
-  group.name == earlier.name
-    and are_shares(group.shares, earlier.cells, current)
-    and (every share in group.shares { share.weight > 0.0 })
-    and leads_to_largest(earlier, group, current, patches)
-    and current.any(cells => overlaps(earlier.cells, cells))
-      == patches.any(cells => overlaps(earlier.cells, cells))
-}
-
-proof fn selection_follows(
-  earlier: Group,
-  candidate: Predecessor,
-  patches: [List<Cell>],
-  group: Predecessor,
-  current: [List<Cell>],
-) {
-  require all_weigh_something(earlier.cells),
-    candidate.name == earlier.name,
-    candidate.has_largest_heir()
-  require are_shares(candidate.shares, earlier.cells, patches)
-  require selection.is_carried_over(candidate, patches, group, current)
-  claim follows(earlier, group, current, patches)
-
-  heir_is_largest_part(earlier, candidate, patches)
-  prove every later in current {
-    if overlaps(earlier.cells, later) { shared_weight(earlier.cells, later) > 0.0 }
   } by {
     overlap_has_weight(earlier.cells, later)
   }
@@ -159,119 +141,151 @@ proof fn warm_cells_can_stay(space: Grid, before: [Group], at: Int, patches: [Li
   }
 }
 
-// A region that doesn't earn a name is an heir, and so has a previous group's.
+// A patch that doesn't earn a name is an heir, and so has a previous group's.
 proof fn light_groups_are_old(
   before: [Group],
   previous: [Predecessor],
-  current: [List<Cell>],
+  patches: [List<Cell>],
+  is_group: [Bool],
   named: naming.Naming,
   groups: [Group],
   naming_weight: F64?,
 ) {
   require previous.map(group => group.name) == names_of(before),
-    are_named(groups, named.names, current)
+    are_named(groups, named.names, patches)
   require every group in previous { named.continues(group, previous) }
-  require every region, cells in current {
-    earns_name(cells, naming_weight) or selection.is_heir(previous, region)
-  }
-
+  require selection.are_chosen(is_group, patches, previous, naming_weight)
+  require every patch, name in named.names { (name is not none) == is_group[patch] }
   claim every group in groups {
     earns_name(group.cells, naming_weight) or names_of(before).has(group.name)
   }
 }
 
-// Carries what naming says about shares and regions over to the groups that a caller gets.
+// Carries what naming says about shares and patches over to the groups that a caller gets.
 proof fn heir_is_named(
   at: Int,
   before: [Group],
   previous: [Predecessor],
-  current: [List<Cell>],
   named: naming.Naming,
   groups: [Group],
   patches: [List<Cell>],
 ) {
   require 0 <= at < before.size, previous.size == before.size
-  require leads_to_largest(before[at], previous[at], current, patches)
+  require leads_to_largest(before[at], previous[at], patches)
   require every k, group in before {
-    previous[k].name == group.name and are_shares(previous[k].shares, group.cells, current)
+    previous[k].name == group.name and are_shares(previous[k].shares, group.cells, patches)
   }
 
-  require named.continues(previous[at], previous), are_named(groups, named.names, current)
-  require every region, name in named.names {
+  require named.continues(previous[at], previous), are_named(groups, named.names, patches)
+  require every patch, name in named.names {
     if name == before[at].name {
-      previous[at].heir_share() is some(share) and share.region == region
+      previous[at].heir_share() is some(share) and share.patch == patch
     }
   }
 
   claim names_its_heir(before[at], before, groups, patches, named.events)
 }
 
-proof fn parts_are_regions(earlier: Group, ordered: [Group], current: [List<Cell>]) {
-  require ordered.size == current.size
-  require every at, group in ordered { identical(group.cells, current[at]) }
-  claim ordered.count(later => overlaps(earlier.cells, later.cells))
-    == current.count(cells => overlaps(earlier.cells, cells))
+// A previous group has a share in a patch that's a group for each group that it overlaps.
+proof fn shares_are_counted(
+  cells: [Cell],
+  shares: [naming.Share],
+  is_group: [Bool],
+  groups: [Group],
+  names: [Name?],
+  patches: [List<Cell>],
+) {
+  require are_in_patch_order(groups, names, patches), names.size == patches.size <= is_group.size
+  require every patch, name in names { (name is not none) == is_group[patch] }
+  require every patch, later in patches {
+    shares.count(share => share.patch == patch) == Int(overlaps(cells, later))
+  }
 
-  // By induction, since each group counts just when its region does.
-  if not ordered.is_empty() {
-    parts_are_regions(earlier, ordered[..ordered.size - 1], current[..current.size - 1])
+  claim shares.count(share => share.patch < names.size and share.is_in_group(is_group))
+    == groups.count(later => overlaps(cells, later.cells))
+  decreases names.size
+
+  // By induction, since the last patch adds one to each count or to neither.
+  if names.last() is some(last) {
+    at = names.size - 1
+    rest = groups[..groups.size - Int(last is not none)]
+    shares_are_counted(cells, shares, is_group, rest, names[..at], patches[..at])
+    prove shares.count(share => share.patch < names.size and share.is_in_group(is_group))
+      == shares.count(share => share.patch < at and share.is_in_group(is_group))
+        + if is_group[at] { shares.count(share => share.patch == at) } else { 0 }
   }
 }
 
 proof fn shares_are_parts(
   before: [Group],
   previous: [Predecessor],
-  current: [List<Cell>],
+  patches: [List<Cell>],
+  is_group: [Bool],
+  names: [Name?],
   ordered: [Group],
   groups: [Group],
 ) {
-  require previous.size == before.size,
-    ordered.size == current.size,
-    is_permutation(groups, ordered)
-  require every at, group in ordered { identical(group.cells, current[at]) }
+  require previous.size == before.size, names.size == patches.size == is_group.size
+  require are_in_patch_order(ordered, names, patches), is_permutation(groups, ordered)
+  require every patch, name in names { (name is not none) == is_group[patch] }
   require every k, group in before {
-    previous[k].name == group.name and are_shares(previous[k].shares, group.cells, current)
+    previous[k].name == group.name and are_shares(previous[k].shares, group.cells, patches)
   }
 
-  claim naming.share_counts(previous) == part_counts(before, groups)
+  claim naming.share_counts(previous, is_group) == part_counts(before, groups)
 
   // Without this step the search only just passes, and can fail in a program that imports this.
   prove every k, earlier in before {
-    previous[k].shares.size == groups.count(later => overlaps(earlier.cells, later.cells))
+    previous[k].shares.count(share => share.is_in_group(is_group))
+      == groups.count(later => overlaps(earlier.cells, later.cells))
   } by {
-    // A group has as many parts among the regions as among the groups in their order.
-    parts_are_regions(earlier, ordered, current)
+    // That's true of the groups in the patches' order.
+    shares_are_counted(earlier.cells, previous[k].shares, is_group, ordered, names, patches)
 
-    // Sorting the groups by name doesn't change that.
+    // Sorting them by name doesn't change it.
     prove groups.count(later => overlaps(earlier.cells, later.cells))
       == ordered.count(later => overlaps(earlier.cells, later.cells))
+  }
+}
+
+proof fn sources_are_counted(
+  before: [Group],
+  previous: [Predecessor],
+  groups: [Group],
+  names: [Name?],
+  patches: [List<Cell>],
+) {
+  require are_in_patch_order(groups, names, patches), names.size == patches.size
+  require every patch, cells in patches {
+    naming.source_count(previous, patch) == before.count(earlier => overlaps(earlier.cells, cells))
+  }
+
+  claim naming.source_counts(previous, names) == source_counts(before, groups)
+  decreases names.size
+
+  // By induction, since the last patch adds the same to each list.
+  if names.last() is some(last) {
+    at = names.size - 1
+    rest = groups[..groups.size - Int(last is not none)]
+    sources_are_counted(before, previous, rest, names[..at], patches[..at])
   }
 }
 
 proof fn shares_are_sources(
   before: [Group],
   previous: [Predecessor],
-  current: [List<Cell>],
-  names: [Name],
+  patches: [List<Cell>],
+  names: [Name?],
   ordered: [Group],
   groups: [Group],
 ) {
-  require previous.size == before.size,
-    names.size == current.size == ordered.size,
-    is_permutation(groups, ordered)
-  require every at, group in ordered {
-    group.name == names[at] and identical(group.cells, current[at])
-  }
-
-  require every k, group in before { are_shares(previous[k].shares, group.cells, current) }
+  require previous.size == before.size, names.size == patches.size
+  require are_in_patch_order(ordered, names, patches), is_permutation(groups, ordered)
+  require every k, group in before { are_shares(previous[k].shares, group.cells, patches) }
   claim is_permutation(
     eventful(naming.source_counts(previous, names)),
     eventful(source_counts(before, groups)),
   )
 
-  prove every region, cells in current {
-    naming.source_count(previous, region) == before.count(earlier => overlaps(earlier.cells, cells))
-  }
-
-  prove naming.source_counts(previous, names) == source_counts(before, ordered)
+  sources_are_counted(before, previous, ordered, names, patches)
 }
