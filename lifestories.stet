@@ -12,11 +12,12 @@ part src/proofs/lifestories
 
 import ./src/events { Counted, divisions, eventful, unions }
 import ./src/grid { Grid, has_cell, occurrences }
-import ./src/naming { Predecessor }
+import ./src/heirs { Predecessor }
+import ./src/naming
 import ./src/patches { Chain, are_joined, connect, is_partition }
 import ./src/register { Register }
 import ./src/selection { earns_name }
-import ./src/sharing { Atlas, are_disjoint, are_shares, overlaps, shared_weight }
+import ./src/sharing { Atlas, Share, are_disjoint, are_shares, overlaps, shared_weight }
 import ./src/weights { is_nearly_at_least }
 
 pub type Settings = grid.Settings

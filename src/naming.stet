@@ -9,32 +9,10 @@ part proofs/naming
 import ./events {
   Counted, Event, Name, all_fit, divisions, eventful, goes_on_as, is_living, unions,
 }
+import ./heirs { Predecessor }
 import ./register { Register }
+import ./sharing { Share }
 import ./weights { is_nearly_at_least, reaches }
-
-// The weight that a previous group shares with one of the current patches.
-pub data Share { patch: Size, weight: F64 }
-
-// A previous group, with a share for each patch that has any of its cells. `heir` is the position
-// of the share that keeps its name.
-pub type Predecessor {
-  pub readonly name: Name,
-  pub readonly shares: List<Share>,
-  pub readonly heir: Size?,
-}
-  claim if @heir is some(at) { at < @shares.size } else { @shares.is_empty() }
-
-// The heir is chosen once, among all of the patches, and a tie goes to the share that's listed
-// first. If it were chosen again among just the groups, the largest share might be gone. Another
-// could then tie with what's left and take the name, and the heir would need a new one, however
-// light it is.
-pub fn Predecessor.new(name: Name, take shares: List<Share>) -> Predecessor {
-  claim result.name == name and identical(result.shares, old shares)
-  claim if result.shares.all(share => share.weight > 0.0) { result.has_largest_heir() }
-
-  heir = heir_position(shares)
-  Predecessor { name, shares, heir }
-}
 
 // `names` has a name for each patch that's a group, and none for each other one.
 pub data Naming { names: List<Name?>, events: List<Event> }
@@ -51,160 +29,6 @@ type Journal {
 }
   claim all_fit(@old_names, @events)
   claim reuses_no_name(@old_names, @events, @old_register, @register)
-
-// The events bring in just the names that were given out between `before` and `after`, once each,
-// and any name that they retire stays out.
-spec fn reuses_no_name(names: [Name], events: [Event], before: Register, after: Register) -> Bool {
-  opaque
-  after.has_counted_from(before)
-    and (every name: Name {
-      if is_living(names, events, name) {
-        after.has_given(name) and (names.has(name) or not before.has_given(name))
-      }
-    })
-    and (every name: Name {
-      events.count(event => event.introduces(name)) == Int(after.has_given_since(before, name))
-    })
-    and every event in events {
-      every name: Name {
-        (if event.introduces(name) { after.has_given_since(before, name) })
-          and (if event.retires(name) {
-            after.has_given(name) and not is_living(names, events, name)
-          })
-      }
-    }
-}
-
-// How many groups have this name, which is 0 or 1. The proofs balance it against the parts' names.
-spec fn Journal.holders(self, name: Name) -> Int { Int(is_living(@old_names, @events, name)) }
-
-spec fn count_named(parts: [Part], name: Name) -> Int { parts.count(part => part.name == name) }
-
-// The part has one of the group's shares. If it's the heir, it has the group's name and the heir's
-// share, and otherwise it has a new name.
-spec fn Part.is_of(self, group: Predecessor, old_register: Register) -> Bool {
-  (any share in group.shares { identical(@share, share) })
-    and if @is_heir { @is_heir_of(group) } else { not old_register.has_given(@name) }
-}
-
-spec fn Part.is_heir_of(self, group: Predecessor) -> Bool {
-  @is_heir
-    and @name == group.name
-    and group.heir_share() is some(share)
-    and identical(@share, share)
-}
-
-spec fn has_heir(parts: [Part], group: Predecessor) -> Bool {
-  group.shares.is_empty() or any part in parts { part.is_heir_of(group) }
-}
-
-// The name is that of one of the parts, which ties with the heaviest heir if there are any heirs.
-spec fn is_survivor(parts: [Part], name: Name) -> Bool {
-  any survivor in parts {
-    survivor.name == name and every part in parts {
-      if part.is_heir {
-        survivor.is_heir and is_nearly_at_least(survivor.share.weight, part.share.weight)
-      }
-    }
-  }
-}
-
-pub spec fn Predecessor.heir_share(self) -> Share? { @shares.get(try @heir) }
-
-pub spec fn Predecessor.has_largest_heir(self) -> Bool {
-  kept = @heir_share() else return true
-  every other in @shares { is_nearly_at_least(kept.weight, other.weight) }
-}
-
-pub spec fn Share.is_in_group(self, is_group: [Bool]) -> Bool {
-  @patch < is_group.size and is_group[@patch]
-}
-
-// Each share has some weight in one of the patches, and the heir's patch is a group.
-pub spec fn Predecessor.fits(self, is_group: [Bool]) -> Bool {
-  (every share in @shares { share.patch < is_group.size and share.weight > 0.0 })
-    and if @heir_share() is some(share) { share.is_in_group(is_group) }
-}
-
-// How many of the current groups each previous one has a share in.
-pub spec fn share_counts(previous: [Predecessor], is_group: [Bool]) -> [Counted] {
-  previous.map(group => Counted {
-    name: group.name,
-    count: group.shares.count(share => share.is_in_group(is_group)),
-  })
-}
-
-pub spec fn source_count(previous: [Predecessor], patch: Int) -> Int {
-  previous.sum(group => group.shares.count(share => share.patch == patch))
-}
-
-// How many of the previous groups have a share in each current one.
-pub spec fn source_counts(previous: [Predecessor], names: [Name?]) -> [Counted] {
-  last = names.last() else return []
-  at = names.size - 1
-  source_counts(previous, names[..at])
-    + if last is some(name) { [Counted { name, count: source_count(previous, at) }] } else { [] }
-}
-
-// Each name with the count in its place, leaving out the patches that have none.
-pub spec fn with_names(counts: [Int], names: [Name?]) -> [Counted] {
-  last = names.last() else return []
-  at = names.size - 1
-  with_names(counts, names[..at])
-    + if last is some(name) and at < counts.size {
-      [Counted { name, count: counts[at] }]
-    } else {
-      []
-    }
-}
-
-pub spec fn is_oldest_first(groups: [Counted], register: Register) -> Bool {
-  every j in 0..groups.size {
-    every i in 0..j { not register.gave_earlier(groups[j].name, groups[i].name) }
-  }
-}
-
-// The patch of the group's heir has its name. Or it has the name of a group whose heir is there
-// too and is at most a billionth lighter, and a merger says so.
-pub spec fn Naming.continues(self, group: Predecessor, previous: [Predecessor]) -> Bool {
-  share = group.heir_share() else return true
-  any keeper in previous {
-    keeper.heir_share() is some(kept)
-      and kept.patch == share.patch
-      and is_nearly_at_least(kept.weight, share.weight)
-      and share.patch < @names.size
-      and @names[share.patch] == keeper.name
-      and goes_on_as(@events, group.name, keeper.name)
-  }
-}
-
-// The first share that ties with the largest.
-fn heir_position(shares: [Share]) -> Size? {
-  claim (result is none) == shares.is_empty()
-  claim if result is some(at) {
-    0 <= at < shares.size
-      and if shares.all(share => share.weight > 0.0) {
-        every other in shares { is_nearly_at_least(shares[at].weight, other.weight) }
-      }
-  }
-
-  largest = try shares.find_max_by(share => share.weight)
-  shares[..largest].find_where(share => reaches(share.weight, shares[largest].weight)) else largest
-}
-
-// The first part that ties with the largest. If there are any heirs, only they are compared, so
-// that a name that was only just made never displaces an older one.
-fn survivor_position(parts: [Part]) -> Int? {
-  proved require every part in parts { part.share.weight > 0.0 }
-  claim (result is none) == parts.is_empty()
-  claim if result is some(at) { 0 <= at < parts.size and is_survivor(parts, parts[at].name) }
-
-  largest = try parts.find_max_by(part => (part.is_heir, part.share.weight))
-  Part { is_heir, share, .. } = parts[largest]
-  parts[..largest].find_where(
-    part => part.is_heir == is_heir and reaches(part.share.weight, share.weight)
-  ) else largest
-}
 
 fn oldest_first(take previous: List<Predecessor>, register: Register) -> List<Predecessor> {
   spec old_names = (old previous).map(group => group.name)
@@ -520,4 +344,129 @@ fn Journal.unite(edit self, parts: [Part]) -> Name {
 
   if not absorbed.is_empty() { @events.push(:merger(name, absorbed)) }
   name
+}
+
+// The first part that ties with the largest. If there are any heirs, only they are compared, so
+// that a name that was only just made never displaces an older one.
+fn survivor_position(parts: [Part]) -> Int? {
+  proved require every part in parts { part.share.weight > 0.0 }
+  claim (result is none) == parts.is_empty()
+  claim if result is some(at) { 0 <= at < parts.size and is_survivor(parts, parts[at].name) }
+
+  largest = try parts.find_max_by(part => (part.is_heir, part.share.weight))
+  Part { is_heir, share, .. } = parts[largest]
+  parts[..largest].find_where(
+    part => part.is_heir == is_heir and reaches(part.share.weight, share.weight)
+  ) else largest
+}
+
+// Claims are written in terms of these definitions, which are never compiled.
+
+// The events bring in just the names that were given out between `before` and `after`, once each,
+// and any name that they retire stays out.
+spec fn reuses_no_name(names: [Name], events: [Event], before: Register, after: Register) -> Bool {
+  opaque
+  after.has_counted_from(before)
+    and (every name: Name {
+      if is_living(names, events, name) {
+        after.has_given(name) and (names.has(name) or not before.has_given(name))
+      }
+    })
+    and (every name: Name {
+      events.count(event => event.introduces(name)) == Int(after.has_given_since(before, name))
+    })
+    and every event in events {
+      every name: Name {
+        (if event.introduces(name) { after.has_given_since(before, name) })
+          and (if event.retires(name) {
+            after.has_given(name) and not is_living(names, events, name)
+          })
+      }
+    }
+}
+
+// How many groups have this name, which is 0 or 1. The proofs balance it against the parts' names.
+spec fn Journal.holders(self, name: Name) -> Int { Int(is_living(@old_names, @events, name)) }
+
+spec fn count_named(parts: [Part], name: Name) -> Int { parts.count(part => part.name == name) }
+
+// The part has one of the group's shares. If it's the heir, it has the group's name and the heir's
+// share, and otherwise it has a new name.
+spec fn Part.is_of(self, group: Predecessor, old_register: Register) -> Bool {
+  (any share in group.shares { identical(@share, share) })
+    and if @is_heir { @is_heir_of(group) } else { not old_register.has_given(@name) }
+}
+
+spec fn Part.is_heir_of(self, group: Predecessor) -> Bool {
+  @is_heir
+    and @name == group.name
+    and group.heir_share() is some(share)
+    and identical(@share, share)
+}
+
+spec fn has_heir(parts: [Part], group: Predecessor) -> Bool {
+  group.shares.is_empty() or any part in parts { part.is_heir_of(group) }
+}
+
+// The name is that of one of the parts, which ties with the heaviest heir if there are any heirs.
+spec fn is_survivor(parts: [Part], name: Name) -> Bool {
+  any survivor in parts {
+    survivor.name == name and every part in parts {
+      if part.is_heir {
+        survivor.is_heir and is_nearly_at_least(survivor.share.weight, part.share.weight)
+      }
+    }
+  }
+}
+
+// How many of the current groups each previous one has a share in.
+pub spec fn share_counts(previous: [Predecessor], is_group: [Bool]) -> [Counted] {
+  previous.map(group => Counted {
+    name: group.name,
+    count: group.shares.count(share => share.is_in_group(is_group)),
+  })
+}
+
+pub spec fn source_count(previous: [Predecessor], patch: Int) -> Int {
+  previous.sum(group => group.shares.count(share => share.patch == patch))
+}
+
+// How many of the previous groups have a share in each current one.
+pub spec fn source_counts(previous: [Predecessor], names: [Name?]) -> [Counted] {
+  last = names.last() else return []
+  at = names.size - 1
+  source_counts(previous, names[..at])
+    + if last is some(name) { [Counted { name, count: source_count(previous, at) }] } else { [] }
+}
+
+// Each name with the count in its place, leaving out the patches that have none.
+pub spec fn with_names(counts: [Int], names: [Name?]) -> [Counted] {
+  last = names.last() else return []
+  at = names.size - 1
+  with_names(counts, names[..at])
+    + if last is some(name) and at < counts.size {
+      [Counted { name, count: counts[at] }]
+    } else {
+      []
+    }
+}
+
+pub spec fn is_oldest_first(groups: [Counted], register: Register) -> Bool {
+  every j in 0..groups.size {
+    every i in 0..j { not register.gave_earlier(groups[j].name, groups[i].name) }
+  }
+}
+
+// The patch of the group's heir has its name. Or it has the name of a group whose heir is there
+// too and is at most a billionth lighter, and a merger says so.
+pub spec fn Naming.continues(self, group: Predecessor, previous: [Predecessor]) -> Bool {
+  share = group.heir_share() else return true
+  any keeper in previous {
+    keeper.heir_share() is some(kept)
+      and kept.patch == share.patch
+      and is_nearly_at_least(kept.weight, share.weight)
+      and share.patch < @names.size
+      and @names[share.patch] == keeper.name
+      and goes_on_as(@events, group.name, keeper.name)
+  }
 }

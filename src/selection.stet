@@ -1,7 +1,7 @@
 // Decides which patches of warm cells are groups.
 
 import ./grid { Cell, total_weight }
-import ./naming { Predecessor }
+import ./heirs { Predecessor }
 import ./weights { is_nearly_at_least, reaches }
 
 // Says of each patch whether it's a group. It is if it's heavy enough to earn a name, or if it

@@ -189,7 +189,7 @@ proof fn heir_is_named(
 // A previous group has a share in a patch that's a group for each group that it overlaps.
 proof fn shares_are_counted(
   cells: [Cell],
-  shares: [naming.Share],
+  shares: [Share],
   is_group: [Bool],
   groups: [Group],
   names: [Name?],
