@@ -211,9 +211,7 @@ pub fn Tracker.checkpoint(edit self, now: Moment) -> Report fails OutOfOrder {
   }
 
   // Endings and splits are listed in the order that their groups were named.
-  claim if succeeds {
-    naming.is_oldest_first(divisions(result.events), old @register)
-  }
+  claim if succeeds { is_oldest_first(divisions(result.events), old @register) }
 
   // Applying the events to the previous list of groups gives exactly the current list.
   claim if succeeds {
@@ -251,9 +249,9 @@ pub fn Tracker.checkpoint(edit self, now: Moment) -> Report fails OutOfOrder {
   patches = connect(warm)
   @patches = proof_only(patches)
   proof partition_is_disjoint(patches, warm)
-  previous = predecessors(@groups, patches)
+  by_age = oldest_first(replace(edit @groups, []), @register)
+  previous = predecessors(by_age, patches)
   is_group = selection.choose(patches, previous, @grid.settings.naming_weight)
-  spec selected = previous
   named = naming.name_groups(previous, is_group, edit @register)
   (groups, leftover) = named_groups(patches, named.names)
   spec ordered = groups
@@ -265,11 +263,11 @@ pub fn Tracker.checkpoint(edit self, now: Moment) -> Report fails OutOfOrder {
     names_of(@groups).count_of(name) <= Int(@register.has_given(name))
   }
 
-  prove every at, earlier in old @groups {
-    names_its_heir(earlier, old @groups, @groups, @patches, named.events)
+  prove every at, earlier in by_age {
+    names_its_heir(earlier, by_age, @groups, @patches, named.events)
   } by {
-    heir_is_largest_part(earlier, selected[at], @patches)
-    heir_is_named(at, old @groups, selected, named, @groups, @patches)
+    heir_is_largest_part(earlier, previous[at], @patches)
+    heir_is_named(at, by_age, previous, named, @groups, @patches)
   }
 
   prove every at, earlier in old @groups {
@@ -280,16 +278,13 @@ pub fn Tracker.checkpoint(edit self, now: Moment) -> Report fails OutOfOrder {
   }
 
   proof light_groups_are_old(
-    old @groups,
-    selected,
-    @patches,
-    is_group,
-    named,
-    @groups,
-    @grid.settings.naming_weight,
+    by_age, previous, @patches, is_group, named, @groups, @grid.settings.naming_weight,
   )
-  proof shares_are_parts(old @groups, selected, @patches, is_group, named.names, ordered, @groups)
-  proof shares_are_sources(old @groups, selected, @patches, named.names, ordered, @groups)
+  proof shares_are_parts(by_age, previous, @patches, is_group, named.names, ordered, @groups)
+  proof shares_are_sources(by_age, previous, @patches, named.names, ordered, @groups)
+  proof events_keep_order(by_age, @groups, old @register)
+  proof order_is_ignored(by_age, old @groups, @groups)
+  proof events.same_names_same_story(names_of(old @groups), names_of(by_age), named.events)
   proof events.apply_gives(names_of(old @groups), named.events, names_of(@groups))
   Report { groups: @groups, events: named.events, strays: @grid.dense_among(leftover) }
 }
@@ -334,6 +329,18 @@ fn warm_cells(space: Grid, previous: [Group]) -> List<Cell> {
   }
 
   space.warm_cells(members)
+}
+
+// Events are listed in this order, and the older group wins a tie.
+fn oldest_first(take groups: List<Group>, register: Register) -> List<Group> {
+  proved require every name in names_of(groups) { register.has_given(name) }
+  claim is_permutation(result, old groups) and are_in_order_of_age(result, register)
+  claim every name: Name {
+    names_of(result).count_of(name) == names_of(old groups).count_of(name)
+  }
+
+  groups.sort_by(group => register.seniority(group.name))
+  groups
 }
 
 // Works out the weight that each previous group shares with each current patch. That's the weight
@@ -473,6 +480,12 @@ spec fn source_counts(previous: [Group], current: [Group]) -> [Counted] {
     name: later.name,
     count: previous.count(earlier => overlaps(earlier.cells, later.cells)),
   })
+}
+
+spec fn is_oldest_first(groups: [Counted], register: Register) -> Bool {
+  every j in 0..groups.size {
+    every i in 0..j { not register.gave_earlier(groups[j].name, groups[i].name) }
+  }
 }
 
 // A cell is warm if it reaches dense_weight, or was in a previous group and reaches keep_weight.

@@ -30,69 +30,8 @@ type Journal {
   claim all_fit(@old_names, @events)
   claim reuses_no_name(@old_names, @events, @old_register, @register)
 
-fn oldest_first(take previous: List<Predecessor>, register: Register) -> List<Predecessor> {
-  spec old_names = (old previous).map(group => group.name)
-
-  proved require every name in old_names { register.has_given(name) }
-  claim is_permutation(result, old previous)
-  claim every name: Name {
-    result.map(group => group.name).count_of(name) == old_names.count_of(name)
-  }
-
-  claim every j in 0..result.size {
-    every i in 0..j { not register.gave_earlier(result[j].name, result[i].name) }
-  }
-
-  previous.sort_by(group => register.seniority(group.name))
-  previous
-}
-
-// The oldest predecessor's events come first, and it wins a tie.
-pub fn name_groups(
-  take previous: List<Predecessor>,
-  is_group: [Bool],
-  edit register: Register,
-) -> Naming {
-  spec old_names = (old previous).map(group => group.name)
-
-  proved require every name in old_names {
-    register.has_given(name) and old_names.count_of(name) == 1
-  }
-
-  proved require every group in previous { group.fits(is_group) }
-  claim result.names.size == is_group.size
-  claim every patch, name in result.names { (name is not none) == is_group[patch] }
-  claim all_fit(old_names, result.events)
-  claim reuses_no_name(old_names, result.events, old register, register)
-  claim every name: Name {
-    result.names.count_of(name) == Int(is_living(old_names, result.events, name))
-  }
-
-  claim every name: Name { result.names.count_of(name) <= Int(register.has_given(name)) }
-  claim every group in old previous { result.continues(group, old previous) }
-
-  // No other patch has the group's name.
-  claim every group in old previous {
-    every patch, name in result.names {
-      if name == group.name { group.heir_share() is some(share) and share.patch == patch }
-    }
-  }
-
-  // There's an event for each previous and each current group that doesn't have exactly one part.
-  claim is_permutation(divisions(result.events), eventful(share_counts(old previous, is_group)))
-  claim is_oldest_first(divisions(result.events), old register)
-  claim unions(result.events) == eventful(source_counts(old previous, result.names))
-
-  by_age = oldest_first(previous, register)
-  named = name_in_order(by_age, is_group, edit register)
-  proof events_keep_order(by_age, is_group, old register)
-  proof order_is_ignored(named, by_age, old previous, is_group)
-  proof events.same_names_same_story(old_names, by_age.map(group => group.name), named.events)
-  named
-}
-
-// A tie goes to the predecessor that's listed first.
-fn name_in_order(previous: [Predecessor], is_group: [Bool], edit register: Register) -> Naming {
+// The predecessors' events come in the order of the list, and the earlier one wins a tie.
+pub fn name_groups(previous: [Predecessor], is_group: [Bool], edit register: Register) -> Naming {
   spec old_names = previous.map(group => group.name)
 
   proved require every name in old_names {
@@ -449,12 +388,6 @@ pub spec fn with_names(counts: [Int], names: [Name?]) -> [Counted] {
     } else {
       []
     }
-}
-
-pub spec fn is_oldest_first(groups: [Counted], register: Register) -> Bool {
-  every j in 0..groups.size {
-    every i in 0..j { not register.gave_earlier(groups[j].name, groups[i].name) }
-  }
 }
 
 // The patch of the group's heir has its name. Or it has the name of a group whose heir is there

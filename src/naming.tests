@@ -57,22 +57,6 @@ test "parts that leave two groups can form a third" {
     == ([1, 11, 2], [:split(1, [10]), :split(2, [11]), :merger(11, [10])])
 }
 
-test "the group that was named first is the older, even if its name is higher" {
-  var register = Register.new()
-  for name in [7, 3] {
-    register.set_next(name)
-    _ = register.give()
-  }
-
-  previous: List<Predecessor> = [
-    Predecessor.new(3, [Share { patch: 0, weight: 1.0 }, Share { patch: 1, weight: 2.0 }]),
-    Predecessor.new(7, [Share { patch: 1, weight: 2.0 }, Share { patch: 2, weight: 1.0 }]),
-  ]
-
-  expect name_groups(previous, [true; 3], edit register)
-    == Naming { names: [5, 7, 4], events: [:split(7, [4]), :split(3, [5]), :merger(7, [3])] }
-}
-
 test "a patch that isn't a group gets no name, and a share in it causes no event" {
   var register = Register.new()
   shares = List.filled_by(3, patch => Share { patch, weight: [1.0, 3.0, 2.0][patch] })

@@ -57,6 +57,21 @@ test "the older group wins a tie, whether its name is lower or higher" {
   expect look(edit tracker).events == [:merger(older, [newer])]
 }
 
+test "the group that was named first is the older, even if its name is higher" {
+  var tracker = crowd([0, 0, 0, 0, 4, 1, 2])
+  tracker.set_next_name(7)
+  expect look(edit tracker).events == [:birth(7)]
+  tracker.set_next_name(3)
+  for x, count in [2, 1, 4] { put(edit tracker, x, count) }
+  expect look(edit tracker).events == [:birth(3)]
+
+  // Each loses its middle cell, and their heavier parts are joined.
+  put(edit tracker, 3, time: 10m)
+  expect told(look(edit tracker, 10m))
+    == "#4 split from #7; #5 split from #3; #3 merged into #7; "
+      + "#4 has [6] and weighs 1; #5 has [0] and weighs 1; #7 has [2, 3, 4] and weighs 5"
+}
+
 test "the later call stands" {
   var tracker = crowd([1])
   expect look(edit tracker).events == [:birth(1)]

@@ -289,3 +289,21 @@ proof fn shares_are_sources(
 
   sources_are_counted(before, previous, ordered, names, patches)
 }
+
+spec fn are_in_order_of_age(groups: [Group], register: Register) -> Bool {
+  every j in 0..groups.size {
+    every i in 0..j { not register.gave_earlier(groups[j].name, groups[i].name) }
+  }
+}
+
+proof fn events_keep_order(by_age: [Group], groups: [Group], register: Register) {
+  require are_in_order_of_age(by_age, register)
+  claim is_oldest_first(eventful(part_counts(by_age, groups)), register)
+}
+
+// What's true of the previous groups in order of age is true of them in order of name.
+proof fn order_is_ignored(by_age: [Group], before: [Group], groups: [Group]) {
+  require is_permutation(by_age, before)
+  claim is_permutation(eventful(part_counts(by_age, groups)), eventful(part_counts(before, groups)))
+  claim source_counts(by_age, groups) == source_counts(before, groups)
+}
