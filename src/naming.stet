@@ -39,8 +39,7 @@ pub fn name_groups(previous: [Predecessor], is_group: [Bool], edit register: Reg
   }
 
   proved require every group in previous { group.fits(is_group) }
-  claim result.names.size == is_group.size
-  claim every patch, name in result.names { (name is not none) == is_group[patch] }
+  claim result.is_for(is_group)
   claim all_fit(old_names, result.events)
   claim reuses_no_name(old_names, result.events, old register, register)
   claim every name: Name {
@@ -48,18 +47,8 @@ pub fn name_groups(previous: [Predecessor], is_group: [Bool], edit register: Reg
   }
 
   claim every name: Name { result.names.count_of(name) <= Int(register.has_given(name)) }
-  claim every group in previous { result.continues(group, previous) }
-
-  // No other patch has the group's name.
-  claim every group in previous {
-    every patch, name in result.names {
-      if name == group.name { group.heir_share() is some(share) and share.patch == patch }
-    }
-  }
-
-  // There's an event for each previous and each current group that doesn't have exactly one part.
-  claim divisions(result.events) == eventful(share_counts(previous, is_group))
-  claim unions(result.events) == eventful(source_counts(previous, result.names))
+  claim result.passes_names_on(previous)
+  claim result.counts_parts(previous, is_group)
 
   var journal = Journal {
     events: [],
@@ -300,6 +289,27 @@ fn survivor_position(parts: [Part]) -> Int? {
 }
 
 // Claims are written in terms of these definitions, which are never compiled.
+
+// Just the patches that are groups have names.
+pub spec fn Naming.is_for(self, is_group: [Bool]) -> Bool {
+  @names.size == is_group.size
+    and every patch, name in @names { (name is not none) == is_group[patch] }
+}
+
+// Each previous group goes on in its heir's patch, and no other patch has its name.
+pub spec fn Naming.passes_names_on(self, previous: [Predecessor]) -> Bool {
+  (every group in previous { @continues(group, previous) }) and every group in previous {
+    every patch, name in @names {
+      if name == group.name { group.heir_share() is some(share) and share.patch == patch }
+    }
+  }
+}
+
+// There's an event for each previous and each current group that doesn't have exactly one part.
+pub spec fn Naming.counts_parts(self, previous: [Predecessor], is_group: [Bool]) -> Bool {
+  divisions(@events) == eventful(share_counts(previous, is_group))
+    and unions(@events) == eventful(source_counts(previous, @names))
+}
 
 // The events bring in just the names that were given out between `before` and `after`, once each,
 // and any name that they retire stays out.

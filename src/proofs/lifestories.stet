@@ -2,6 +2,71 @@
 
 part of lifestories
 
+// Carries what the steps of a checkpoint say, about shares and patches, over to the groups that a
+// caller gets. `previous` has the groups of `before`, oldest first.
+proof fn steps_keep_promises(
+  before: Tracker,
+  after: Tracker,
+  previous: [Group],
+  predecessors: [Predecessor],
+  is_group: [Bool],
+  named: Naming,
+) {
+  spec patches = after.patches
+  spec groups = after.groups
+  spec naming_weight = after.grid.settings.naming_weight
+
+  require are_the_patches(patches, after.grid, before.groups)
+  require is_permutation(previous, before.groups), are_in_order_of_age(previous, before.register)
+  require are_predecessors(predecessors, previous, patches)
+  require selection.are_chosen(is_group, patches, predecessors, naming_weight)
+  require named.is_for(is_group),
+    named.passes_names_on(predecessors),
+    named.counts_parts(predecessors, is_group)
+  require are_named(groups, named.names, patches), are_rearranged(groups, named.names, patches)
+
+  claim are_the_groups(groups, patches, after.grid, before.groups)
+  claim last_while_warm(before.groups, groups, after.grid)
+  claim pass_names_on(before.groups, groups, patches, named.events)
+  claim tell_every_change(named.events, before.groups, groups)
+  claim is_oldest_first(divisions(named.events), before.register)
+
+  light_groups_are_old(previous, predecessors, patches, is_group, named, groups, naming_weight)
+  prove every at, earlier in previous {
+    groups.any(later => overlaps(earlier.cells, later.cells))
+      == patches.any(patch => overlaps(earlier.cells, patch))
+  } by {
+    heir_is_a_group(earlier, predecessors[at], patches, named.names, groups)
+  }
+
+  prove every at, earlier in before.groups {
+    patches.any(patch => overlaps(earlier.cells, patch))
+      == earlier.cells.any(cell => after.grid.reaches_keep_weight(cell.index))
+  } by {
+    warm_cells_can_stay(after.grid, before.groups, at, patches)
+  }
+
+  prove every at, earlier in previous {
+    names_its_heir(earlier, previous, groups, patches, named.events)
+  } by {
+    heir_is_largest_part(earlier, predecessors[at], patches)
+    heir_is_named(at, previous, predecessors, named, groups, patches)
+  }
+
+  prove every ordered: List<Group> {
+    if are_in_patch_order(ordered, named.names, patches) and is_permutation(groups, ordered) {
+      naming.share_counts(predecessors, is_group) == part_counts(previous, groups)
+        and is_permutation(unions(named.events), eventful(source_counts(previous, groups)))
+    }
+  } by {
+    shares_are_parts(previous, predecessors, patches, is_group, named.names, ordered, groups)
+    shares_are_sources(previous, predecessors, patches, named.names, ordered, groups)
+  }
+
+  events_keep_order(previous, groups, before.register)
+  order_is_ignored(previous, before.groups, groups)
+}
+
 proof fn chains_are_warm(space: Grid, before: [Group], warm: [Cell]) {
   require every index: List<Coordinate> { has_cell(warm, index) == is_warm(space, before, index) }
   claim every a: List<Coordinate> {
@@ -72,6 +137,24 @@ spec fn are_in_patch_order(groups: [Group], names: [Name?], patches: [List<Cell>
     and are_in_patch_order(groups[..groups.size - 1], names[..at], patches[..at])
 }
 
+// Sorting has left as many groups of any kind as there are among the patches that have names.
+spec fn are_rearranged(groups: [Group], names: [Name?], patches: [List<Cell>]) -> Bool {
+  opaque
+  any ordered: List<Group> {
+    are_in_patch_order(ordered, names, patches) and is_permutation(groups, ordered)
+  }
+}
+
+proof fn sorting_rearranges(
+  groups: [Group],
+  ordered: [Group],
+  names: [Name?],
+  patches: [List<Cell>],
+) {
+  require are_in_patch_order(ordered, names, patches), is_permutation(groups, ordered)
+  claim are_rearranged(groups, names, patches)
+}
+
 // Each of the patches' cells is in a group, or else is left over.
 spec fn is_divided(patches: [List<Cell>], groups: [Group], leftover: [Cell]) -> Bool {
   (every cell in leftover {
@@ -85,21 +168,16 @@ spec fn is_divided(patches: [List<Cell>], groups: [Group], leftover: [Cell]) -> 
     }
 }
 
-spec fn names_its_heir(
-  earlier: Group,
-  before: [Group],
-  groups: [Group],
+// Each previous group has a predecessor in the same place, with its shares and its largest as heir.
+spec fn are_predecessors(
+  predecessors: [Predecessor],
+  previous: [Group],
   patches: [List<Cell>],
-  changes: [Event],
 ) -> Bool {
-  (if groups.any(later => overlaps(earlier.cells, later.cells)) {
-    any heir in groups {
-      is_largest_part(heir.cells, earlier, patches) and heir.carries_on(earlier, before, changes)
-    }
-  })
-    and every later in groups {
-      if later.name == earlier.name { is_largest_part(later.cells, earlier, patches) }
-    }
+  predecessors.size == previous.size
+    and predecessors.map(group => group.name) == names_of(previous)
+    and (every group in predecessors { group.has_largest_heir() })
+    and every at, group in previous { are_shares(predecessors[at].shares, group.cells, patches) }
 }
 
 // The patch of the group's heir is its largest part among all of the patches.
@@ -121,6 +199,23 @@ proof fn heir_is_largest_part(earlier: Group, group: Predecessor, patches: [List
   } by {
     overlap_has_weight(earlier.cells, later)
   }
+}
+
+// If any patch has a part of the earlier group, then its heir's does, and that's a group.
+proof fn heir_is_a_group(
+  earlier: Group,
+  group: Predecessor,
+  patches: [List<Cell>],
+  names: [Name?],
+  groups: [Group],
+) {
+  require are_shares(group.shares, earlier.cells, patches), are_named(groups, names, patches)
+  require if group.heir_share() is some(share) {
+    share.patch < names.size and names[share.patch] is not none
+  }
+
+  claim groups.any(later => overlaps(earlier.cells, later.cells))
+    == patches.any(patch => overlaps(earlier.cells, patch))
 }
 
 // A previous group's cell is in a patch exactly when it reaches keep_weight.
@@ -147,7 +242,7 @@ proof fn light_groups_are_old(
   previous: [Predecessor],
   patches: [List<Cell>],
   is_group: [Bool],
-  named: naming.Naming,
+  named: Naming,
   groups: [Group],
   naming_weight: F64?,
 ) {
@@ -166,7 +261,7 @@ proof fn heir_is_named(
   at: Int,
   before: [Group],
   previous: [Predecessor],
-  named: naming.Naming,
+  named: Naming,
   groups: [Group],
   patches: [List<Cell>],
 ) {
