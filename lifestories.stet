@@ -142,11 +142,11 @@ pub fn Tracker.checkpoint(edit self, now: Moment) -> Report fails OutOfOrder {
   predecessors = find_predecessors(previous, patches)
   is_group = selection.choose(patches, predecessors, @grid.settings.naming_weight)
   named = naming.name_groups(predecessors, is_group, edit @register)
-  (groups, leftover) = make_groups(patches, named.names)
+  Grouping { groups, leftover, unsorted } = make_groups(patches, named.names)
   @groups = groups
 
   proof {
-    steps_keep_promises(old self, self, previous, predecessors, is_group, named)
+    steps_keep_promises(old self, self, previous, predecessors, is_group, named, unsorted)
     events.same_names_same_story(names_of(old @groups), names_of(previous), named.events)
     events.apply_gives(names_of(old @groups), named.events, names_of(@groups))
   }

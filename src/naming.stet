@@ -62,7 +62,9 @@ pub fn name_groups(previous: [Predecessor], is_group: [Bool], edit register: Reg
   names = journal.unite_all(gathered, is_group)
   proof counts_agree(previous, gathered.map(each => each.size), names)
   register = journal.register
-  Naming { names, events: journal.events }
+  named = Naming { names, events: journal.events }
+  proof heirs_go_on(named, previous, gathered, old register)
+  named
 }
 
 fn Journal.divide_all(edit self, previous: [Predecessor], is_group: [Bool]) -> List<Part> {
@@ -118,11 +120,14 @@ fn Journal.divide(edit self, group: Predecessor, is_group: [Bool]) -> List<Part>
   claim @old_names == old @old_names and identical(@old_register, old @old_register)
   claim has_heir(result, group)
   claim every part in result { part.is_of(group, @old_register) }
+  claim every part in result { part.share.is_in_group(is_group) }
+  claim every patch in 0..is_group.size {
+    if is_group[patch] {
+      result.count(part => part.share.patch == patch)
+        == group.shares.count(share => share.patch == patch)
+    }
+  }
 
-  claim identical(
-    result.map(part => part.share),
-    group.shares.filter(share => share.is_in_group(is_group)),
-  )
   claim divisions(@events) == divisions(old @events) + eventful(share_counts([group], is_group))
   claim unions(@events) == unions(old @events)
 
@@ -133,10 +138,14 @@ fn Journal.divide(edit self, group: Predecessor, is_group: [Bool]) -> List<Part>
 
   var parts = List<Part>(), offshoots = List<Name>()
   for at, share in group.shares {
-    invariant identical(
-      parts.map(part => part.share),
-      group.shares[..at].filter(each => each.is_in_group(is_group)),
-    )
+    invariant parts.size == group.shares[..at].count(each => each.is_in_group(is_group))
+    invariant every patch in 0..is_group.size {
+      if is_group[patch] {
+        parts.count(part => part.share.patch == patch)
+          == group.shares[..at].count(each => each.patch == patch)
+      }
+    }
+
     invariant offshoots.size == parts.size - Int(heir < at)
     invariant if heir < at { has_heir(parts, group) }
     invariant @register.has_counted_from(old @register)
@@ -202,18 +211,7 @@ fn Journal.unite_all(edit self, gathered: [List<Part>], is_group: [Bool]) -> Lis
   claim every at, name in result { (name is not none) == is_group[at] }
   claim every name: Name { @holders(name) == result.count_of(name) }
   claim @old_names == old @old_names and identical(@old_register, old @old_register)
-  claim every at, parts in gathered {
-    if result[at] is some(name) {
-      every part in parts { goes_on_as(@events, part.name, name) }
-    }
-  }
-
-  claim every at, parts in gathered {
-    if result[at] is some(name) {
-      if parts.is_empty() { not @old_register.has_given(name) } else { is_survivor(parts, name) }
-    }
-  }
-
+  claim are_united(gathered, result, @events, @old_register)
   claim divisions(@events) == divisions(old @events)
   claim unions(@events)
     == unions(old @events) + eventful(with_names(gathered.map(each => each.size), result))
@@ -366,6 +364,27 @@ spec fn is_survivor(parts: [Part], name: Name) -> Bool {
       }
     }
   }
+}
+
+// A group's name is new if it has no parts, and otherwise they all go on under the survivor's.
+spec fn are_united(
+  gathered: [List<Part>],
+  names: [Name?],
+  events: [Event],
+  old_register: Register,
+) -> Bool {
+  opaque
+  names.size == gathered.size
+    and (every at, parts in gathered {
+      if names[at] is some(name) {
+        every part in parts { goes_on_as(events, part.name, name) }
+      }
+    })
+    and every at, parts in gathered {
+      if names[at] is some(name) {
+        if parts.is_empty() { not old_register.has_given(name) } else { is_survivor(parts, name) }
+      }
+    }
 }
 
 // How many of the current groups each previous one has a share in.

@@ -81,15 +81,23 @@ fn find_predecessors(previous: [Group], patches: [List<Cell>]) -> List<Predecess
   previous.map(group => Predecessor.new(group.name, atlas.shares(group.cells)))
 }
 
-// Makes a group of each patch that has a name. It returns those, lowest name first, and the other
-// patches' cells.
-fn make_groups(take patches: List<List<Cell>>, names: [Name?]) -> (List<Group>, List<Cell>) {
+// `groups` has the lowest name first, and `leftover` has the cells of the patches that aren't
+// groups. The proofs also need the groups as they were before they were sorted.
+type Grouping { groups: List<Group>, leftover: List<Cell>, unsorted: ProofOnly<List<Group>> }
+
+// Makes a group of each patch that has a name.
+fn make_groups(take patches: List<List<Cell>>, names: [Name?]) -> Grouping {
   require names.size == patches.size
-  claim are_named(result.0, names, old patches) and are_rearranged(result.0, names, old patches)
-  claim events.is_ascending(names_of(result.0))
-  claim every name: Name { names_of(result.0).count_of(name) == names.count_of(name) }
-  claim is_divided(old patches, result.0, result.1)
-  claim if names.all(name => name is not none) { result.1.is_empty() }
+  claim are_named(result.groups, names, old patches)
+    and events.is_ascending(names_of(result.groups))
+  claim every name: Name {
+    names_of(result.groups).count_of(name) == names.count_of(name)
+  }
+
+  claim is_divided(old patches, result.groups, result.leftover)
+  claim if names.all(name => name is not none) { result.leftover.is_empty() }
+  claim are_in_patch_order(result.unsorted, names, old patches)
+  claim is_permutation(result.groups, result.unsorted)
 
   var groups = List<Group>(), leftover = List<Cell>()
   for at, cells in take patches {
@@ -108,8 +116,7 @@ fn make_groups(take patches: List<List<Cell>>, names: [Name?]) -> (List<Group>, 
     }
   }
 
-  spec unsorted = groups
+  spec before = groups
   groups.sort_by(group => group.name)
-  proof sorting_rearranges(groups, unsorted, names, old patches)
-  (groups, leftover)
+  Grouping { groups, leftover, unsorted: proof_only(before) }
 }

@@ -3,7 +3,8 @@
 part of lifestories
 
 // Carries what the steps of a checkpoint say, about shares and patches, over to the groups that a
-// caller gets. `previous` has the groups of `before`, oldest first.
+// caller gets. `previous` has the groups of `before`, oldest first, and `unsorted` has those of
+// `after` in the patches' order.
 proof fn steps_keep_promises(
   before: Tracker,
   after: Tracker,
@@ -11,6 +12,7 @@ proof fn steps_keep_promises(
   predecessors: [Predecessor],
   is_group: [Bool],
   named: Naming,
+  unsorted: [Group],
 ) {
   spec patches = after.patches
   spec groups = after.groups
@@ -23,7 +25,8 @@ proof fn steps_keep_promises(
   require named.is_for(is_group),
     named.passes_names_on(predecessors),
     named.counts_parts(predecessors, is_group)
-  require are_named(groups, named.names, patches), are_rearranged(groups, named.names, patches)
+  require are_named(groups, named.names, patches)
+  require are_in_patch_order(unsorted, named.names, patches), is_permutation(groups, unsorted)
 
   claim are_the_groups(groups, patches, after.grid, before.groups)
   claim last_while_warm(before.groups, groups, after.grid)
@@ -53,18 +56,10 @@ proof fn steps_keep_promises(
     heir_is_named(at, previous, predecessors, named, groups, patches)
   }
 
-  prove every ordered: List<Group> {
-    if are_in_patch_order(ordered, named.names, patches) and is_permutation(groups, ordered) {
-      naming.share_counts(predecessors, is_group) == part_counts(previous, groups)
-        and is_permutation(unions(named.events), eventful(source_counts(previous, groups)))
-    }
-  } by {
-    shares_are_parts(previous, predecessors, patches, is_group, named.names, ordered, groups)
-    shares_are_sources(previous, predecessors, patches, named.names, ordered, groups)
-  }
-
+  shares_are_parts(previous, predecessors, patches, is_group, named.names, unsorted, groups)
+  shares_are_sources(previous, predecessors, patches, named.names, unsorted, groups)
   events_keep_order(previous, groups, before.register)
-  order_is_ignored(previous, before.groups, groups)
+  order_is_ignored(previous, before.groups, groups, patches, named.events)
 }
 
 proof fn chains_are_warm(space: Grid, before: [Group], warm: [Cell]) {
@@ -135,24 +130,6 @@ spec fn are_in_patch_order(groups: [Group], names: [Name?], patches: [List<Cell>
     and group.name == name
     and identical(group.cells, patches[at])
     and are_in_patch_order(groups[..groups.size - 1], names[..at], patches[..at])
-}
-
-// Sorting has left as many groups of any kind as there are among the patches that have names.
-spec fn are_rearranged(groups: [Group], names: [Name?], patches: [List<Cell>]) -> Bool {
-  opaque
-  any ordered: List<Group> {
-    are_in_patch_order(ordered, names, patches) and is_permutation(groups, ordered)
-  }
-}
-
-proof fn sorting_rearranges(
-  groups: [Group],
-  ordered: [Group],
-  names: [Name?],
-  patches: [List<Cell>],
-) {
-  require are_in_patch_order(ordered, names, patches), is_permutation(groups, ordered)
-  claim are_rearranged(groups, names, patches)
 }
 
 // Each of the patches' cells is in a group, or else is left over.
@@ -317,11 +294,11 @@ proof fn shares_are_parts(
   patches: [List<Cell>],
   is_group: [Bool],
   names: [Name?],
-  ordered: [Group],
+  unsorted: [Group],
   groups: [Group],
 ) {
   require previous.size == before.size, names.size == patches.size == is_group.size
-  require are_in_patch_order(ordered, names, patches), is_permutation(groups, ordered)
+  require are_in_patch_order(unsorted, names, patches), is_permutation(groups, unsorted)
   require every patch, name in names { (name is not none) == is_group[patch] }
   require every k, group in before {
     previous[k].name == group.name and are_shares(previous[k].shares, group.cells, patches)
@@ -335,11 +312,11 @@ proof fn shares_are_parts(
       == groups.count(later => overlaps(earlier.cells, later.cells))
   } by {
     // That's true of the groups in the patches' order.
-    shares_are_counted(earlier.cells, previous[k].shares, is_group, ordered, names, patches)
+    shares_are_counted(earlier.cells, previous[k].shares, is_group, unsorted, names, patches)
 
     // Sorting them by name doesn't change it.
     prove groups.count(later => overlaps(earlier.cells, later.cells))
-      == ordered.count(later => overlaps(earlier.cells, later.cells))
+      == unsorted.count(later => overlaps(earlier.cells, later.cells))
   }
 }
 
@@ -371,18 +348,18 @@ proof fn shares_are_sources(
   previous: [Predecessor],
   patches: [List<Cell>],
   names: [Name?],
-  ordered: [Group],
+  unsorted: [Group],
   groups: [Group],
 ) {
   require previous.size == before.size, names.size == patches.size
-  require are_in_patch_order(ordered, names, patches), is_permutation(groups, ordered)
+  require are_in_patch_order(unsorted, names, patches), is_permutation(groups, unsorted)
   require every k, group in before { are_shares(previous[k].shares, group.cells, patches) }
   claim is_permutation(
     eventful(naming.source_counts(previous, names)),
     eventful(source_counts(before, groups)),
   )
 
-  sources_are_counted(before, previous, ordered, names, patches)
+  sources_are_counted(before, previous, unsorted, names, patches)
 }
 
 spec fn are_in_order_of_age(groups: [Group], register: Register) -> Bool {
@@ -397,8 +374,16 @@ proof fn events_keep_order(by_age: [Group], groups: [Group], register: Register)
 }
 
 // What's true of the previous groups in order of age is true of them in order of name.
-proof fn order_is_ignored(by_age: [Group], before: [Group], groups: [Group]) {
-  require is_permutation(by_age, before)
+proof fn order_is_ignored(
+  by_age: [Group],
+  before: [Group],
+  groups: [Group],
+  patches: [List<Cell>],
+  changes: [Event],
+) {
+  require is_permutation(by_age, before), pass_names_on(by_age, groups, patches, changes)
+  claim pass_names_on(before, groups, patches, changes)
+  claim every name: Name { names_of(by_age).has(name) == names_of(before).has(name) }
   claim is_permutation(eventful(part_counts(by_age, groups)), eventful(part_counts(before, groups)))
   claim source_counts(by_age, groups) == source_counts(before, groups)
 }
