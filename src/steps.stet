@@ -28,11 +28,7 @@ fn indexes_in(groups: [Group]) -> Set<List<Coordinate>> {
   }
 
   var indexes = Set<List<Coordinate>>()
-  for done, group in groups {
-    invariant every index: List<Coordinate> {
-      indexes.has(index) == groups[..done].any(each => has_cell(each.cells, index))
-    }
-
+  for group in groups {
     spec before = indexes
     for at, cell in group.cells {
       invariant every index: List<Coordinate> {
@@ -102,11 +98,6 @@ fn make_groups(take patches: List<List<Cell>>, names: [Name?]) -> Grouping {
   var groups = List<Group>(), leftover = List<Cell>()
   for at, cells in take patches {
     invariant are_in_patch_order(groups, names[..at], (old patches)[..at])
-    invariant are_named(groups, names[..at], (old patches)[..at])
-    invariant every name: Name {
-      names_of(groups).count_of(name) == names[..at].count_of(name)
-    }
-
     invariant is_divided((old patches)[..at], groups, leftover)
 
     if names[at] is some(name) {
