@@ -135,9 +135,12 @@ pub fn Tracker.checkpoint(edit self, now: Moment) -> Report fails OutOfOrder {
   claim @keeps_names_retired(old self) and @register.has_counted_from(old @register)
   claim if succeeds { @records_names_in(result.events, old self) }
 
+  // Bring the weights up to date, and find the patches.
   @grid.advance(now)
   patches = find_patches(@grid, @groups)
   @patches = proof_only(patches)
+
+  // Compare those with the previous groups, to decide which are groups and what they're called.
   previous = oldest_first(replace(edit @groups, []), @register)
   predecessors = find_predecessors(previous, patches)
   is_group = selection.choose(patches, predecessors, @grid.settings.naming_weight)
