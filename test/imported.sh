@@ -7,23 +7,15 @@ set -eu
 
 . test/importer.sh
 
-# Prints what's in the README's nth block of this kind.
-block() {
-  awk -v kind="$1" -v n="$2" '
-    /^```/ { is_inside = $0 == "```" kind && ++count == n; next }
-    is_inside
-  ' "$package/README.md"
-}
-
 # The only guard that's left is on the count of names, which overflows at 2^63. The calls of
 # `panic` came with the register and its sorted map.
-grep 'has 2 calls of `panic`, 1 unproved guard that' added.txt || { cat added.txt; exit 1; }
+grep 'has 2 calls of `panic`, 1 unproved guard that' ../setup.txt || { cat ../setup.txt; exit 1; }
 
 block stet 1 > src/main.stet
 stet prove --fresh
 
 for example in 1 2 3; do
   block stet $example > src/main.stet
-  stet run src/main.stet > printed.txt
+  sh -ec "$(block sh 2)" > printed.txt
   block text $example | diff - printed.txt
 done

@@ -1,11 +1,20 @@
-# The shell scripts in this folder source this, to start in a new program that has the package added.
-# It leaves what `stet add` printed in added.txt. It has no #! line, so it isn't a script itself.
+# The shell scripts in this folder source this. It follows README.md's commands to make a new program
+# that has the package added, and leaves what they printed in ../setup.txt. It has no #! line, so it
+# isn't a script itself.
 
 package=$PWD
-program=$(mktemp -d)
-trap 'rm -rf "$program"' EXIT
-cd "$program"
+work=$(mktemp -d)
+trap 'rm -rf "$work"' EXIT
+cd "$work"
+ln -s "$package" lifestories
 
-stet new . tool empty
-rm -f src/main.tests
-stet add "$package" local/lifestories > added.txt 2>&1 || { cat added.txt; exit 1; }
+# Prints what's in the README's nth block of this kind.
+block() {
+  awk -v kind="$1" -v n="$2" '
+    /^```/ { is_inside = $0 == "```" kind && ++count == n; next }
+    is_inside
+  ' "$package/README.md"
+}
+
+block sh 1 | sh -e > setup.txt 2>&1 || { cat setup.txt; exit 1; }
+cd pickups
